@@ -1,0 +1,15 @@
+# Notes
+
+## Open questions about the spec
+- **What is "too much" to hold?** The spec gives no measure. One byte can keep a whole shared buffer out of its ring, so there are two limits for each connection, on bytes and on buffers, and the application can set both.
+- **What happens to bytes that can't be taken?** They stay with the sender, as they would behind a closed TCP window, and are offered again when the connection is resumed. Nothing is dropped.
+- **What is a "read"?** It's taken to be one chain that the application gets, which may span several arrivals.
+- **May arrivals for different connections share a buffer?** Yes. Otherwise each connection with one unread byte would need a buffer to itself.
+
+## Rules that must always hold
+1. My connection gets only its own bytes, all of them, once and in order.
+2. The bytes in a chain don't change until I release it.
+3. A buffer goes back to its ring when the last slice cut from it is released, and never sooner.
+4. A connection with nothing unread, whose chains I've released, holds no buffer.
+5. No connection takes in more than its limits allow, so a slow one can't use up everyone's buffers.
+6. A paused connection is resumed once there's room for it, and is never forgotten.
