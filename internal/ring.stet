@@ -1,0 +1,83 @@
+// A ring of equal buffers. Arrivals are copied to successive parts of one open buffer, and each
+// buffer counts the slices that have been cut from it.
+
+pub type BufferSize = u32 where it >= 1
+
+// Some adjacent bytes in one of a ring's buffers.
+pub data Span { buffer: u32, offset: u32, size: u32 }
+
+pub type Ring {
+  pub readonly buffer_size: BufferSize,
+  memory: List<u8>,
+  slice_counts: List<u32>,
+  free: Deque<u32>,
+  // The next bytes go in the last `room` bytes of this buffer. If room is 0, no buffer is open.
+  open: u32 = 0,
+  room: u32 = 0,
+}
+
+pub fn Ring.new(buffer_size: BufferSize, buffer_count: u32) -> Ring {
+  Ring {
+    buffer_size,
+    memory: List.filled(Int(buffer_size) * buffer_count, u8(0)),
+    slice_counts: List.filled(buffer_count, u32(0)),
+    free: Deque.of(List.filled_by(buffer_count, buffer => u32(buffer))),
+  }
+}
+
+pub fn Ring.free_count(self) -> Size { @free.size }
+
+pub fn Ring.has_room(self) -> Bool { @room > 0 or @free.size > 0 }
+
+// Whether the next bytes will go in this buffer, which already has some.
+pub fn Ring.is_open(self, buffer: u32) -> Bool { @room > 0 and @open == buffer }
+
+// Whether the next bytes will go directly after these.
+pub fn Ring.can_extend(self, span: Span) -> Bool {
+  @is_open(span.buffer) and span.offset + span.size == @buffer_size - @room
+}
+
+pub fn Ring.bytes(self, span: Span) -> [u8] {
+  start = Int(span.buffer) * @buffer_size + span.offset
+  @memory[start..start + span.size]
+}
+
+// Copies as many of the bytes as fit in one buffer, and returns them as a new slice.
+pub fn Ring.cut(edit self, bytes: [u8]) -> Span {
+  require @has_room()
+
+  if @room == 0 {
+    @open = @free.pop_front() else panic("a ring with room has a free buffer")
+    @room = @buffer_size
+  }
+
+  offset = @buffer_size - @room
+  size = @fill(bytes)
+  @slice_counts[@open] += 1
+  if @slice_counts[@open] >= max_slices(@buffer_size) { @room = 0 }
+  Span { buffer: @open, offset, size }
+}
+
+// Copies as many of the bytes as fit in the open buffer, and returns how many that was. They become
+// part of the slice that `can_extend` accepted.
+pub fn Ring.fill(edit self, bytes: [u8]) -> u32 {
+  require @room > 0
+
+  size = u32(min(bytes.size, Int(@room)))
+  start = (Int(@open) + 1) * @buffer_size - @room
+  @memory[start..start + size].copy_from(bytes[..size])
+  @room -= size
+  size
+}
+
+// Takes back one slice, and its buffer too if that was the last.
+pub fn Ring.release(edit self, buffer: u32) {
+  @slice_counts[buffer] -= 1
+  if @slice_counts[buffer] > 0 { return }
+  if buffer == @open { @room = 0 }
+  @free.push_back(buffer)
+}
+
+// A buffer with this many slices counts as full. Otherwise a flood of one-byte arrivals could need
+// twenty times the rings' memory to record its slices.
+fn max_slices(buffer_size: BufferSize) -> u32 { max(buffer_size / 16, 16) }
