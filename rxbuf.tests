@@ -1,0 +1,88 @@
+import sim
+import tasks
+
+fn shape(buffer_size: Positive, buffer_count: u32) -> RingShape {
+  RingShape { buffer_size, buffer_count }
+}
+
+// The rings hold 32 bytes in all.
+const tiny = Config { small: shape(4, 2), medium: shape(8, 1), large: shape(16, 1) }
+
+fn Receiver.free_counts(self) -> List<Size> { Tier.all.map(tier => @free_buffers(tier)) }
+
+// Releases a chain, and returns the text of each of its slices.
+fn Receiver.finish(edit self, take chain: Chain) -> List<Text> {
+  texts = @slices(chain).map(bytes => bytes.utf8_lossy())
+  @release(take chain)
+  texts
+}
+
+fn Receiver.drain(edit self, connection: Connection) -> List<Text> {
+  @finish(@read(connection) else return [])
+}
+
+test "a connection holds a buffer only from an arrival until its release" {
+  var receiver = Receiver.new(tiny)
+  ann = receiver.open()
+  expect receiver.arrive(ann, "") == 0 and receiver.free_counts() == [2, 1, 1]
+  expect receiver.arrive(ann, "hi") == 2 and receiver.free_counts() == [1, 1, 1]
+  expect receiver.drain(ann) == ["hi"] and receiver.free_counts() == [2, 1, 1]
+  expect receiver.drain(ann) == []
+}
+
+test "connections that share a buffer each get their own bytes" {
+  var receiver = Receiver.new(tiny)
+  ann = receiver.open()
+  bo = receiver.open()
+  for (connection, bytes) in [(ann, "a"), (bo, "XY"), (ann, "b")] {
+    expect receiver.arrive(connection, bytes) == bytes.size
+  }
+
+  expect receiver.drain(ann) == ["a", "b"] and receiver.free_buffers(:small) == 1
+  expect receiver.drain(bo) == ["XY"] and receiver.free_buffers(:small) == 2
+}
+
+test "a closed connection can't reach the one that takes its slot" {
+  var receiver = Receiver.new(tiny)
+  ann = receiver.open()
+  _ = receiver.arrive(ann, "old")
+  receiver.close(ann)
+  expect receiver.free_counts() == [2, 1, 1]
+  bo = receiver.open()
+  _ = receiver.arrive(bo, "new")
+  expect bo.slot == ann.slot and receiver.drain(ann) == []
+  expect receiver.arrive(ann, "late") fails Closed {}
+  receiver.close(ann)
+  expect receiver.drain(bo) == ["new"]
+}
+
+test "a chain outlives its connection" {
+  var receiver = Receiver.new(tiny)
+  ann = receiver.open()
+  _ = receiver.arrive(ann, "bye")
+  chain = try receiver.read(ann)
+  receiver.close(ann)
+  expect receiver.free_buffers(:small) == 1
+  expect receiver.finish(take chain) == ["bye"] and receiver.free_buffers(:small) == 2
+}
+
+test "a slot is retired before its generation can wrap around" {
+  var receiver = Receiver.new(tiny)
+  _ = receiver.open()
+  receiver.slots[0].generation = last_generation - 1
+  receiver.close(receiver.connection_in(0))
+  expect receiver.open().slot == 1
+}
+
+// Reads from one receiver with a connection that another one opened.
+fn read_across() -> List<Text> {
+  var first = Receiver.new(tiny), second = Receiver.new(Config { ..tiny, id: 1 })
+  ann = first.open()
+  _ = second.open()
+  second.drain(ann)
+}
+
+test "one receiver refuses another's connection" {
+  sim.allow_panics(1)
+  expect tasks.isolated(() => read_across()) fails tasks.StopReport { .. }
+}
