@@ -5,6 +5,7 @@ pub module
 
 import ./internal/pool { Pool, SliceList }
 import ./internal/ring { Ring }
+import ./internal/sizing { RecentReads }
 
 // Names one of the three rings: small, medium or large.
 pub type Tier = pool.Tier
@@ -24,6 +25,10 @@ pub data Config {
   // or chain then panics, where it could otherwise reach someone else's bytes.
   id: u32 = 0,
 } where small.buffer_size <= medium.buffer_size <= large.buffer_size
+
+fn Config.tier_that_fits(self, size: Size) -> Tier {
+  sizing.tier_that_fits(size, @small.buffer_size, @medium.buffer_size)
+}
 
 // Refers to a connection until that's closed, and never to another one.
 pub type Connection {
@@ -53,7 +58,11 @@ pub Closed is Shown {
 const last_generation: u32 = 0xffff_ffff
 
 // All that an idle connection costs. The generation counts the times that the slot was closed.
-type Slot { generation: u32 = 0, unread: SliceList = SliceList.empty() }
+type Slot {
+  generation: u32 = 0,
+  unread: SliceList = SliceList.empty(),
+  recent_reads: RecentReads = RecentReads.new(),
+}
 
 pub unique type Receiver {
   config: Config,
@@ -96,7 +105,9 @@ pub fn Receiver.is_open(self, connection: Connection) -> Bool {
 // be offered again.
 pub fn Receiver.arrive(edit self, connection: Connection, bytes: [u8]) -> Size fails Closed {
   if not @is_open(connection) { fail Closed {} }
-  @pool.append(edit @slots[connection.slot].unread, bytes, :small, Int.max_value())
+  edit slot = @slots[connection.slot]
+  tier = slot.recent_reads.choose(@config.tier_that_fits(bytes.size))
+  @pool.append(edit slot.unread, bytes, tier, Int.max_value())
 }
 
 // Returns the number of bytes that have arrived and haven't been read.
@@ -107,7 +118,10 @@ pub fn Receiver.unread_size(self, connection: Connection) -> Size {
 // Takes a connection's unread bytes, or returns none if it has none.
 pub fn Receiver.read(edit self, connection: Connection) -> Chain? {
   if @unread_size(connection) == 0 { return none }
-  Chain { connection, slices: replace(edit @slots[connection.slot].unread, SliceList.empty()) }
+  edit slot = @slots[connection.slot]
+  slices = replace(edit slot.unread, SliceList.empty())
+  slot.recent_reads = slot.recent_reads.with_read(@config.tier_that_fits(slices.size))
+  Chain { connection, slices }
 }
 
 // Lends a chain's bytes where they lie, as in "for bytes in receiver.slices(chain)".

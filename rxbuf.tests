@@ -86,3 +86,39 @@ test "one receiver refuses another's connection" {
   sim.allow_panics(1)
   expect tasks.isolated(() => read_across()) fails tasks.StopReport { .. }
 }
+
+// Sends one byte, reads it, and says which ring it went to.
+fn Receiver.ring_for_one_byte(edit self, connection: Connection) -> Tier? {
+  before = @free_counts()
+  _ = @arrive(connection, "x")
+  used = Tier.all.find_where(tier => @free_buffers(tier) < before[Int(tier)])
+  _ = @drain(connection)
+  Tier.all[try used]
+}
+
+test "an arrival goes to the smallest ring that it fits" {
+  var receiver = Receiver.new(tiny)
+  (size, free) = each((4, [1, 1, 1]), (5, [2, 0, 1]), (8, [2, 0, 1]), (9, [2, 1, 0]))
+  expect receiver.arrive(receiver.open(), "x".repeat(size)) == size
+  expect receiver.free_counts() == free
+}
+
+test "a large read moves its connection to the large ring for four reads" {
+  var receiver = Receiver.new(tiny)
+  busy = receiver.open()
+  quiet = receiver.open()
+  for _ in 0..3 { _ = receiver.arrive(busy, "abc") }
+  expect receiver.drain(busy) == ["abca", "bcab", "c"]
+  expect receiver.ring_for_one_byte(quiet) == :small
+  for _ in 0..4 { expect receiver.ring_for_one_byte(busy) == :large }
+  expect receiver.ring_for_one_byte(busy) == :small
+}
+
+test "a new connection doesn't inherit its slot's reads" {
+  var receiver = Receiver.new(tiny)
+  busy = receiver.open()
+  _ = receiver.arrive(busy, "a long message")
+  _ = receiver.drain(busy)
+  receiver.close(busy)
+  expect receiver.ring_for_one_byte(receiver.open()) == :small
+}
