@@ -6,6 +6,7 @@ pub module
 import ./internal/pool { Pool, SliceList }
 import ./internal/ring { Ring }
 import ./internal/sizing { RecentReads }
+import ./internal/slot_queue { SlotQueue }
 
 // Names one of the three rings: small, medium or large.
 pub type Tier = pool.Tier
@@ -69,6 +70,7 @@ pub unique type Receiver {
   pool: Pool,
   slots: List<Slot> = [],
   vacant_slots: List<u32> = [],
+  readable: SlotQueue = SlotQueue.new(),
 }
 
 pub fn Receiver.new(config: Config = Config {}) -> Receiver {
@@ -82,6 +84,7 @@ fn RingShape.ring(self) -> Ring { Ring.new(@buffer_size, @buffer_count) }
 pub fn Receiver.open(edit self) -> Connection {
   if @vacant_slots.pop() is some(slot) { return @connection_in(slot) }
   @slots.push(Slot {})
+  @readable.add_slot()
   @connection_in(u32(@slots.size) - 1)
 }
 
@@ -91,6 +94,7 @@ pub fn Receiver.close(edit self, connection: Connection) {
   if not @is_open(connection) { return }
   edit slot = @slots[connection.slot]
   @pool.release(slot.unread)
+  @readable.remove(connection.slot)
   slot = Slot { generation: slot.generation + 1 }
   if slot.generation < last_generation { @vacant_slots.push(connection.slot) }
 }
@@ -107,8 +111,14 @@ pub fn Receiver.arrive(edit self, connection: Connection, bytes: [u8]) -> Size f
   if not @is_open(connection) { fail Closed {} }
   edit slot = @slots[connection.slot]
   tier = slot.recent_reads.choose(@config.tier_that_fits(bytes.size))
-  @pool.append(edit slot.unread, bytes, tier, Int.max_value())
+  taken = @pool.append(edit slot.unread, bytes, tier, Int.max_value())
+  if taken > 0 { @readable.push(connection.slot) }
+  taken
 }
+
+// Returns the next connection that has new bytes to read, oldest first. If you leave them unread,
+// it isn't returned again until more arrive.
+pub fn Receiver.next_readable(edit self) -> Connection? { @connection_in(try @readable.pop()) }
 
 // Returns the number of bytes that have arrived and haven't been read.
 pub fn Receiver.unread_size(self, connection: Connection) -> Size {
@@ -121,6 +131,7 @@ pub fn Receiver.read(edit self, connection: Connection) -> Chain? {
   edit slot = @slots[connection.slot]
   slices = replace(edit slot.unread, SliceList.empty())
   slot.recent_reads = slot.recent_reads.with_read(@config.tier_that_fits(slices.size))
+  @readable.remove(connection.slot)
   Chain { connection, slices }
 }
 

@@ -122,3 +122,25 @@ test "a new connection doesn't inherit its slot's reads" {
   receiver.close(busy)
   expect receiver.ring_for_one_byte(receiver.open()) == :small
 }
+
+test "connections are reported once each, in the order that their bytes came" {
+  var receiver = Receiver.new(tiny)
+  ann = receiver.open()
+  bo = receiver.open()
+  for connection in [bo, ann, bo] { _ = receiver.arrive(connection, "x") }
+  expect receiver.next_readable() == bo and receiver.next_readable() == ann
+  _ = receiver.arrive(ann, "")
+  expect receiver.next_readable() is none
+  _ = receiver.arrive(ann, "x")
+  expect receiver.next_readable() == ann
+}
+
+test "a connection that was drained or closed isn't reported" {
+  var receiver = Receiver.new(tiny)
+  ann = receiver.open()
+  bo = receiver.open()
+  for connection in [ann, bo] { _ = receiver.arrive(connection, "x") }
+  _ = receiver.drain(ann)
+  receiver.close(bo)
+  expect receiver.next_readable() is none
+}
