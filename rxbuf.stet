@@ -22,6 +22,11 @@ pub data Config {
   small: RingShape = RingShape { buffer_size: 2 << 10, buffer_count: 4096 },
   medium: RingShape = RingShape { buffer_size: 16 << 10, buffer_count: 512 },
   large: RingShape = RingShape { buffer_size: 64 << 10, buffer_count: 256 },
+  // A connection's unread bytes and unreleased chains count toward these two limits. An arrival
+  // that would pass either one pauses it, until it holds no more than half of each.
+  max_held_bytes: Positive = 256 << 10,
+  // A buffer counts in full however little of it is used, and once for each chain that's in it.
+  max_held_buffers: Positive = 32,
   // If you have several receivers, give each its own id. Passing one of them another's connection
   // or chain then panics, where it could otherwise reach someone else's bytes.
   id: u32 = 0,
@@ -48,21 +53,47 @@ pub unique type Chain { pub readonly connection: Connection, slices: SliceList }
 // Returns the number of bytes in the chain, which is never 0.
 pub fn Chain.size(self) -> Size { @slices.size }
 
-// Bytes arrived for a connection that has been closed.
-pub data Closed {}
-
-pub Closed is Shown {
-  fn text(self) -> Text { "the connection is closed" }
-}
+// What became of an arrival. It isn't a failure, since passing one up would strand a caller's
+// chains.
+pub type Delivery =
+  | complete
+  | paused(taken: Size)  // Offer the bytes after these when `next_resumed` returns the connection.
+  | closed
 
 // A slot that reaches this generation isn't reused, since starting over would revive old handles.
 const last_generation: u32 = 0xffff_ffff
 
-// All that an idle connection costs. The generation counts the times that the slot was closed.
+type Flow =
+  | flowing
+  | over_limit  // Paused until the application releases enough of what it holds.
+  | waiting     // Paused until its turn comes in the queue for buffers.
+
+// A connection's state. The generation counts the times that the slot was closed.
 type Slot {
   generation: u32 = 0,
   unread: SliceList = SliceList.empty(),
+  // These are the totals of the chains that the application has.
+  lent_bytes: u32 = 0,
+  lent_buffers: u32 = 0,
   recent_reads: RecentReads = RecentReads.new(),
+  flow: Flow = :flowing,
+}
+
+fn Slot.held_bytes(self) -> Size { Int(@unread.size) + @lent_bytes }
+
+fn Slot.held_buffers(self) -> Size { Int(@unread.buffers) + @lent_buffers }
+
+fn Slot.is_at_limit(self, config: Config) -> Bool {
+  @held_bytes() >= config.max_held_bytes or @held_buffers() >= config.max_held_buffers
+}
+
+// Waiting for half keeps a busy connection from being paused again after every release.
+fn Slot.may_resume(self, config: Config) -> Bool {
+  // One that has given everything back is never left paused.
+  claim if @held_bytes() == 0 and @held_buffers() == 0 { result }
+  claim if result { not @is_at_limit(config) }
+
+  @held_bytes() <= config.max_held_bytes / 2 and @held_buffers() <= config.max_held_buffers / 2
 }
 
 pub unique type Receiver {
@@ -71,6 +102,7 @@ pub unique type Receiver {
   slots: List<Slot> = [],
   vacant_slots: List<u32> = [],
   readable: SlotQueue = SlotQueue.new(),
+  waiting: SlotQueue = SlotQueue.new(),
 }
 
 pub fn Receiver.new(config: Config = Config {}) -> Receiver {
@@ -85,6 +117,7 @@ pub fn Receiver.open(edit self) -> Connection {
   if @vacant_slots.pop() is some(slot) { return @connection_in(slot) }
   @slots.push(Slot {})
   @readable.add_slot()
+  @waiting.add_slot()
   @connection_in(u32(@slots.size) - 1)
 }
 
@@ -95,6 +128,7 @@ pub fn Receiver.close(edit self, connection: Connection) {
   edit slot = @slots[connection.slot]
   @pool.release(slot.unread)
   @readable.remove(connection.slot)
+  @waiting.remove(connection.slot)
   slot = Slot { generation: slot.generation + 1 }
   if slot.generation < last_generation { @vacant_slots.push(connection.slot) }
 }
@@ -105,19 +139,44 @@ pub fn Receiver.is_open(self, connection: Connection) -> Bool {
   @slots[connection.slot].generation == connection.generation
 }
 
-// Offers the next bytes of a connection's stream, and returns how many were taken. The rest have to
-// be offered again.
-pub fn Receiver.arrive(edit self, connection: Connection, bytes: [u8]) -> Size fails Closed {
-  if not @is_open(connection) { fail Closed {} }
+// Offers the next bytes of a connection's stream, as the network would.
+pub fn Receiver.arrive(edit self, connection: Connection, bytes: [u8]) -> Delivery {
+  if not @is_open(connection) { return :closed }
   edit slot = @slots[connection.slot]
-  tier = slot.recent_reads.choose(@config.tier_that_fits(bytes.size))
-  taken = @pool.append(edit slot.unread, bytes, tier, Int.max_value())
-  if taken > 0 { @readable.push(connection.slot) }
-  taken
+  if slot.flow is not :flowing { return :paused(0) }
+  if bytes.is_empty() { return :complete }
+
+  allowed = bytes.first_items(@config.max_held_bytes - slot.held_bytes())
+  tier = slot.recent_reads.choose(@config.tier_that_fits(allowed.size))
+  max_buffers = Int(@config.max_held_buffers) - slot.lent_buffers
+  taken = @pool.append(edit slot.unread, allowed, tier, max_buffers)
+
+  // Even if nothing was taken, a reader that's waiting for more has to learn of the pause.
+  if slot.unread.size > 0 { @readable.push(connection.slot) }
+  if taken == bytes.size { return :complete }
+
+  slot.flow = if slot.is_at_limit(@config) { :over_limit } else { :waiting }
+  if slot.flow is :waiting { @waiting.push(connection.slot) }
+  :paused(taken)
+}
+
+// A paused connection takes no bytes, because it holds too much or because the rings were full.
+pub fn Receiver.is_paused(self, connection: Connection) -> Bool {
+  @is_open(connection) and @slots[connection.slot].flow is not :flowing
+}
+
+// Resumes the connection that has waited longest for buffers, if there's room now, and returns it.
+// After releasing chains or closing connections, call this until it returns none, and offer each
+// one its bytes before the next call.
+pub fn Receiver.next_resumed(edit self) -> Connection? {
+  if not @pool.has_room() { return none }
+  slot = try @waiting.pop()
+  @slots[slot].flow = :flowing
+  @connection_in(slot)
 }
 
 // Returns the next connection that has new bytes to read, oldest first. If you leave them unread,
-// it isn't returned again until more arrive.
+// it isn't returned again until more arrive or it's paused.
 pub fn Receiver.next_readable(edit self) -> Connection? { @connection_in(try @readable.pop()) }
 
 // Returns the number of bytes that have arrived and haven't been read.
@@ -130,6 +189,8 @@ pub fn Receiver.read(edit self, connection: Connection) -> Chain? {
   if @unread_size(connection) == 0 { return none }
   edit slot = @slots[connection.slot]
   slices = replace(edit slot.unread, SliceList.empty())
+  slot.lent_bytes += slices.size
+  slot.lent_buffers += slices.buffers
   slot.recent_reads = slot.recent_reads.with_read(@config.tier_that_fits(slices.size))
   @readable.remove(connection.slot)
   Chain { connection, slices }
@@ -155,8 +216,17 @@ pub fn Receiver.copy_bytes(self, chain: Chain) -> List<u8> {
 pub fn Receiver.release(edit self, take chain: Chain) {
   require @owns(chain.connection)
 
-  Chain { slices, .. } = take chain
+  Chain { connection, slices } = take chain
   @pool.release(slices)
+  if not @is_open(connection) { return }
+
+  edit slot = @slots[connection.slot]
+  slot.lent_bytes -= slices.size
+  slot.lent_buffers -= slices.buffers
+  if slot.flow is :over_limit and slot.may_resume(@config) {
+    slot.flow = :waiting
+    @waiting.push(connection.slot)
+  }
 }
 
 // Returns the number of buffers in a ring that have no slices cut from them.

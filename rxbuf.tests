@@ -24,8 +24,8 @@ fn Receiver.drain(edit self, connection: Connection) -> List<Text> {
 test "a connection holds a buffer only from an arrival until its release" {
   var receiver = Receiver.new(tiny)
   ann = receiver.open()
-  expect receiver.arrive(ann, "") == 0 and receiver.free_counts() == [2, 1, 1]
-  expect receiver.arrive(ann, "hi") == 2 and receiver.free_counts() == [1, 1, 1]
+  expect receiver.arrive(ann, "") == :complete and receiver.free_counts() == [2, 1, 1]
+  expect receiver.arrive(ann, "hi") == :complete and receiver.free_counts() == [1, 1, 1]
   expect receiver.drain(ann) == ["hi"] and receiver.free_counts() == [2, 1, 1]
   expect receiver.drain(ann) == []
 }
@@ -35,7 +35,7 @@ test "connections that share a buffer each get their own bytes" {
   ann = receiver.open()
   bo = receiver.open()
   for (connection, bytes) in [(ann, "a"), (bo, "XY"), (ann, "b")] {
-    expect receiver.arrive(connection, bytes) == bytes.size
+    expect receiver.arrive(connection, bytes) == :complete
   }
 
   expect receiver.drain(ann) == ["a", "b"] and receiver.free_buffers(:small) == 1
@@ -51,7 +51,7 @@ test "a closed connection can't reach the one that takes its slot" {
   bo = receiver.open()
   _ = receiver.arrive(bo, "new")
   expect bo.slot == ann.slot and receiver.drain(ann) == []
-  expect receiver.arrive(ann, "late") fails Closed {}
+  expect receiver.arrive(ann, "late") == :closed
   receiver.close(ann)
   expect receiver.drain(bo) == ["new"]
 }
@@ -99,7 +99,7 @@ fn Receiver.ring_for_one_byte(edit self, connection: Connection) -> Tier? {
 test "an arrival goes to the smallest ring that it fits" {
   var receiver = Receiver.new(tiny)
   (size, free) = each((4, [1, 1, 1]), (5, [2, 0, 1]), (8, [2, 0, 1]), (9, [2, 1, 0]))
-  expect receiver.arrive(receiver.open(), "x".repeat(size)) == size
+  expect receiver.arrive(receiver.open(), "x".repeat(size)) == :complete
   expect receiver.free_counts() == free
 }
 
@@ -143,4 +143,68 @@ test "a connection that was drained or closed isn't reported" {
   _ = receiver.drain(ann)
   receiver.close(bo)
   expect receiver.next_readable() is none
+}
+
+test "a connection is paused at its limit of bytes, and resumed at half of it" {
+  var receiver = Receiver.new(Config { ..tiny, max_held_bytes: 6 })
+  ann = receiver.open()
+  _ = receiver.arrive(ann, "ab")
+  first = try receiver.read(ann)
+  _ = receiver.arrive(ann, "c")
+  second = receiver.read(ann) else panic("a byte is unread")
+  expect receiver.arrive(ann, "def") == :complete and not receiver.is_paused(ann)
+  expect receiver.arrive(ann, "g") == :paused(0) and receiver.is_paused(ann)
+
+  receiver.release(take first)
+  expect receiver.next_resumed() is none and receiver.arrive(ann, "g") == :paused(0)
+  receiver.release(take second)
+  expect receiver.next_resumed() == ann and receiver.next_resumed() is none
+  expect receiver.arrive(ann, "ghijk") == :paused(3) and receiver.drain(ann).join("") == "defghi"
+}
+
+test "a trickle that's never read can't pin one buffer after another" {
+  var receiver = Receiver.new(Config { small: shape(4, 8), max_held_buffers: 2 })
+  hoarder = receiver.open()
+  other = receiver.open()
+  for _ in 0..20 {
+    _ = receiver.arrive(hoarder, "h")
+    expect receiver.arrive(other, "abc") == :complete and receiver.drain(other).join("") == "abc"
+  }
+
+  expect receiver.is_paused(hoarder) and receiver.free_buffers(:small) == 6
+  expect receiver.drain(hoarder) == ["h", "h"] and receiver.next_resumed() == hoarder
+}
+
+test "when the rings are full, connections are resumed in turn as room appears" {
+  var receiver = Receiver.new(tiny)
+  all = List.filled_by(4, _ => receiver.open())
+  expect receiver.arrive(all[0], "x".repeat(32)) == :complete
+  for connection in all[1..] { expect receiver.arrive(connection, "y") == :paused(0) }
+  expect receiver.next_resumed() is none
+
+  receiver.close(all[1])
+  _ = receiver.drain(all[0])
+  expect receiver.next_resumed() == all[2]
+  expect receiver.arrive(all[2], "y".repeat(32)) == :complete and receiver.next_resumed() is none
+  receiver.close(all[2])
+  expect receiver.next_resumed() == all[3]
+}
+
+test "a reader that's waiting for more hears of a pause" {
+  var receiver = Receiver.new(Config { ..tiny, max_held_bytes: 2 })
+  ann = receiver.open()
+  expect receiver.arrive(ann, "ab") == :complete and receiver.next_readable() == ann
+  expect receiver.arrive(ann, "c") == :paused(0) and receiver.next_readable() == ann
+}
+
+test "a closed connection's chain isn't credited to the one that takes its slot" {
+  var receiver = Receiver.new(Config { ..tiny, max_held_bytes: 2 })
+  ann = receiver.open()
+  _ = receiver.arrive(ann, "ab")
+  chain = try receiver.read(ann)
+  receiver.close(ann)
+  bo = receiver.open()
+  expect receiver.arrive(bo, "xyz") == :paused(2)
+  receiver.release(take chain)
+  expect receiver.next_resumed() is none and receiver.is_paused(bo)
 }

@@ -27,6 +27,8 @@ pub fn Pool.new(take small: Ring, take medium: Ring, take large: Ring) -> Pool {
 
 pub fn Pool.free_buffers(self, tier: Tier) -> Size { @rings[Int(tier)].free_count() }
 
+pub fn Pool.has_room(self) -> Bool { @rings.any(ring => ring.has_room()) }
+
 // Copies bytes to the end of a list, and returns how many. It stops early only if every ring is
 // full, or if the list would have to be in more than `max_buffers` buffers.
 pub fn Pool.append(
