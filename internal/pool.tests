@@ -1,3 +1,5 @@
+import random
+
 fn tiny_pool() -> Pool { Pool.new(Ring.new(4, 2), Ring.new(8, 1), Ring.new(16, 1)) }
 
 fn Pool.texts(self, list: SliceList) -> List<Text> {
@@ -48,4 +50,51 @@ test "slice records are reused" {
   }
 
   expect pool.slices.size == 2
+}
+
+type Owner = Int where 0 <= it < 4
+type Length = Int where 0 <= it <= 20
+type BufferLimit = Int where 1 <= it <= 5
+type Step = append(Owner, Length, Tier, BufferLimit) | release(Owner)
+
+// The ring and the buffer of each of a list's slices.
+fn Pool.places(self, list: SliceList) -> List<(Tier, u32)> {
+  var places = List<(Tier, u32)>(), at = list.first
+  for _ in @slices_of(list) {
+    places.push((@slices[at].tier, @slices[at].span.buffer))
+    at = @slices[at].next
+  }
+
+  places
+}
+
+test "a buffer is out of its ring exactly while some list has a slice in it" (steps: List<Step>) {
+  var pool = Pool.new(Ring.new(3, 4), Ring.new(7, 4), Ring.new(20, 4)), noise = random.new(1)
+  var lists = List.filled(4, SliceList.empty()), model = List.filled(4, List<u8>())
+  for step in steps {
+    match step {
+      :append(owner, length, tier, limit) => {
+        bytes = noise.bytes(length)
+        before = lists[owner].buffers
+        taken = pool.append(edit lists[owner], bytes, tier, limit)
+        expect lists[owner].buffers <= max(Int(before), limit)
+        expect taken == length or lists[owner].buffers >= limit or not pool.has_room()
+        model[owner].extend(bytes[..taken])
+      }
+      :release(owner) => {
+        pool.release(replace(edit lists[owner], SliceList.empty()))
+        model[owner].clear()
+      }
+    }
+
+    for owner, list in lists {
+      expect pool.slices_of(list).map(bytes => bytes.list()).flatten() == model[owner]
+      expect list.buffers == pool.places(list).chunks_by(place => place).size
+    }
+
+    used = Set.of(lists.flat_map(list => pool.places(list)))
+    for tier in Tier.all {
+      expect pool.free_buffers(tier) == 4 - used.count(place => place.0 == tier)
+    }
+  }
 }

@@ -1,0 +1,200 @@
+// Runs a Receiver beside the plain design, in which each connection has a list of its own, and
+// compares them after every step. It uses only what the package's users can.
+import random
+import rxbuf { Chain, Config, Connection, Receiver, RingShape, Tier }
+
+type Who = Int where 0 <= it < 4
+type Length = Int where 0 <= it <= 50
+
+type Step =
+  | arrive(Who, Length)
+  | read(Who)
+  | release(u8)
+  | reconnect(Who)
+  | next_readable
+  | next_resumed
+
+type Shape { buffer_size: Int, buffer_count: Int }
+  where 1 <= buffer_size <= 12 and 0 <= buffer_count <= 4
+
+type Setup { shapes: [Shape; 3], max_bytes: Int, max_buffers: Int }
+  where 1 <= max_bytes <= 120 and 1 <= max_buffers <= 12
+
+fn Setup.config(self) -> Config {
+  rings = @shapes.sorted_by(shape => shape.buffer_size).map(shape => RingShape {
+    buffer_size: u32(shape.buffer_size),
+    buffer_count: u32(shape.buffer_count),
+  })
+
+  Config {
+    small: rings[0],
+    medium: rings[1],
+    large: rings[2],
+    max_held_bytes: u32(@max_bytes),
+    max_held_buffers: u32(@max_buffers),
+  }
+}
+
+type Plain { connection: Connection, unread: List<u8> = [], is_paused: Bool = false }
+type Loan { connection: Connection, bytes: List<u8> }
+
+type World {
+  config: Config,
+  receiver: Receiver,
+  plain: List<Plain>,
+  closed: List<Connection> = [],
+  loans: List<Loan> = [],  // What each of the chains that are out should hold.
+  readable: List<Connection> = [],
+  noise: random.Rng = random.new(1),
+}
+
+fn World.held_bytes(self, connection: Connection) -> Int {
+  @plain.sum(plain => if plain.connection == connection { plain.unread.size } else { 0 })
+    + @loans.sum(loan => if loan.connection == connection { loan.bytes.size } else { 0 })
+}
+
+fn World.free_buffers(self) -> Int { Tier.all.sum(tier => @receiver.free_buffers(tier)) }
+
+fn World.used_buffers(self) -> Int {
+  [@config.small, @config.medium, @config.large].sum(ring => Int(ring.buffer_count))
+    - @free_buffers()
+}
+
+fn World.arrive(edit self, who: Who, length: Length) {
+  connection = @plain[who].connection
+  bytes = @noise.bytes(length)
+  delivery = @receiver.arrive(connection, bytes)
+  if @plain[who].is_paused {
+    expect delivery == :paused(0)
+    return
+  }
+
+  expect delivery != :closed
+  taken = if delivery is :paused(size) { size } else { length }
+  @plain[who].unread.extend(bytes[..taken])
+  if length > 0 and @plain[who].unread.size > 0 { @readable.push_unique(connection) }
+  if delivery is :paused(_) {
+    // A pause needs a reason. Each buffer that's held has at least one byte in it.
+    held = @held_bytes(connection)
+    expect taken < length
+    expect held == @config.max_held_bytes
+      or held >= @config.max_held_buffers
+      or @free_buffers() == 0
+
+    @plain[who].is_paused = true
+  }
+}
+
+fn World.read(edit self, who: Who, edit chains: List<Chain>) {
+  connection = @plain[who].connection
+  bytes = @plain[who].unread.take()
+  @readable.retain(other => other != connection)
+  chain = @receiver.read(connection) else {
+    expect bytes.is_empty()
+    return
+  }
+
+  expect not bytes.is_empty()
+  @loans.push(Loan { connection, bytes })
+  chains.push(take chain)
+}
+
+fn World.release(edit self, pick: Int, edit chains: List<Chain>) {
+  if chains.is_empty() { return }
+  at = pick % chains.size
+  @loans.remove(at)
+  @receiver.release(chains.remove(at))
+}
+
+fn World.reconnect(edit self, who: Who) {
+  connection = @plain[who].connection
+  @receiver.close(connection)
+  @readable.retain(other => other != connection)
+  @closed.push(connection)
+  @plain[who] = Plain { connection: @receiver.open() }
+}
+
+// Returns whether a connection was resumed.
+fn World.resume_one(edit self) -> Bool {
+  connection = @receiver.next_resumed() else {
+    // Nobody who holds nothing is left paused while there's a free buffer.
+    expect @free_buffers() == 0
+      or @plain.all(plain => not plain.is_paused or @held_bytes(plain.connection) > 0)
+
+    return false
+  }
+
+  who = @plain.find_where(plain => plain.connection == connection) else panic("it's closed")
+  expect @plain[who].is_paused and @held_bytes(connection) < @config.max_held_bytes
+  @plain[who].is_paused = false
+  true
+}
+
+fn World.compare(self, chains: [Chain]) {
+  for at, loan in @loans {
+    expect chains[at].connection == loan.connection and chains[at].size() == loan.bytes.size
+    expect @receiver.copy_bytes(chains[at]) == loan.bytes
+  }
+
+  for plain in @plain {
+    expect @receiver.unread_size(plain.connection) == plain.unread.size
+    expect @receiver.is_paused(plain.connection) == plain.is_paused
+    expect @held_bytes(plain.connection) <= @config.max_held_bytes
+  }
+
+  // Only those who hold bytes keep buffers out of the rings, and none keeps more than its limit.
+  everyone = @plain.map(plain => plain.connection) + @closed.filter(c => @held_bytes(c) > 0)
+  expect @used_buffers() <= everyone.sum(c => min(@held_bytes(c), Int(@config.max_held_buffers)))
+  expect @closed.all(connection => not @receiver.is_open(connection))
+}
+
+fn run(setup: Setup, steps: [Step]) {
+  var receiver = Receiver.new(setup.config()), chains = List<Chain>()
+  plain = List.filled_by(4, _ => Plain { connection: receiver.open() })
+  var world = World { config: setup.config(), receiver: take receiver, plain }
+  for step in steps {
+    match step {
+      :arrive(who, length) => world.arrive(who, length)
+      :read(who) => world.read(who, edit chains)
+      :release(pick) => world.release(pick, edit chains)
+      :reconnect(who) => world.reconnect(who)
+      :next_resumed => _ = world.resume_one()
+      :next_readable => {
+        expected = if world.readable.is_empty() { none } else { some(world.readable.remove(0)) }
+        expect world.receiver.next_readable() == expected
+      }
+    }
+
+    world.compare(chains)
+  }
+
+  // Once everything is read and released, every buffer is back and everyone is resumed.
+  for who in 0..4 { world.read(who, edit chains) }
+  world.compare(chains)
+  while not chains.is_empty() { world.release(0, edit chains) }
+  chains.drop_empty()
+  expect world.used_buffers() == 0
+  while world.resume_one() {}
+}
+
+test "a receiver agrees with a list for each connection" (setup: Setup, steps: List<Step>) {
+  run(setup, steps)
+}
+
+test "it still does after a long, busy run" (setup: Setup, seed: u32) {
+  var rng = random.new(seed)
+  steps = List.filled_by(300, _ => {
+    who = rng.below(4)
+    match rng.below(20) {
+      0..=5 => Step.arrive(who, rng.below(4))
+      6 => :arrive(who, rng.below(51))
+      7..=10 => :read(who)
+      11..=14 => :release(u8(rng.below(256)))
+      15 => :reconnect(who)
+      16 => :next_readable
+      else => :next_resumed
+    }
+  })
+
+  run(setup, steps)
+}
