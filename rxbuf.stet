@@ -175,7 +175,7 @@ pub fn Receiver.next_resumed(edit self) -> Connection? {
   @connection_in(slot)
 }
 
-// Returns the next connection that has new bytes to read, oldest first. If you leave them unread,
+// Returns the next connection that has new bytes to read, oldest first. If you read none of them,
 // it isn't returned again until more arrive or it's paused.
 pub fn Receiver.next_readable(edit self) -> Connection? { @connection_in(try @readable.pop()) }
 
@@ -184,15 +184,23 @@ pub fn Receiver.unread_size(self, connection: Connection) -> Size {
   if @is_open(connection) { @slots[connection.slot].unread.size } else { 0 }
 }
 
-// Takes a connection's unread bytes, or returns none if it has none.
-pub fn Receiver.read(edit self, connection: Connection) -> Chain? {
-  if @unread_size(connection) == 0 { return none }
+// Takes a connection's oldest unread bytes, or returns none if that would be no bytes. If it leaves
+// some, `next_readable` returns the connection again.
+pub fn Receiver.read(edit self, connection: Connection, at_most: Size = 1 << 32) -> Chain? {
+  size = min(@unread_size(connection), at_most)
+  if size == 0 { return none }
+
   edit slot = @slots[connection.slot]
-  slices = replace(edit slot.unread, SliceList.empty())
+  slices = @pool.split_front(edit slot.unread, u32(size))
   slot.lent_bytes += slices.size
   slot.lent_buffers += slices.buffers
   slot.recent_reads = slot.recent_reads.with_read(@config.tier_that_fits(slices.size))
-  @readable.remove(connection.slot)
+  if slot.unread.size > 0 {
+    @readable.push(connection.slot)
+  } else {
+    @readable.remove(connection.slot)
+  }
+
   Chain { connection, slices }
 }
 

@@ -208,3 +208,14 @@ test "a closed connection's chain isn't credited to the one that takes its slot"
   receiver.release(take chain)
   expect receiver.next_resumed() is none and receiver.is_paused(bo)
 }
+
+test "a read can stop in the middle of a slice, and the buffer waits for both parts" {
+  var receiver = Receiver.new(tiny)
+  ann = receiver.open()
+  _ = receiver.arrive(ann, "abc")
+  expect receiver.next_readable() == ann
+  expect receiver.finish(try receiver.read(ann, 2)) == ["ab"]
+  expect receiver.next_readable() == ann and receiver.free_buffers(:small) == 1
+  _ = receiver.arrive(ann, "d")
+  expect receiver.drain(ann) == ["cd"] and receiver.free_buffers(:small) == 2
+}

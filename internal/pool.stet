@@ -56,6 +56,30 @@ pub fn Pool.append(
   copied
 }
 
+// Removes the first bytes of a list, and returns them as a list of their own.
+pub fn Pool.split_front(edit self, edit list: SliceList, size: u32) -> SliceList {
+  require 0 < size <= list.size
+
+  if size == list.size { return replace(edit list, SliceList.empty()) }
+  var last = list.first, left = size, buffers: u32 = 1
+  while @slices[last].span.size < left {
+    left -= @slices[last].span.size
+    if @next_is_in_other_buffer(last) { buffers += 1 }
+    last = @slices[last].next
+  }
+
+  if @slices[last].span.size > left {
+    back = @split_slice(last, left)
+    if list.last == last { list.last = back }
+  }
+
+  front = SliceList { first: list.first, last, size, buffers }
+  list.first = @slices[last].next
+  list.size -= size
+  list.buffers -= if @next_is_in_other_buffer(last) { buffers } else { buffers - 1 }
+  front
+}
+
 // Gives back each slice of a list, which mustn't be used again.
 pub fn Pool.release(edit self, list: SliceList) {
   var at = list.first, left = list.size
@@ -125,6 +149,21 @@ fn Pool.add_slice(edit self, edit list: SliceList, bytes: [u8], tier: Tier) -> u
   if list.size == 0 { list.first = added } else { @slices[list.last].next = added }
   list.last = added
   span.size
+}
+
+fn Pool.next_is_in_other_buffer(self, at: u32) -> Bool {
+  slice = @slices[at]
+  next = @slices[slice.next]
+  next.tier != slice.tier or next.span.buffer != slice.span.buffer
+}
+
+// Shortens a slice, and links the rest in after it as a new one, whose index it returns.
+fn Pool.split_slice(edit self, at: u32, front_size: u32) -> u32 {
+  slice = @slices[at]
+  (front, back) = @rings[Int(slice.tier)].split(slice.span, front_size)
+  added = @record(Slice { ..slice, span: back })
+  @slices[at] = Slice { ..slice, span: front, next: added }
+  added
 }
 
 // Stores a slice in a vacant record, or else a new one, and returns its index.

@@ -55,7 +55,7 @@ test "slice records are reused" {
 type Owner = Int where 0 <= it < 4
 type Length = Int where 0 <= it <= 20
 type BufferLimit = Int where 1 <= it <= 5
-type Step = append(Owner, Length, Tier, BufferLimit) | release(Owner)
+type Step = append(Owner, Length, Tier, BufferLimit) | release(Owner) | split(Owner, Length, Owner)
 
 // The ring and the buffer of each of a list's slices.
 fn Pool.places(self, list: SliceList) -> List<(Tier, u32)> {
@@ -80,6 +80,12 @@ test "a buffer is out of its ring exactly while some list has a slice in it" (st
         expect lists[owner].buffers <= max(Int(before), limit)
         expect taken == length or lists[owner].buffers >= limit or not pool.has_room()
         model[owner].extend(bytes[..taken])
+      }
+      :split(owner, size, heir) => if owner != heir and 0 < size <= lists[owner].size {
+        pool.release(lists[heir])
+        lists[heir] = pool.split_front(edit lists[owner], u32(size))
+        model[heir] = model[owner][..size].list()
+        model[owner].remove_range(0, size)
       }
       :release(owner) => {
         pool.release(replace(edit lists[owner], SliceList.empty()))

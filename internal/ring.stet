@@ -70,6 +70,15 @@ pub fn Ring.fill(edit self, bytes: [u8]) -> u32 {
   size
 }
 
+// Divides a slice in two, each of which has to be released.
+pub fn Ring.split(edit self, span: Span, front_size: u32) -> (Span, Span) {
+  require 0 < front_size < span.size
+
+  @slice_counts[span.buffer] += 1
+  back = Span { ..span, offset: span.offset + front_size, size: span.size - front_size }
+  (Span { ..span, size: front_size }, back)
+}
+
 // Takes back one slice, and its buffer too if that was the last.
 pub fn Ring.release(edit self, buffer: u32) {
   @slice_counts[buffer] -= 1

@@ -8,7 +8,7 @@ type Length = Int where 0 <= it <= 50
 
 type Step =
   | arrive(Who, Length)
-  | read(Who)
+  | read(Who, Length?)
   | release(u8)
   | reconnect(Who)
   | next_readable
@@ -85,16 +85,23 @@ fn World.arrive(edit self, who: Who, length: Length) {
   }
 }
 
-fn World.read(edit self, who: Who, edit chains: List<Chain>) {
+fn World.read(edit self, who: Who, at_most: Length?, edit chains: List<Chain>) {
   connection = @plain[who].connection
-  bytes = @plain[who].unread.take()
-  @readable.retain(other => other != connection)
-  chain = @receiver.read(connection) else {
+  limit = at_most else @plain[who].unread.size
+  bytes = @plain[who].unread.first_items(limit).list()
+  @plain[who].unread.remove_range(0, bytes.size)
+  chain = @receiver.read(connection, limit) else {
     expect bytes.is_empty()
     return
   }
 
   expect not bytes.is_empty()
+  if @plain[who].unread.is_empty() {
+    @readable.retain(other => other != connection)
+  } else {
+    @readable.push_unique(connection)
+  }
+
   @loans.push(Loan { connection, bytes })
   chains.push(take chain)
 }
@@ -155,7 +162,7 @@ fn run(setup: Setup, steps: [Step]) {
   for step in steps {
     match step {
       :arrive(who, length) => world.arrive(who, length)
-      :read(who) => world.read(who, edit chains)
+      :read(who, at_most) => world.read(who, at_most, edit chains)
       :release(pick) => world.release(pick, edit chains)
       :reconnect(who) => world.reconnect(who)
       :next_resumed => _ = world.resume_one()
@@ -169,7 +176,7 @@ fn run(setup: Setup, steps: [Step]) {
   }
 
   // Once everything is read and released, every buffer is back and everyone is resumed.
-  for who in 0..4 { world.read(who, edit chains) }
+  for who in 0..4 { world.read(who, none, edit chains) }
   world.compare(chains)
   while not chains.is_empty() { world.release(0, edit chains) }
   chains.drop_empty()
@@ -188,7 +195,8 @@ test "it still does after a long, busy run" (setup: Setup, seed: u32) {
     match rng.below(20) {
       0..=5 => Step.arrive(who, rng.below(4))
       6 => :arrive(who, rng.below(51))
-      7..=10 => :read(who)
+      7..=8 => :read(who, none)
+      9..=10 => :read(who, rng.below(8))
       11..=14 => :release(u8(rng.below(256)))
       15 => :reconnect(who)
       16 => :next_readable
