@@ -160,6 +160,13 @@ pub fn Receiver.arrive(edit self, connection: Connection, bytes: [u8]) -> Delive
   :paused(taken)
 }
 
+// A hint that bytes will soon arrive for a connection. An idle one's state is seldom in the cache,
+// so if you have a batch of arrivals, call this for each of them first.
+pub fn Receiver.prefetch(self, connection: Connection) {
+  @slots.prefetch(connection.slot)
+  @readable.prefetch(connection.slot)
+}
+
 // A paused connection takes no bytes, because it holds too much or because the rings were full.
 pub fn Receiver.is_paused(self, connection: Connection) -> Bool {
   @is_open(connection) and @slots[connection.slot].flow is not :flowing

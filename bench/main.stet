@@ -31,6 +31,7 @@ fn time_receiver(arrivals: [Arrival], payload: [u8]) -> Duration {
   connections = List.filled_by(connection_count, _ => receiver.open())
   start = Clock.monotonic()
   for batch in arrivals.chunks(batch_size) {
+    for arrival in batch { receiver.prefetch(connections[arrival.connection]) }
     for arrival in batch {
       _ = receiver.arrive(connections[arrival.connection], payload[..arrival.size])
     }

@@ -10,7 +10,8 @@ pub type Ring {
   pub readonly buffer_size: BufferSize,
   memory: List<u8>,
   slice_counts: List<u32>,
-  free: Deque<u32>,
+  // The buffer that came back last goes out first, since it's the likeliest to be in the cache.
+  free: List<u32>,
   // The next bytes go in the last `room` bytes of this buffer. If room is 0, no buffer is open.
   open: u32 = 0,
   room: u32 = 0,
@@ -21,7 +22,7 @@ pub fn Ring.new(buffer_size: BufferSize, buffer_count: u32) -> Ring {
     buffer_size,
     memory: List.filled(Int(buffer_size) * buffer_count, u8(0)),
     slice_counts: List.filled(buffer_count, u32(0)),
-    free: Deque.of(List.filled_by(buffer_count, buffer => u32(buffer))),
+    free: List.filled_by(buffer_count, buffer => u32(buffer)),
   }
 }
 
@@ -47,7 +48,7 @@ pub fn Ring.cut(edit self, bytes: [u8]) -> Span {
   require @has_room()
 
   if @room == 0 {
-    @open = @free.pop_front() else panic("a ring with room has a free buffer")
+    @open = @free.pop() else panic("a ring with room has a free buffer")
     @room = @buffer_size
   }
 
@@ -84,7 +85,7 @@ pub fn Ring.release(edit self, buffer: u32) {
   @slice_counts[buffer] -= 1
   if @slice_counts[buffer] > 0 { return }
   if buffer == @open { @room = 0 }
-  @free.push_back(buffer)
+  @free.push(buffer)
 }
 
 // A buffer with this many slices counts as full. Otherwise a flood of one-byte arrivals could need

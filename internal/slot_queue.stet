@@ -15,6 +15,8 @@ pub fn SlotQueue.add_slot(edit self) {
   @nodes.push(Links { previous: node, next: node })
 }
 
+pub fn SlotQueue.prefetch(self, slot: u32) { @nodes.prefetch(Int(slot) + 1) }
+
 // Puts a slot at the back. If it's in the queue already, it keeps its place.
 pub fn SlotQueue.push(edit self, slot: u32) {
   node = slot + 1
