@@ -16,6 +16,35 @@ pub type Ring {
   open: u32 = 0,
   room: u32 = 0,
 }
+  // The free list has each buffer that has no slices, once, and no other.
+  claim every buffer in @free { buffer < @slice_counts.size and @slice_counts[buffer] == 0 }
+  claim every j in 0..@free.size {
+    every i in 0..j { @free[i] != @free[j] }
+  }
+  claim @free.size == @slice_counts.count(count => count == 0)
+  claim @room <= @buffer_size
+  claim @room == 0 or (@open < @slice_counts.size and @slice_counts[@open] > 0)
+
+// Whether a byte of `memory` may belong to a slice. It's false in a buffer that has no slices, and
+// in the part of the open buffer that hasn't been filled.
+spec fn Ring.is_in_use(self, buffer: Int, offset: Int) -> Bool {
+  0 <= buffer < @slice_counts.size
+    and 0 <= offset < @buffer_size
+    and @slice_counts[buffer] > 0
+    and not (buffer == @open and offset >= @buffer_size - @room)
+}
+
+// Whether each byte that was in use is still in use, and is what it was.
+spec fn Ring.keeps_bytes_of(self, before: Ring) -> Bool {
+  every buffer in 0..before.slice_counts.size {
+    every offset in 0..before.buffer_size {
+      if before.is_in_use(buffer, offset) {
+        at = buffer * before.buffer_size + offset
+        @is_in_use(buffer, offset) and @memory.get(at) == before.memory.get(at)
+      }
+    }
+  }
+}
 
 pub fn Ring.new(buffer_size: BufferSize, buffer_count: u32) -> Ring {
   Ring {
@@ -26,7 +55,11 @@ pub fn Ring.new(buffer_size: BufferSize, buffer_count: u32) -> Ring {
   }
 }
 
-pub fn Ring.free_count(self) -> Size { @free.size }
+pub fn Ring.free_count(self) -> Size {
+  claim result == @slice_counts.count(count => count == 0)
+
+  @free.size
+}
 
 pub fn Ring.has_room(self) -> Bool { @room > 0 or @free.size > 0 }
 
@@ -46,15 +79,24 @@ pub fn Ring.bytes(self, span: Span) -> [u8] {
 // Copies as many of the bytes as fit in one buffer, and returns them as a new slice.
 pub fn Ring.cut(edit self, bytes: [u8]) -> Span {
   require @has_room()
+  claim @bytes(result) == bytes[..result.size]
+  claim result.offset + result.size <= @buffer_size
+  claim bytes.is_empty() or result.size > 0
+
+  // The new slice overlaps no other, and overwrites none.
+  claim @keeps_bytes_of(old self)
+  claim every at in 0..result.size { not (old self).is_in_use(result.buffer, result.offset + at) }
+  claim @slice_counts
+    == (old @slice_counts).with_item_at(result.buffer, (old @slice_counts)[result.buffer] + 1)
 
   if @room == 0 {
     @open = @free.pop() else panic("a ring with room has a free buffer")
     @room = @buffer_size
   }
 
+  @slice_counts[@open] += 1
   offset = @buffer_size - @room
   size = @fill(bytes)
-  @slice_counts[@open] += 1
   if @slice_counts[@open] >= max_slices(@buffer_size) { @room = 0 }
   Span { buffer: @open, offset, size }
 }
@@ -63,6 +105,7 @@ pub fn Ring.cut(edit self, bytes: [u8]) -> Span {
 // part of the slice that `can_extend` accepted.
 pub fn Ring.fill(edit self, bytes: [u8]) -> u32 {
   require @room > 0
+  claim @keeps_bytes_of(old self)
 
   size = u32(min(bytes.size, Int(@room)))
   start = (Int(@open) + 1) * @buffer_size - @room
@@ -73,7 +116,10 @@ pub fn Ring.fill(edit self, bytes: [u8]) -> u32 {
 
 // Divides a slice in two, each of which has to be released.
 pub fn Ring.split(edit self, span: Span, front_size: u32) -> (Span, Span) {
-  require 0 < front_size < span.size
+  require 0 < front_size < span.size, @slice_counts[span.buffer] > 0
+  claim @slice_counts
+    == (old @slice_counts).with_item_at(span.buffer, (old @slice_counts)[span.buffer] + 1)
+  claim @keeps_bytes_of(old self)
 
   @slice_counts[span.buffer] += 1
   back = Span { ..span, offset: span.offset + front_size, size: span.size - front_size }
@@ -82,6 +128,9 @@ pub fn Ring.split(edit self, span: Span, front_size: u32) -> (Span, Span) {
 
 // Takes back one slice, and its buffer too if that was the last.
 pub fn Ring.release(edit self, buffer: u32) {
+  claim @slice_counts == (old @slice_counts).with_item_at(buffer, (old @slice_counts)[buffer] - 1)
+  claim @memory == old @memory
+
   @slice_counts[buffer] -= 1
   if @slice_counts[buffer] > 0 { return }
   if buffer == @open { @room = 0 }
