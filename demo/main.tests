@@ -1,0 +1,15 @@
+import system { FakeStdout }
+
+test "every line is counted, and every buffer comes back" {
+  var stdout = FakeStdout.new()
+  with Console = edit stdout { main() }
+  expect stdout.out.utf8_lossy().lines() == [
+    "free buffers while all are idle: 4096 small, 512 medium, 256 large",
+    "free buffers after the arrivals: 4095 small, 512 medium, 252 large",
+    "connection 7 sent 2 lines",
+    "connection 42 sent 1 line",
+    "connection 99999 sent 50,000 lines",
+    "the upload was paused 4 times",
+    "free buffers at the end: 4096 small, 512 medium, 256 large",
+  ]
+}
