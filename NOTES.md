@@ -11,5 +11,15 @@
 2. The bytes in a chain don't change until I release it.
 3. A buffer goes back to its ring when the last slice cut from it is released, and never sooner.
 4. A connection with nothing unread, whose chains I've released, holds no buffer.
-5. No connection takes in more than its limits allow, so a slow one can't use up everyone's buffers.
+5. No connection takes in more than its limits allow, so one slow reader keeps only so many buffers from the others.
 6. A paused connection is resumed once there's room for it, and is never forgotten.
+
+## Other rules
+- A ring hands out the buffer that came back last, and not the oldest, since that's faster.
+- A full ring falls back on a larger one before a smaller one, and the large ring on the medium one first.
+- A buffer counts as full once it has one slice for each 16 of its bytes, or 16 slices if that's more. That bounds the memory that tiny arrivals can use up in slice records.
+- Arrivals for one connection that end up next to each other are read as one slice.
+- Reaching a limit exactly doesn't pause a connection. The first byte that doesn't fit does.
+- Reads are never refused, so many partial reads can take a connection's count of buffers past its limit. They don't add to the buffers that it really keeps.
+- Connections are resumed in the order that they began to wait for room. One that isn't paused doesn't queue behind them.
+- A closed connection has nothing to read and isn't paused, and closing it again does nothing.

@@ -60,6 +60,9 @@ pub type Delivery =
   | paused(taken: Size)  // Offer the bytes after these when `next_resumed` returns the connection.
   | closed
 
+// More than a connection can hold.
+const everything = 1 << 32
+
 // A slot that reaches this generation isn't reused, since starting over would revive old handles.
 const last_generation: u32 = 0xffff_ffff
 
@@ -193,7 +196,7 @@ pub fn Receiver.unread_size(self, connection: Connection) -> Size {
 
 // Takes a connection's oldest unread bytes, or returns none if that would be no bytes. If it leaves
 // some, `next_readable` returns the connection again.
-pub fn Receiver.read(edit self, connection: Connection, at_most: Size = 1 << 32) -> Chain? {
+pub fn Receiver.read(edit self, connection: Connection, at_most: Size = everything) -> Chain? {
   size = min(@unread_size(connection), at_most)
   if size == 0 { return none }
 
