@@ -85,7 +85,10 @@ pub fn Ring.cut(edit self, bytes: [u8]) -> Span {
 
   // The new slice overlaps no other, and overwrites none.
   claim @keeps_bytes_of(old self)
-  claim every at in 0..result.size { not (old self).is_in_use(result.buffer, result.offset + at) }
+  claim every at in result.offset..result.offset + result.size {
+    @is_in_use(result.buffer, at) and not (old self).is_in_use(result.buffer, at)
+  }
+
   claim @slice_counts
     == (old @slice_counts).with_item_at(result.buffer, (old @slice_counts)[result.buffer] + 1)
 
@@ -105,6 +108,10 @@ pub fn Ring.cut(edit self, bytes: [u8]) -> Span {
 // part of the slice that `can_extend` accepted.
 pub fn Ring.fill(edit self, bytes: [u8]) -> u32 {
   require @room > 0
+  spec offset = old @buffer_size - old @room
+  claim @open == old @open and @slice_counts == old @slice_counts
+  claim @bytes(Span { buffer: @open, offset, size: result }) == bytes[..result]
+  claim every at in offset..offset + result { @is_in_use(@open, at) }
   claim @keeps_bytes_of(old self)
 
   size = u32(min(bytes.size, Int(@room)))
@@ -130,6 +137,11 @@ pub fn Ring.split(edit self, span: Span, front_size: u32) -> (Span, Span) {
 pub fn Ring.release(edit self, buffer: u32) {
   claim @slice_counts == (old @slice_counts).with_item_at(buffer, (old @slice_counts)[buffer] - 1)
   claim @memory == old @memory
+  claim every other in 0..@slice_counts.size {
+    every at in 0..@buffer_size {
+      if @slice_counts[other] > 0 and (old self).is_in_use(other, at) { @is_in_use(other, at) }
+    }
+  }
 
   @slice_counts[buffer] -= 1
   if @slice_counts[buffer] > 0 { return }
