@@ -3,7 +3,8 @@
 ## Open questions about the spec
 - **What is "too much" to hold?** The spec gives no measure. One byte can keep a whole shared buffer out of its ring, so there are two limits for each connection, on bytes and on buffers, and the application can set both.
 - **What happens to bytes that can't be taken?** They stay with the sender, as they would behind a closed TCP window, and are offered again when the connection is resumed. Nothing is dropped.
-- **What is a "read"?** It's taken to be one chain that the application gets, which may span several arrivals.
+- **What is a "read"?** It's taken to be one chain that the application gets, which may span several arrivals. A partial read counts as the bytes that it took.
+- **Which size picks the ring when only part of an arrival is allowed?** The part that the limit on bytes lets in, and not all that was offered, since the rest won't be stored yet.
 - **May arrivals for different connections share a buffer?** Yes. Otherwise each connection with one unread byte would need a buffer to itself.
 
 ## Rules that must always hold

@@ -48,7 +48,7 @@ demo/main.stet is the same loop with a network that keeps and offers those bytes
 No call looks through the connections or the buffers. The time that one takes depends on its own bytes and slices, apart from when a table grows.
 
 ## Choosing a buffer
-An arrival goes to the smallest ring whose buffers would hold it and each of the connection's last four reads. It's copied to the next part of that ring's open buffer, which other connections share, and carries on in another buffer if it has to. If that ring is full, another one is used.
+An arrival goes to the smallest ring whose buffers would hold it and each of the connection's last four reads. If the limit on bytes lets in only part of it, that part's size is what counts. It's copied to the next part of that ring's open buffer, which other connections share, and carries on in another buffer if it has to. If that ring is full, another one is used.
 
 ## Pausing
 A connection is paused when an arrival can't be taken whole, and takes nothing more until `next_resumed` returns it. If it had reached one of its limits, it first has to get down to half of both. If the rings were full, it only waits for its turn.

@@ -74,17 +74,52 @@ test "a slot is retired before its generation can wrap around" {
   expect receiver.open().slot == 1
 }
 
-// Reads from one receiver with a connection that another one opened.
-fn read_across() -> List<Text> {
-  var first = Receiver.new(tiny), second = Receiver.new(Config { ..tiny, id: 1 })
+type Call =
+  | arrive
+  | read
+  | close
+  | is_open
+  | is_paused
+  | unread_size
+  | slices
+  | copy_bytes
+  | release
+
+// Makes a call on one receiver, with a connection or a chain from another. The two are in the same
+// state, so nothing but the id can tell that it's a mistake.
+fn call_across(call: Call, other_id: u32) {
+  var first = Receiver.new(tiny), second = Receiver.new(Config { ..tiny, id: other_id })
   ann = first.open()
-  _ = second.open()
-  second.drain(ann)
+  bo = second.open()
+  _ = first.arrive(ann, "ann")
+  _ = second.arrive(bo, "bob")
+  anns = first.read(ann) else panic("bytes are unread")
+  bos = second.read(bo) else panic("bytes are unread")
+  match call {
+    :arrive => _ = second.arrive(ann, "x")
+    :read => _ = second.drain(ann)
+    :close => second.close(ann)
+    :is_open => _ = second.is_open(ann)
+    :is_paused => _ = second.is_paused(ann)
+    :unread_size => _ = second.unread_size(ann)
+    :slices => _ = second.slices(anns).count()
+    :copy_bytes => _ = second.copy_bytes(anns)
+    :release => {
+      second.release(take anns)
+      first.release(take bos)
+      return
+    }
+  }
+
+  first.release(take anns)
+  second.release(take bos)
 }
 
-test "one receiver refuses another's connection" {
+test "one receiver refuses another's connection or chain, in every call" {
+  call = each(Call.all)
+  call_across(call, 0)  // So the panic below is from the id, and from nothing else.
   sim.allow_panics(1)
-  expect tasks.isolated(() => read_across()) fails tasks.StopReport { .. }
+  expect tasks.isolated(() => call_across(call, 1)) fails tasks.StopReport { .. }
 }
 
 // Sends one byte, reads it, and says which ring it went to.
@@ -112,6 +147,21 @@ test "a large read moves its connection to the large ring for four reads" {
   expect receiver.ring_for_one_byte(quiet) == :small
   for _ in 0..4 { expect receiver.ring_for_one_byte(busy) == :large }
   expect receiver.ring_for_one_byte(busy) == :small
+}
+
+test "a partial read counts as the bytes that it took, and not those that were unread" {
+  var receiver = Receiver.new(tiny)
+  ann = receiver.open()
+  _ = receiver.arrive(ann, "nine long")
+  for _ in 0..3 { _ = receiver.finish(try receiver.read(ann, 3)) }
+  expect receiver.ring_for_one_byte(ann) == :small
+}
+
+test "the ring is chosen by the bytes that the limit allows, and not those that were offered" {
+  var receiver = Receiver.new(Config { ..tiny, max_held_bytes: 12 })
+  ann = receiver.open()
+  expect receiver.arrive(ann, "eight...") == :complete and receiver.free_counts() == [2, 0, 1]
+  expect receiver.arrive(ann, "x".repeat(16)) == :paused(4) and receiver.free_counts() == [1, 0, 1]
 }
 
 test "a new connection doesn't inherit its slot's reads" {
@@ -160,6 +210,36 @@ test "a connection is paused at its limit of bytes, and resumed at half of it" {
   receiver.release(take second)
   expect receiver.next_resumed() == ann and receiver.next_resumed() is none
   expect receiver.arrive(ann, "ghijk") == :paused(3) and receiver.drain(ann).join("") == "defghi"
+}
+
+test "a connection is paused at its limit of buffers, and resumed at half of it" {
+  (limit, half) = each((1, 0), (4, 2), (5, 2))
+  var receiver = Receiver.new(Config {
+    small: shape(1, 9),
+    medium: shape(1, 0),
+    large: shape(1, 0),
+    max_held_buffers: u32(limit),
+  })
+
+  ann = receiver.open()
+  expect receiver.arrive(ann, "abcdefgh") == :paused(limit)
+  for _ in half..limit {
+    expect receiver.next_resumed() is none
+    _ = receiver.finish(try receiver.read(ann, 1))
+  }
+
+  expect receiver.next_resumed() == ann
+}
+
+test "a connection is resumed when the only room is in a buffer that's partly filled" {
+  var receiver = Receiver.new(tiny)
+  all = List.filled_by(3, _ => receiver.open())
+  expect receiver.arrive(all[0], "x".repeat(32)) == :complete
+  for connection in all[1..] { expect receiver.arrive(connection, "y") == :paused(0) }
+  _ = receiver.finish(try receiver.read(all[0], 16))
+  expect receiver.next_resumed() == all[1] and receiver.arrive(all[1], "y") == :complete
+  expect receiver.free_counts() == [0, 0, 0]
+  expect receiver.next_resumed() == all[2] and receiver.arrive(all[2], "z") == :complete
 }
 
 test "a trickle that's never read can't pin one buffer after another" {
