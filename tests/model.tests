@@ -1,7 +1,10 @@
 // Runs a Receiver beside the plain design, in which each connection has a list of its own, and
-// compares them after every step. It uses only what the package's users can.
+// compares them after every step. Those checks are about harm, and don't depend on how buffers are
+// chosen. An exact model runs beside both, and has to predict every answer. This uses only what the
+// package's users can.
 import random
 import rxbuf { Chain, Config, Connection, Receiver, RingShape, Tier }
+import ./exact { ExactModel }
 
 type Who = Int where 0 <= it < 4
 type Length = Int where 0 <= it <= 50
@@ -35,12 +38,14 @@ fn Setup.config(self) -> Config {
   }
 }
 
-type Plain { connection: Connection, unread: List<u8> = [], is_paused: Bool = false }
+// `peer` is the connection's number in the exact model.
+type Plain { connection: Connection, peer: Int, unread: List<u8> = [], is_paused: Bool = false }
 type Loan { connection: Connection, bytes: List<u8> }
 
 type World {
   config: Config,
   receiver: Receiver,
+  exact: ExactModel,
   plain: List<Plain>,
   closed: List<Connection> = [],
   loans: List<Loan> = [],  // What each of the chains that are out should hold.
@@ -64,6 +69,7 @@ fn World.arrive(edit self, who: Who, length: Length) {
   connection = @plain[who].connection
   bytes = @noise.bytes(length)
   delivery = @receiver.arrive(connection, bytes)
+  expect delivery == @exact.arrive(@plain[who].peer, bytes)
   if @plain[who].is_paused {
     expect delivery == :paused(0)
     return
@@ -90,6 +96,7 @@ fn World.read(edit self, who: Who, at_most: Length?, edit chains: List<Chain>) {
   limit = at_most else @plain[who].unread.size
   bytes = @plain[who].unread.first_items(limit).list()
   @plain[who].unread.remove_range(0, bytes.size)
+  @exact.read(@plain[who].peer, limit)
   chain = @receiver.read(connection, limit) else {
     expect bytes.is_empty()
     return
@@ -110,20 +117,25 @@ fn World.release(edit self, pick: Int, edit chains: List<Chain>) {
   if chains.is_empty() { return }
   at = pick % chains.size
   @loans.remove(at)
+  @exact.release(at)
   @receiver.release(chains.remove(at))
 }
 
 fn World.reconnect(edit self, who: Who) {
   connection = @plain[who].connection
   @receiver.close(connection)
+  @exact.close(@plain[who].peer)
   @readable.retain(other => other != connection)
   @closed.push(connection)
-  @plain[who] = Plain { connection: @receiver.open() }
+  @plain[who] = Plain { connection: @receiver.open(), peer: @exact.open() }
 }
 
 // Returns whether a connection was resumed.
 fn World.resume_one(edit self) -> Bool {
+  expected = @exact.next_resumed()
   connection = @receiver.next_resumed() else {
+    expect expected is none
+
     // Nobody who holds nothing is left paused while there's a free buffer.
     expect @free_buffers() == 0
       or @plain.all(plain => not plain.is_paused or @held_bytes(plain.connection) > 0)
@@ -132,6 +144,7 @@ fn World.resume_one(edit self) -> Bool {
   }
 
   who = @plain.find_where(plain => plain.connection == connection) else panic("it's closed")
+  expect expected == @plain[who].peer
   expect @plain[who].is_paused and @held_bytes(connection) < @config.max_held_bytes
   @plain[who].is_paused = false
   true
@@ -141,12 +154,18 @@ fn World.compare(self, chains: [Chain]) {
   for at, loan in @loans {
     expect chains[at].connection == loan.connection and chains[at].size() == loan.bytes.size
     expect @receiver.copy_bytes(chains[at]) == loan.bytes
+    expect @receiver.slices(chains[at]).map(bytes => bytes.list()) == @exact.slices(at)
   }
 
   for plain in @plain {
     expect @receiver.unread_size(plain.connection) == plain.unread.size
     expect @receiver.is_paused(plain.connection) == plain.is_paused
     expect @held_bytes(plain.connection) <= @config.max_held_bytes
+    expect @exact.kept_buffers(plain.peer) <= @config.max_held_buffers
+  }
+
+  for tier in Tier.all {
+    expect @receiver.free_buffers(tier) == @exact.free_buffers(tier)
   }
 
   // Only those who hold bytes keep buffers out of the rings, and none keeps more than its limit.
@@ -155,10 +174,10 @@ fn World.compare(self, chains: [Chain]) {
   expect @closed.all(connection => not @receiver.is_open(connection))
 }
 
-fn run(setup: Setup, steps: [Step]) {
-  var receiver = Receiver.new(setup.config()), chains = List<Chain>()
-  plain = List.filled_by(4, _ => Plain { connection: receiver.open() })
-  var world = World { config: setup.config(), receiver: take receiver, plain }
+fn run(config: Config, steps: [Step]) {
+  var receiver = Receiver.new(config), exact = ExactModel.new(config), chains = List<Chain>()
+  plain = List.filled_by(4, _ => Plain { connection: receiver.open(), peer: exact.open() })
+  var world = World { config, receiver: take receiver, exact, plain }
   for step in steps {
     match step {
       :arrive(who, length) => world.arrive(who, length)
@@ -184,13 +203,9 @@ fn run(setup: Setup, steps: [Step]) {
   while world.resume_one() {}
 }
 
-test "a receiver agrees with a list for each connection" (setup: Setup, steps: List<Step>) {
-  run(setup, steps)
-}
-
-test "it still does after a long, busy run" (setup: Setup, seed: u32) {
+fn busy_steps(seed: u32) -> List<Step> {
   var rng = random.new(seed)
-  steps = List.filled_by(300, _ => {
+  List.filled_by(300, _ => {
     who = rng.below(4)
     match rng.below(20) {
       0..=5 => Step.arrive(who, rng.below(4))
@@ -203,6 +218,20 @@ test "it still does after a long, busy run" (setup: Setup, seed: u32) {
       else => :next_resumed
     }
   })
+}
 
-  run(setup, steps)
+test "a receiver agrees with a list for each connection" (setup: Setup, steps: List<Step>) {
+  run(setup.config(), steps)
+}
+
+test "it still does after a long, busy run" (setup: Setup, seed: u32) {
+  run(setup.config(), busy_steps(seed))
+}
+
+// A Setup's buffers are too small to reach the limit on slices.
+test "it still does when buffers fill up with slices before bytes" (seed: u32) {
+  shape = RingShape { buffer_size: 300, buffer_count: 1 }
+  steps = busy_steps(seed)
+  hoarding = steps[..120].filter(step => step is not :release(_))
+  run(Config { small: shape, medium: shape, large: shape }, hoarding + steps[120..200])
 }
