@@ -5,12 +5,42 @@
 // node that's out of the queue links to itself.
 type Links { previous: u32, next: u32 }
 
-pub type SlotQueue { nodes: List<Links> }
+pub type SlotQueue {
+  nodes: List<Links>,
+  // The slots that are in it, from the front.
+  pub readonly order: ProofOnly<List<u32>> = proof_only([]),
+}
+  claim @nodes.size > 0
+  claim every slot in @order { slot + 1 < @nodes.size }
+  claim every j in 0..@order.size {
+    every i in 0..j { @order[i] != @order[j] }
+  }
+  // The links agree with the order.
+  claim @nodes[0].next == node_at(@order, 0)
+    and @nodes[0].previous == node_at(@order, @order.size - 1)
+  claim every at, slot in @order {
+    @nodes.get(slot + 1) is some(links)
+      and links.previous == node_at(@order, at - 1)
+      and links.next == node_at(@order, at + 1)
+  }
+  claim every node in 1..@nodes.size {
+    @order.has(node - 1) or (@nodes[node].previous == node and @nodes[node].next == node)
+  }
 
-pub fn SlotQueue.new() -> SlotQueue { SlotQueue { nodes: [Links { previous: 0, next: 0 }] } }
+spec fn node_at(order: [u32], at: Int) -> Int {
+  if 0 <= at < order.size { order[at] + 1 } else { 0 }
+}
+
+pub fn SlotQueue.new() -> SlotQueue {
+  claim result.order.is_empty()
+
+  SlotQueue { nodes: [Links { previous: 0, next: 0 }] }
+}
 
 // Makes room for one more slot. They're numbered from 0.
 pub fn SlotQueue.add_slot(edit self) {
+  claim @order == old @order
+
   node = u32(@nodes.size)
   @nodes.push(Links { previous: node, next: node })
 }
@@ -19,22 +49,38 @@ pub fn SlotQueue.prefetch(self, slot: u32) { @nodes.prefetch(Int(slot) + 1) }
 
 // Puts a slot at the back. If it's in the queue already, it keeps its place.
 pub fn SlotQueue.push(edit self, slot: u32) {
+  claim @order == if (old @order).has(slot) { old @order } else { old @order + [slot] }
+
   node = slot + 1
   if @nodes[node].next != node { return }
   previous = replace(edit @nodes[0].previous, node)
   @nodes[previous].next = node
   @nodes[node] = Links { previous, next: 0 }
+  @order = proof_only(@order + [slot])
 }
 
 // Takes a slot out of the queue, if it's there.
 pub fn SlotQueue.remove(edit self, slot: u32) {
+  claim @order
+    == if (old @order).find(slot) is some(at) { (old @order).without(at) } else { old @order }
+  claim every other: u32 {
+    @order.has(other) == (other != slot and (old @order).has(other))
+  }
+
   node = slot + 1
   Links { previous, next } = replace(edit @nodes[node], Links { previous: node, next: node })
   @nodes[previous].next = next
   @nodes[next].previous = previous
+  @order = proof_only(if @order.find(slot) is some(at) { @order.without(at) } else { @order })
 }
 
 pub fn SlotQueue.pop(edit self) -> u32? {
+  claim result == (old @order).first()
+  claim @order == if result is none { old @order } else { (old @order)[1..] }
+  claim every other: u32 {
+    @order.has(other) == (result != other and (old @order).has(other))
+  }
+
   node = @nodes[0].next
   if node == 0 { return none }
   @remove(node - 1)
