@@ -138,9 +138,9 @@ fn Pool.add_in_same_buffer(edit self, edit list: SliceList, bytes: [u8], tier: T
     return @add_slice(edit list, bytes, tier)
   }
 
-  size = @rings[Int(tier)].fill(bytes)
-  @slices[list.last].span.size += size
-  size
+  span = @slices[list.last].span
+  @slices[list.last].span = @rings[Int(tier)].extend(span, bytes)
+  @slices[list.last].span.size - span.size
 }
 
 fn Pool.add_slice(edit self, edit list: SliceList, bytes: [u8], tier: Tier) -> u32 {

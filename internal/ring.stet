@@ -9,7 +9,7 @@ pub data Span { buffer: u32, offset: u32, size: u32 }
 pub type Ring {
   pub readonly buffer_size: BufferSize,
   memory: List<u8>,
-  slice_counts: List<u32>,
+  pub readonly slice_counts: List<u32>,
   // The buffer that came back last goes out first, since it's the likeliest to be in the cache.
   free: List<u32>,
   // The next bytes go in the last `room` bytes of this buffer. If room is 0, no buffer is open.
@@ -22,6 +22,7 @@ pub type Ring {
     every i in 0..j { @free[i] != @free[j] }
   }
   claim @free.size == @slice_counts.count(count => count == 0)
+  claim @memory.size == @slice_counts.size * @buffer_size
   claim @room <= @buffer_size
   claim @room == 0 or (@open < @slice_counts.size and @slice_counts[@open] > 0)
 
@@ -46,7 +47,33 @@ spec fn Ring.keeps_bytes_of(self, before: Ring) -> Bool {
   }
 }
 
+// Whether a span lies in the part of a buffer that's in use.
+pub spec fn Ring.covers(self, span: Span) -> Bool {
+  span.size > 0 and @is_in_use(span.buffer, span.offset + span.size - 1)
+}
+
+// The bytes in a span.
+pub spec fn Ring.contents(self, span: Span) -> [u8] {
+  opaque
+
+  claim if @covers(span) { result.size == span.size }
+
+  start = span.buffer * @buffer_size + span.offset
+  if start + span.size <= @memory.size { @memory[start..start + span.size] } else { [] }
+}
+
+// Whether every span that was in use still is, with the same bytes, unless its buffer is now free.
+pub spec fn Ring.keeps_spans_of(self, before: Ring) -> Bool {
+  every span: Span {
+    if before.covers(span) and @slice_counts.get(span.buffer) != 0 {
+      @covers(span) and @contents(span) == before.contents(span)
+    }
+  }
+}
+
 pub fn Ring.new(buffer_size: BufferSize, buffer_count: u32) -> Ring {
+  claim result.slice_counts.size == buffer_count and result.slice_counts.all(count => count == 0)
+
   Ring {
     buffer_size,
     memory: List.filled(Int(buffer_size) * buffer_count, u8(0)),
@@ -72,6 +99,8 @@ pub fn Ring.can_extend(self, span: Span) -> Bool {
 }
 
 pub fn Ring.bytes(self, span: Span) -> [u8] {
+  claim result == @contents(span)
+
   start = Int(span.buffer) * @buffer_size + span.offset
   @memory[start..start + span.size]
 }
@@ -80,11 +109,12 @@ pub fn Ring.bytes(self, span: Span) -> [u8] {
 pub fn Ring.cut(edit self, bytes: [u8]) -> Span {
   require @has_room()
   claim @bytes(result) == bytes[..result.size]
+  claim bytes.is_empty() or (@covers(result) and @contents(result) == bytes[..result.size])
   claim result.offset + result.size <= @buffer_size
   claim bytes.is_empty() or result.size > 0
 
   // The new slice overlaps no other, and overwrites none.
-  claim @keeps_bytes_of(old self)
+  claim @keeps_bytes_of(old self) and @keeps_spans_of(old self)
   claim every at in result.offset..result.offset + result.size {
     @is_in_use(result.buffer, at) and not (old self).is_in_use(result.buffer, at)
   }
@@ -104,15 +134,14 @@ pub fn Ring.cut(edit self, bytes: [u8]) -> Span {
   Span { buffer: @open, offset, size }
 }
 
-// Copies as many of the bytes as fit in the open buffer, and returns how many that was. They become
-// part of the slice that `can_extend` accepted.
-pub fn Ring.fill(edit self, bytes: [u8]) -> u32 {
+// Copies as many of the bytes as fit in the open buffer, and returns how many that was.
+fn Ring.fill(edit self, bytes: [u8]) -> u32 {
   require @room > 0
   spec offset = old @buffer_size - old @room
   claim @open == old @open and @slice_counts == old @slice_counts
   claim @bytes(Span { buffer: @open, offset, size: result }) == bytes[..result]
   claim every at in offset..offset + result { @is_in_use(@open, at) }
-  claim @keeps_bytes_of(old self)
+  claim @keeps_bytes_of(old self) and @keeps_spans_of(old self)
 
   size = u32(min(bytes.size, Int(@room)))
   start = (Int(@open) + 1) * @buffer_size - @room
@@ -121,12 +150,33 @@ pub fn Ring.fill(edit self, bytes: [u8]) -> u32 {
   size
 }
 
+// Adds as many of the bytes as fit to the end of the newest slice, and returns the longer slice.
+pub fn Ring.extend(edit self, span: Span, bytes: [u8]) -> Span {
+  require @can_extend(span), span.size > 0
+  claim result == Span { ..span, size: result.size }
+  claim span.size + min(bytes.size, 1) <= result.size <= span.size + bytes.size
+  claim @covers(result)
+  claim @contents(result) == (old self).contents(span) + bytes[..result.size - span.size]
+  claim @slice_counts == old @slice_counts and @keeps_spans_of(old self)
+
+  Span { ..span, size: span.size + @fill(bytes) }
+}
+
 // Divides a slice in two, each of which has to be released.
 pub fn Ring.split(edit self, span: Span, front_size: u32) -> (Span, Span) {
   require 0 < front_size < span.size, @slice_counts[span.buffer] > 0
+  claim result.0 == Span { ..span, size: front_size } and result.1.buffer == span.buffer
+  claim if (old self).covers(span) {
+    whole = (old self).contents(span)
+    @covers(result.0)
+      and @contents(result.0) == whole[..front_size]
+      and @covers(result.1)
+      and @contents(result.1) == whole[front_size..]
+  }
+
   claim @slice_counts
     == (old @slice_counts).with_item_at(span.buffer, (old @slice_counts)[span.buffer] + 1)
-  claim @keeps_bytes_of(old self)
+  claim @keeps_bytes_of(old self) and @keeps_spans_of(old self)
 
   @slice_counts[span.buffer] += 1
   back = Span { ..span, offset: span.offset + front_size, size: span.size - front_size }
@@ -136,7 +186,7 @@ pub fn Ring.split(edit self, span: Span, front_size: u32) -> (Span, Span) {
 // Takes back one slice, and its buffer too if that was the last.
 pub fn Ring.release(edit self, buffer: u32) {
   claim @slice_counts == (old @slice_counts).with_item_at(buffer, (old @slice_counts)[buffer] - 1)
-  claim @memory == old @memory
+  claim @memory == old @memory and @keeps_spans_of(old self)
   claim every other in 0..@slice_counts.size {
     every at in 0..@buffer_size {
       if @slice_counts[other] > 0 and (old self).is_in_use(other, at) { @is_in_use(other, at) }

@@ -30,8 +30,8 @@ test "only the newest slice can grow" {
   first = ring.cut("a")
   second = ring.cut("b")
   expect not ring.can_extend(first) and ring.can_extend(second)
-  expect ring.fill("cde") == 2
-  grown = Span { ..second, size: 3 }
+  grown = ring.extend(second, "cde")
+  expect grown == Span { ..second, size: 3 }
   expect ring.bytes(grown) == "bcd" and not ring.can_extend(grown)
 }
 
