@@ -6,10 +6,11 @@ pub module
 import ./internal/pool { Pool, SliceList }
 import ./internal/ring { Ring }
 import ./internal/sizing { RecentReads }
+import ./internal/slice_store
 import ./internal/slot_queue { SlotQueue }
 
 // Names one of the three rings: small, medium or large.
-pub type Tier = pool.Tier
+pub type Tier = slice_store.Tier
 
 // Yields the bytes of each slice of a chain. No slice is empty.
 pub type Slices = pool.Slices

@@ -49,7 +49,7 @@ test "slice records are reused" {
     pool.release(list)
   }
 
-  expect pool.slices.size == 2
+  expect pool.store.record_count() == 2
 }
 
 type Owner = Int where 0 <= it < 4
@@ -61,8 +61,8 @@ type Step = append(Owner, Length, Tier, BufferLimit) | release(Owner) | split(Ow
 fn Pool.places(self, list: SliceList) -> List<(Tier, u32)> {
   var places = List<(Tier, u32)>(), at = list.first
   for _ in @slices_of(list) {
-    places.push((@slices[at].tier, @slices[at].span.buffer))
-    at = @slices[at].next
+    places.push((@store.get(at).tier, @store.get(at).span.buffer))
+    at = @store.get(at).next
   }
 
   places

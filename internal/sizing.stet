@@ -1,5 +1,5 @@
 // Chooses the ring for an arrival, from its size and its connection's recent reads.
-import ./pool { Tier }
+import ./slice_store { Tier }
 
 // Returns the smallest ring whose buffers hold this many bytes, or else the largest.
 pub fn tier_that_fits(size: Size, small_size: Size, medium_size: Size) -> Tier {
