@@ -16,6 +16,8 @@ pub fn SliceList.empty() -> SliceList { SliceList {} }
 pub type Pool { store: SliceStore }
 
 pub fn Pool.new(take small: Ring, take medium: Ring, take large: Ring) -> Pool {
+  proved require every ring in [small, medium, large] { ring.slice_counts.all(count => count == 0) }
+
   Pool { store: SliceStore.new(small, medium, large) }
 }
 

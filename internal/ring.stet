@@ -112,6 +112,11 @@ pub fn Ring.cut(edit self, bytes: [u8]) -> Span {
   claim bytes.is_empty() or (@covers(result) and @contents(result) == bytes[..result.size])
   claim result.offset + result.size <= @buffer_size
   claim bytes.is_empty() or result.size > 0
+  claim if old @room > 0 {
+    result.buffer == old @open
+  } else {
+    (old @slice_counts)[result.buffer] == 0
+  }
 
   // The new slice overlaps no other, and overwrites none.
   claim @keeps_bytes_of(old self) and @keeps_spans_of(old self)
