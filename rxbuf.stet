@@ -130,7 +130,7 @@ pub fn Receiver.open(edit self) -> Connection {
 pub fn Receiver.close(edit self, connection: Connection) {
   if not @is_open(connection) { return }
   edit slot = @slots[connection.slot]
-  @pool.release(slot.unread)
+  @pool.release(proof_only(:slot(connection.slot)), slot.unread)
   @readable.remove(connection.slot)
   @waiting.remove(connection.slot)
   slot = Slot { generation: slot.generation + 1 }
@@ -153,7 +153,8 @@ pub fn Receiver.arrive(edit self, connection: Connection, bytes: [u8]) -> Delive
   allowed = bytes.first_items(@config.max_held_bytes - slot.held_bytes())
   tier = slot.recent_reads.choose(@config.tier_that_fits(allowed.size))
   max_buffers = Int(@config.max_held_buffers) - slot.lent_buffers
-  taken = @pool.append(edit slot.unread, allowed, tier, max_buffers)
+  taken =
+    @pool.append(proof_only(:slot(connection.slot)), edit slot.unread, allowed, tier, max_buffers)
 
   // Even if nothing was taken, a reader that's waiting for more has to learn of the pause.
   if slot.unread.size > 0 { @readable.push(connection.slot) }
@@ -236,7 +237,7 @@ pub fn Receiver.release(edit self, take chain: Chain) {
   require @owns(chain.connection)
 
   Chain { connection, slices } = take chain
-  @pool.release(slices)
+  @pool.release(proof_only(:chain(0)), slices)
   if not @is_open(connection) { return }
 
   edit slot = @slots[connection.slot]
