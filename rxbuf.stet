@@ -203,7 +203,12 @@ pub fn Receiver.read(edit self, connection: Connection, at_most: Size = everythi
   if size == 0 { return none }
 
   edit slot = @slots[connection.slot]
-  slices = @pool.split_front(edit slot.unread, u32(size))
+  slices = @pool.split_front(
+    proof_only(:slot(connection.slot)),
+    edit slot.unread,
+    u32(size),
+    proof_only(:chain(0)),
+  )
   slot.lent_bytes += slices.size
   slot.lent_buffers += slices.buffers
   slot.recent_reads = slot.recent_reads.with_read(@config.tier_that_fits(slices.size))

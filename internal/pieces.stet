@@ -16,3 +16,34 @@ pub spec fn buffers_of(pieces: [Piece]) -> [Place] {
   before = buffers_of(pieces[..pieces.size - 1])
   if before.last() == place_of(last) { before } else { before + [place_of(last)] }
 }
+
+// Two lists together lie in the buffers of each, and may share the one where they meet.
+pub proof fn buffers_of_joined(front: [Piece], back: [Piece]) {
+  require front.size > 0, back.size > 0
+  decreases back.size
+  claim buffers_of(front + back).size
+    == buffers_of(front).size
+      + buffers_of(back).size
+      - Int(place_of(front[front.size - 1]) == place_of(back[0]))
+
+  if back.size > 1 { buffers_of_joined(front, back[..back.size - 1]) }
+  prove (front + back)[..front.size + back.size - 1] == front + back[..back.size - 1]
+}
+
+// Cutting one slice in two changes neither a list's bytes nor its buffers.
+pub proof fn halving_keeps_totals(pieces: [Piece], at: Int, front: Piece, back: Piece) {
+  require 0 <= at < pieces.size, front.bytes + back.bytes == pieces[at].bytes
+  require place_of(front) == place_of(pieces[at]), place_of(back) == place_of(pieces[at])
+
+  spec halved = pieces[..at] + [front, back] + pieces[at + 1..]
+  claim bytes_of(halved) == bytes_of(pieces)
+  claim buffers_of(halved).size == buffers_of(pieces).size
+
+  prove pieces == pieces[..at] + [pieces[at]] + pieces[at + 1..]
+  prove buffers_of(pieces[..at] + [front]) == buffers_of(pieces[..at] + [pieces[at]])
+  prove buffers_of(pieces[..at] + [front, back]) == buffers_of(pieces[..at] + [front])
+  if at + 1 < pieces.size {
+    buffers_of_joined(pieces[..at] + [front, back], pieces[at + 1..])
+    buffers_of_joined(pieces[..at] + [pieces[at]], pieces[at + 1..])
+  }
+}

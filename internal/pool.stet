@@ -1,7 +1,7 @@
 // The linked lists of slices that hold each connection's bytes.
 part proofs/pool
 
-import ./pieces { buffers_of, bytes_of }
+import ./pieces { buffers_of, buffers_of_joined, bytes_of, halving_keeps_totals }
 import ./ring { Ring }
 import ./slice_store { Piece, SliceStore, Tier }
 
@@ -41,6 +41,12 @@ pub spec fn Pool.pieces(self, holder: Holder) -> [Piece] {
 
 spec fn Pool.lists_with(self, holder: Holder, pieces: [Piece]) -> SpecMap<Holder, Held> {
   @lists.with_entry(holder, Held { pieces })
+}
+
+spec fn Pool.lists_split(self, holder: Holder, count: Int, heir: Holder) -> SpecMap<Holder, Held> {
+  all = @pieces(holder)
+  at = max(0, min(count, all.size))
+  @lists_with(holder, all[at..]).with_entry(heir, Held { pieces: all[..at] })
 }
 
 // Each slice in the store is in exactly one list, and the links follow the lists. This isn't a
@@ -144,27 +150,90 @@ pub fn Pool.append(
   copied
 }
 
-// Removes the first bytes of a list, and returns them as a list of their own.
-pub fn Pool.split_front(edit self, edit list: SliceList, size: u32) -> SliceList {
+// Removes the first bytes of a list, and returns them as a list of their own, for the heir to hold.
+pub fn Pool.split_front(
+  edit self,
+  holder: ProofOnly<Holder>,
+  edit list: SliceList,
+  size: u32,
+  heir: ProofOnly<Holder>,
+) -> SliceList {
   require 0 < size <= list.size
+  spec before = (old self).pieces(holder)
+  spec was_valid = (old self).has(holder, old list) and (old self).pieces(heir).is_empty()
+  claim result.size == size and list.size == old list.size - size
+  claim result.buffers + list.buffers >= old list.buffers
+  claim @changes_only(old self, holder, heir)
+  claim if was_valid {
+    @has(heir, result)
+      and @has(holder, list)
+      and bytes_of(@pieces(heir)) + bytes_of(@pieces(holder)) == bytes_of(before)
+  }
 
-  if size == list.size { return replace(edit list, SliceList.empty()) }
+  if size == list.size {
+    @lists = proof_only(@lists_split(holder, before.size, heir))
+    proof if was_valid { split_stays_valid(old self, self, holder, before.size, heir) }
+    return replace(edit list, SliceList.empty())
+  }
+
+  proof if was_valid { list_is_stored(self, holder) }
   var last = list.first, left = size, buffers: u32 = 1
+  spec var position = 0
   while @store.get(last).span.size < left {
+    invariant left > 0 and buffers > 0 and position >= 0
+    invariant if was_valid {
+      position < before.size
+        and last == before[position].record
+        and bytes_of(before[..position]).size + left == size
+        and buffers == buffers_of(before[..position + 1]).size
+    }
+
+    prove if was_valid {
+      bytes_of(before[..position + 1]) == bytes_of(before[..position]) + before[position].bytes
+    }
+
+    prove if was_valid { position + 1 < before.size }
+    prove if was_valid {
+      before[..position + 2][..position + 1] == before[..position + 1]
+    }
+
     left -= @store.get(last).span.size
     if @next_is_in_other_buffer(last) { buffers += 1 }
     last = @store.get(last).next
+    spec position += 1
   }
 
-  if @store.get(last).span.size > left {
-    back = @store.split(last, left)
-    if list.last == last { list.last = back }
+  prove if was_valid { before.find_where(piece => piece.record == last) == position }
+  if @store.get(last).span.size > left { @split_slice(holder, edit list, last, left) }
+
+  spec whole = self
+  spec all = @pieces(holder)
+  proof if was_valid {
+    list_is_stored(self, holder)
+    prove position < all.size and all[position].record == last
+    prove bytes_of(all[..position + 1]) == bytes_of(before[..position]) + all[position].bytes
+    prove bytes_of(all[..position + 1]).size == size
+    prove buffers_of(all[..position + 1]).size == buffers
+    prove position + 1 < all.size
+    prove all[..position + 1] + all[position + 1..] == all
+    prove bytes_of(all[..position + 1]) + bytes_of(all[position + 1..]) == bytes_of(all)
+    buffers_of_joined(all[..position + 1], all[position + 1..])
   }
 
   front = SliceList { first: list.first, last, size, buffers }
   list.first = @store.get(last).next
   list.size -= size
   list.buffers -= if @next_is_in_other_buffer(last) { buffers } else { buffers - 1 }
+  @lists = proof_only(@lists_split(holder, position + 1, heir))
+  proof if was_valid {
+    split_stays_valid(whole, self, holder, position + 1, heir)
+    prove @pieces(holder) == all[position + 1..]
+    prove whole.store.piece(last) == all[position]
+      and whole.store.next(last) == all[position + 1].record
+    prove whole.store.piece(all[position + 1].record) == all[position + 1]
+    prove list.buffers == buffers_of(all[position + 1..]).size
+  }
+
   front
 }
 
@@ -305,6 +374,50 @@ fn Pool.add_slice(
   }
 
   size
+}
+
+// Makes two slices of the one that's in `record`.
+fn Pool.split_slice(
+  edit self,
+  holder: ProofOnly<Holder>,
+  edit list: SliceList,
+  record: u32,
+  front_size: u32,
+) {
+  spec before = (old self).pieces(holder)
+  spec position = before.find_where(piece => piece.record == record) else before.size
+  spec was_valid = (old self).has(holder, old list) and position < before.size
+  claim list == SliceList { ..old list, last: list.last }
+    and @changes_only(old self, holder, holder)
+  claim if was_valid {
+    now = @pieces(holder)
+    @has(holder, list)
+      and bytes_of(now) == bytes_of(before)
+      and now.size > position
+      and now[..position] == before[..position]
+      and front_size < before[position].bytes.size
+      and now[position] == Piece { ..before[position], bytes: before[position].bytes[..front_size] }
+  }
+
+  back = @store.split(record, front_size)
+  if list.last == record { list.last = back }
+  spec halves = @stored(record) + @stored(back)
+  @lists = proof_only(
+    @lists_with(
+      holder,
+      if was_valid { before[..position] + halves + before[position + 1..] } else { [] },
+    )
+  )
+  proof if was_valid {
+    list_is_stored(old self, holder)
+    now = @pieces(holder)
+    prove halves.size == 2 and halves[0].record == record and halves[1].record == back
+    prove every at in 0..position { now[at] == before[at] }
+    prove every at in position + 2..now.size { now[at] == before[at - 1] }
+    prove @is_stored(now)
+    stays_valid(old self, self, holder, record, back)
+    halving_keeps_totals(before, position, halves[0], halves[1])
+  }
 }
 
 // The slice in a record, as a list of one, or of none if it's vacant.

@@ -86,7 +86,7 @@ test "a buffer is out of its ring exactly while some list has a slice in it" (st
       }
       :split(owner, size, heir) => if owner != heir and 0 < size <= lists[owner].size {
         pool.release(anyone(), lists[heir])
-        lists[heir] = pool.split_front(edit lists[owner], u32(size))
+        lists[heir] = pool.split_front(anyone(), edit lists[owner], u32(size), anyone())
         model[heir] = model[owner][..size].list()
         model[owner].remove_range(0, size)
       }

@@ -48,3 +48,36 @@ proof fn list_is_stored(pool: Pool, holder: Holder) {
   require pool.is_valid()
   claim pool.is_stored(pool.pieces(holder))
 }
+
+// So does giving the first slices of a list to a holder that had none.
+proof fn split_stays_valid(before: Pool, after: Pool, holder: Holder, count: Int, heir: Holder) {
+  spec all = before.pieces(holder)
+
+  require before.is_valid(), before.pieces(heir).is_empty(), 0 < count <= all.size
+  require identical(after.store, before.store), after.changes_only(before, holder, heir)
+  require after.pieces(heir) == all[..count], after.pieces(holder) == all[count..]
+
+  claim after.is_valid()
+
+  unfold before.is_valid()
+  prove before.is_stored(all)
+  prove after.is_stored(all[..count]) and after.is_stored(all[count..])
+  prove are_apart(all[..count], all[count..])
+  prove every rest: Holder { after.is_stored(after.pieces(rest)) }
+  prove every rest: Holder { rest == heir or are_apart(all[..count], after.pieces(rest)) }
+  prove every rest: Holder {
+    rest == holder or are_apart(all[count..], after.pieces(rest))
+  }
+
+  prove every piece in all {
+    after.pieces(heir).has(piece) or after.pieces(holder).has(piece)
+  }
+
+  prove every record: u32 {
+    if after.store.piece(record) is some(piece) {
+      any owner: Holder { after.pieces(owner).has(piece) }
+    }
+  }
+
+  unfold after.is_valid()
+}
