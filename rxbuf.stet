@@ -226,7 +226,7 @@ pub fn Receiver.slices(self, chain: Chain) -> Slices {
   from self, chain
   require @owns(chain.connection)
 
-  @pool.slices_of(chain.slices)
+  @pool.slices_of(proof_only(:chain(0)), chain.slices)
 }
 
 // Returns a copy of a chain's bytes, in one piece.

@@ -269,19 +269,47 @@ pub fn Pool.release(edit self, holder: ProofOnly<Holder>, list: SliceList) {
 }
 
 // Yields the bytes of each slice of a list, without copying them. No slice is empty.
-pub type Slices { pool: read Pool, at: u32, left: u32 }
+pub type Slices { pool: read Pool, at: u32, left: u32, rest: ProofOnly<Held> }
+
+// Whether following the links from here leads through the slices in `rest`, and no others.
+pub spec fn Slices.is_valid(self) -> Bool {
+  @pool.is_stored(@rest.pieces)
+    and @left == @unseen().size
+    and (@rest.pieces.is_empty() or @at == @rest.pieces[0].record)
+}
+
+pub spec fn Slices.unseen(self) -> [u8] { bytes_of(@rest.pieces) }
 
 pub Slices is Iterator {
   fn next(edit self) -> [u8]? {
+    claim if (old self).is_valid() {
+      @is_valid()
+        and if result is some(bytes) {
+          bytes.size > 0 and (old self).unseen() == bytes + @unseen()
+        } else {
+          (old self).unseen().is_empty()
+        }
+    }
+
     if @left == 0 { return none }
     slice = @pool.store.get(@at)
     @left -= slice.span.size
+    @rest = proof_only(Held { pieces: @rest.pieces[min(1, @rest.pieces.size)..] })
     @pool.store.bytes(replace(edit @at, slice.next))
   }
 }
 
-pub fn Pool.slices_of(self, list: SliceList) -> Slices {
-  Slices { pool: self, at: list.first, left: list.size }
+pub fn Pool.slices_of(self, holder: ProofOnly<Holder>, list: SliceList) -> Slices {
+  claim if @has(holder, list) {
+    result.is_valid() and result.unseen() == bytes_of(@pieces(holder))
+  }
+
+  Slices {
+    pool: self,
+    at: list.first,
+    left: list.size,
+    rest: proof_only(Held { pieces: @pieces(holder) }),
+  }
 }
 
 // A buffer of the wrong size is better than making a connection wait.

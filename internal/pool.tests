@@ -6,7 +6,7 @@ fn tiny_pool() -> Pool { Pool.new(Ring.new(4, 2), Ring.new(8, 1), Ring.new(16, 1
 fn anyone() -> ProofOnly<Holder> { proof_only(:slot(0)) }
 
 fn Pool.texts(self, list: SliceList) -> List<Text> {
-  @slices_of(list).map(bytes => bytes.utf8_lossy())
+  @slices_of(anyone(), list).map(bytes => bytes.utf8_lossy())
 }
 
 test "arrivals that follow each other in a buffer become one slice" {
@@ -63,7 +63,7 @@ type Step = append(Owner, Length, Tier, BufferLimit) | release(Owner) | split(Ow
 // The ring and the buffer of each of a list's slices.
 fn Pool.places(self, list: SliceList) -> List<(Tier, u32)> {
   var places = List<(Tier, u32)>(), at = list.first
-  for _ in @slices_of(list) {
+  for _ in @slices_of(anyone(), list) {
     places.push((@store.get(at).tier, @store.get(at).span.buffer))
     at = @store.get(at).next
   }
@@ -97,7 +97,7 @@ test "a buffer is out of its ring exactly while some list has a slice in it" (st
     }
 
     for owner, list in lists {
-      expect pool.slices_of(list).map(bytes => bytes.list()).flatten() == model[owner]
+      expect pool.slices_of(anyone(), list).map(bytes => bytes.list()).flatten() == model[owner]
       expect list.buffers == pool.places(list).chunks_by(place => place).size
     }
 
