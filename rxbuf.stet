@@ -71,6 +71,7 @@ type Flow =
   | flowing
   | over_limit  // Paused until the application releases enough of what it holds.
   | waiting     // Paused until its turn comes in the queue for buffers.
+  | vacant      // The slot has no connection.
 
 // A connection's state. The generation counts the times that the slot was closed.
 type Slot {
@@ -118,7 +119,11 @@ fn RingShape.ring(self) -> Ring { Ring.new(@buffer_size, @buffer_count) }
 
 // Adds a connection, which holds no buffer until bytes arrive for it.
 pub fn Receiver.open(edit self) -> Connection {
-  if @vacant_slots.pop() is some(slot) { return @connection_in(slot) }
+  if @vacant_slots.pop() is some(slot) {
+    @slots[slot].flow = :flowing
+    return @connection_in(slot)
+  }
+
   @slots.push(Slot {})
   @readable.add_slot()
   @waiting.add_slot()
@@ -133,14 +138,15 @@ pub fn Receiver.close(edit self, connection: Connection) {
   @pool.release(proof_only(:slot(connection.slot)), slot.unread)
   @readable.remove(connection.slot)
   @waiting.remove(connection.slot)
-  slot = Slot { generation: slot.generation + 1 }
+  slot = Slot { generation: slot.generation + 1, flow: :vacant }
   if slot.generation < last_generation { @vacant_slots.push(connection.slot) }
 }
 
 pub fn Receiver.is_open(self, connection: Connection) -> Bool {
   require @owns(connection)
 
-  @slots[connection.slot].generation == connection.generation
+  slot = @slots[connection.slot]
+  slot.generation == connection.generation and slot.flow is not :vacant
 }
 
 // Offers the next bytes of a connection's stream, as the network would.

@@ -122,6 +122,17 @@ test "one receiver refuses another's connection or chain, in every call" {
   expect tasks.isolated(() => call_across(call, 1)) fails tasks.StopReport { .. }
 }
 
+test "a vacant slot takes no bytes, even for a connection of another receiver with the same id" {
+  var first = Receiver.new(tiny), second = Receiver.new(tiny)
+  first.close(first.open())
+  second.close(second.open())
+  stranger = first.open()
+  expect second.arrive(stranger, "stray") == :closed
+  second.close(stranger)
+  ann = second.open()
+  expect second.drain(ann) == [] and second.open().slot != ann.slot
+}
+
 // Sends one byte, reads it, and says which ring it went to.
 fn Receiver.ring_for_one_byte(edit self, connection: Connection) -> Tier? {
   before = @free_counts()
