@@ -92,11 +92,21 @@ fn Slot.is_at_limit(self, config: Config) -> Bool {
   @held_bytes() >= config.max_held_bytes or @held_buffers() >= config.max_held_buffers
 }
 
+// Claims use these, and not the functions above, so that a slip in those can't hide.
+spec fn Slot.bytes_in_all(self) -> Int { @unread.size + @lent_bytes }
+
+spec fn Slot.buffers_in_all(self) -> Int { @unread.buffers + @lent_buffers }
+
+spec fn Slot.is_down_to_half(self, config: Config) -> Bool {
+  2 * @bytes_in_all() <= config.max_held_bytes and 2 * @buffers_in_all() <= config.max_held_buffers
+}
+
 // Waiting for half keeps a busy connection from being paused again after every release.
 fn Slot.may_resume(self, config: Config) -> Bool {
   // One that has given everything back is never left paused.
   claim if @held_bytes() == 0 and @held_buffers() == 0 { result }
   claim if result { not @is_at_limit(config) }
+  claim result == @is_down_to_half(config)
 
   @held_bytes() <= config.max_held_bytes / 2 and @held_buffers() <= config.max_held_buffers / 2
 }
@@ -109,6 +119,62 @@ pub unique type Receiver {
   readable: SlotQueue = SlotQueue.new(),
   waiting: SlotQueue = SlotQueue.new(),
 }
+  // No connection is ever over its limit of bytes.
+  claim every slot in @slots { slot.bytes_in_all() <= @config.max_held_bytes }
+  // No paused connection is forgotten. It's in the queue for room, unless it still holds too much.
+  claim every at, slot in @slots {
+    match slot.flow {
+      :waiting => @waiting.order.has(at)
+      :over_limit => not slot.is_down_to_half(@config)
+      :flowing | :vacant => true
+    }
+  }
+  // The queues have only connections that belong there.
+  claim every at in @waiting.order { @slots.get(at) is some(slot) and slot.flow is :waiting }
+  claim every at in @readable.order { @slots.get(at) is some(slot) and slot.unread.size > 0 }
+  // A slot is blank when it's given to a new connection.
+  claim every slot in @slots {
+    if slot.flow is :vacant { slot == Slot { generation: slot.generation, flow: :vacant } }
+  }
+  claim every at in @vacant_slots { @slots.get(at) is some(slot) and slot.flow is :vacant }
+  claim every j in 0..@vacant_slots.size {
+    every i in 0..j { @vacant_slots[i] != @vacant_slots[j] }
+  }
+  claim every method { @config == old @config }
+  // A connection that's been closed stays closed.
+  claim every method {
+    every connection: Connection {
+      if (old self).has_closed(connection) { @has_closed(connection) }
+    }
+  }
+  // A connection only leaves the queue for room, or loses its turn, by being resumed or closed.
+  claim every method except [next_resumed, close] {
+    (old @waiting.order).is_prefix_of(@waiting.order)
+  }
+
+// What `is_open` returns, or false where it would panic.
+spec fn Receiver.has_open(self, connection: Connection) -> Bool {
+  connection.receiver_id == @config.id
+    and @slots.get(connection.slot) is some(slot)
+    and slot.generation == connection.generation
+    and slot.flow is not :vacant
+}
+
+spec fn Receiver.has_closed(self, connection: Connection) -> Bool {
+  @slots.get(connection.slot) is some(slot) and slot.generation > connection.generation
+}
+
+// A connection's state, which is blank unless it's open.
+spec fn Receiver.state_of(self, connection: Connection) -> Slot {
+  if @has_open(connection) { @slots[connection.slot] } else { Slot { flow: :vacant } }
+}
+
+// Whether every other connection is open or closed, paused or not, and holds as much as it did.
+spec fn Receiver.changes_only(self, before: Receiver, connection: Connection) -> Bool {
+  every other: Connection {
+    other == connection or @state_of(other) == before.state_of(other)
+  }
+}
 
 pub fn Receiver.new(config: Config = Config {}) -> Receiver {
   pool = Pool.new(config.small.ring(), config.medium.ring(), config.large.ring())
@@ -119,6 +185,10 @@ fn RingShape.ring(self) -> Ring { Ring.new(@buffer_size, @buffer_count) }
 
 // Adds a connection, which holds no buffer until bytes arrive for it.
 pub fn Receiver.open(edit self) -> Connection {
+  claim not (old self).has_open(result) and not (old self).has_closed(result)
+  claim @state_of(result) == Slot { generation: result.generation }
+  claim @changes_only(old self, result)
+
   if @vacant_slots.pop() is some(slot) {
     @slots[slot].flow = :flowing
     return @connection_in(slot)
@@ -133,6 +203,9 @@ pub fn Receiver.open(edit self) -> Connection {
 // Ends a connection and discards what it has unread. Its chains stay valid, and still have to be
 // released. Closing it again does nothing.
 pub fn Receiver.close(edit self, connection: Connection) {
+  claim not @has_open(connection) and @changes_only(old self, connection)
+  claim if (old self).has_open(connection) { @has_closed(connection) }
+
   if not @is_open(connection) { return }
   edit slot = @slots[connection.slot]
   @pool.release(proof_only(:slot(connection.slot)), slot.unread)
@@ -144,6 +217,7 @@ pub fn Receiver.close(edit self, connection: Connection) {
 
 pub fn Receiver.is_open(self, connection: Connection) -> Bool {
   require @owns(connection)
+  claim result == @has_open(connection)
 
   slot = @slots[connection.slot]
   slot.generation == connection.generation and slot.flow is not :vacant
@@ -151,6 +225,30 @@ pub fn Receiver.is_open(self, connection: Connection) -> Bool {
 
 // Offers the next bytes of a connection's stream, as the network would.
 pub fn Receiver.arrive(edit self, connection: Connection, bytes: [u8]) -> Delivery {
+  spec was = (old self).state_of(connection)
+  claim @changes_only(old self, connection)
+  claim (result is :closed) == not (old self).has_open(connection)
+  claim (result is :paused(_)) == @is_paused(connection)
+  claim @state_of(connection).buffers_in_all()
+    <= max(was.buffers_in_all(), @config.max_held_buffers)
+
+  // A connection is only paused at a limit, or when every ring is full.
+  claim if was.flow is :flowing and result is :paused(taken) {
+    now = @state_of(connection)
+    taken < bytes.size
+      and if now.bytes_in_all() == @config.max_held_bytes
+          or now.buffers_in_all() >= @config.max_held_buffers {
+            now.flow is :over_limit
+          } else {
+            now.flow is :waiting and not @pool.has_room()
+          }
+  }
+
+  // The reader hears of new bytes, and of a pause.
+  claim if was.flow is :flowing and bytes.size > 0 and @unread_size(connection) > 0 {
+    @readable.order.has(connection.slot)
+  }
+
   if not @is_open(connection) { return :closed }
   edit slot = @slots[connection.slot]
   if slot.flow is not :flowing { return :paused(0) }
@@ -187,6 +285,18 @@ pub fn Receiver.is_paused(self, connection: Connection) -> Bool {
 // After releasing chains or closing connections, call this until it returns none, and offer each
 // one its bytes before the next call.
 pub fn Receiver.next_resumed(edit self) -> Connection? {
+  spec queue = old @waiting.order
+  claim (result is none) == (queue.is_empty() or not (old @pool).has_room())
+  claim if result is some(connection) {
+    connection.slot == queue[0]
+      and @waiting.order == queue[1..]
+      and @state_of(connection) == Slot { ..(old self).state_of(connection), flow: :flowing }
+      and @has_open(connection)
+      and @changes_only(old self, connection)
+  } else {
+    identical(self, old self)
+  }
+
   if not @pool.has_room() { return none }
   slot = try @waiting.pop()
   @slots[slot].flow = :flowing
@@ -195,7 +305,12 @@ pub fn Receiver.next_resumed(edit self) -> Connection? {
 
 // Returns the next connection that has new bytes to read, oldest first. If you read none of them,
 // it isn't returned again until more arrive or it's paused.
-pub fn Receiver.next_readable(edit self) -> Connection? { @connection_in(try @readable.pop()) }
+pub fn Receiver.next_readable(edit self) -> Connection? {
+  claim result?.slot == (old @readable.order).first() and @slots == old @slots
+  claim if result is some(connection) { @unread_size(connection) > 0 }
+
+  @connection_in(try @readable.pop())
+}
 
 // Returns the number of bytes that have arrived and haven't been read.
 pub fn Receiver.unread_size(self, connection: Connection) -> Size {
@@ -205,6 +320,17 @@ pub fn Receiver.unread_size(self, connection: Connection) -> Size {
 // Takes a connection's oldest unread bytes, or returns none if that would be no bytes. If it leaves
 // some, `next_readable` returns the connection again.
 pub fn Receiver.read(edit self, connection: Connection, at_most: Size = everything) -> Chain? {
+  spec was = (old self).state_of(connection)
+  claim @changes_only(old self, connection) and @state_of(connection).flow == was.flow
+  claim if result is some(chain) {
+    @state_of(connection).recent_reads
+      == was.recent_reads.with_read(@config.tier_that_fits(chain.size()))
+  }
+
+  claim if result is not none and @unread_size(connection) > 0 {
+    @readable.order.has(connection.slot)
+  }
+
   size = min(@unread_size(connection), at_most)
   if size == 0 { return none }
 
@@ -246,6 +372,13 @@ pub fn Receiver.copy_bytes(self, chain: Chain) -> List<u8> {
 // Gives a chain back. Chains may be released in any order.
 pub fn Receiver.release(edit self, take chain: Chain) {
   require @owns(chain.connection)
+  claim @changes_only(old self, chain.connection)
+
+  // One that reached a limit has to get down to half of both, before it joins the queue.
+  claim if (old self).state_of(chain.connection).flow is :over_limit {
+    now = @state_of(chain.connection)
+    now.flow == if now.is_down_to_half(@config) { :waiting } else { :over_limit }
+  }
 
   Chain { connection, slices } = take chain
   @pool.release(proof_only(:chain(0)), slices)

@@ -103,7 +103,11 @@ pub fn Pool.new(take small: Ring, take medium: Ring, take large: Ring) -> Pool {
 
 pub fn Pool.free_buffers(self, tier: Tier) -> Size { @store.free_buffers(tier) }
 
-pub fn Pool.has_room(self) -> Bool { Tier.all.any(tier => @store.has_room(tier)) }
+pub fn Pool.has_room(self) -> Bool {
+  claim result == any tier: Tier { @store.has_room(tier) }
+
+  Tier.all.any(tier => @store.has_room(tier))
+}
 
 // Copies bytes to the end of a list, and returns how many. It stops early only if every ring is
 // full, or if the list would have to be in more than `max_buffers` buffers.
