@@ -3,7 +3,8 @@
 
 pub module
 
-import ./internal/pool { Pool, SliceList }
+import ./internal/pieces { bytes_of }
+import ./internal/pool { Holder, Pool, SliceList }
 import ./internal/ring { Ring }
 import ./internal/sizing { RecentReads }
 import ./internal/slice_store
@@ -49,7 +50,14 @@ pub type Connection {
 pub Connection is Equal
 
 // Bytes that one connection received. It can't be copied or dropped, so it's released exactly once.
-pub unique type Chain { pub readonly connection: Connection, slices: SliceList } must finish
+pub unique type Chain {
+  pub readonly connection: Connection,
+  slices: SliceList,
+  loan: ProofOnly<Loan>,
+} must finish
+
+// What a proof remembers of a chain: how many were read before it, and what it had then.
+spec data Loan { number: Int, connection: Connection, slices: SliceList, bytes: List<u8> }
 
 // Returns the number of bytes in the chain, which is never 0.
 pub fn Chain.size(self) -> Size { @slices.size }
@@ -118,7 +126,22 @@ pub unique type Receiver {
   vacant_slots: List<u32> = [],
   readable: SlotQueue = SlotQueue.new(),
   waiting: SlotQueue = SlotQueue.new(),
+  // Each chain that's been read, or none once it's been released.
+  loans: ProofOnly<List<Loan?>> = proof_only([]),
+  // This is true until it's given another receiver's chain to release. The id only catches that
+  // if the two have different ones.
+  is_sound: ProofOnly<Bool> = proof_only(true),
 }
+  claim if @is_sound { @owns_all_slices() }
+  claim every method except [release] { @is_sound == old @is_sound }
+  // Only an arrival, a read or a close changes any connection's unread bytes.
+  claim every method except [arrive, read, close] { @keeps_unread_of(old self, none) }
+  // A chain stays valid, with the same bytes, until it's released.
+  claim every method except [release] {
+    every chain: Chain {
+      if (old self).has_lent(chain) { @has_lent(chain) }
+    }
+  }
   // No connection is ever over its limit of bytes.
   claim every slot in @slots { slot.bytes_in_all() <= @config.max_held_bytes }
   // No paused connection is forgotten. It's in the queue for room, unless it still holds too much.
@@ -152,6 +175,46 @@ pub unique type Receiver {
     (old @waiting.order).is_prefix_of(@waiting.order)
   }
 
+// Whether the pool's lists are just the connections' unread bytes and the chains that are out.
+spec fn Receiver.owns_all_slices(self) -> Bool {
+  @pool.is_valid()
+    and (every at, slot in @slots { slot.unread.describes(@pool.pieces(:slot(at))) })
+    and (every at, entry in @loans {
+      pieces = @pool.pieces(:chain(at))
+      if entry is some(loan) {
+        loan.slices.describes(pieces) and loan.bytes == bytes_of(pieces)
+      } else {
+        pieces.is_empty()
+      }
+    })
+    and every holder: Holder {
+      @pool.pieces(holder).is_empty() or match holder {
+        :slot(at) => 0 <= at < @slots.size
+        :chain(at) => 0 <= at < @loans.size
+      }
+    }
+}
+
+// The bytes that lie in the rings for a connection, and haven't been read.
+spec fn Receiver.unread(self, connection: Connection) -> [u8] {
+  if @has_open(connection) { bytes_of(@pool.pieces(:slot(connection.slot))) } else { [] }
+}
+
+// Whether every connection but this one has the unread bytes that it had.
+spec fn Receiver.keeps_unread_of(self, before: Receiver, changed: Connection?) -> Bool {
+  if @is_sound {
+    every other: Connection { changed == other or @unread(other) == before.unread(other) }
+  }
+}
+
+// Whether a chain came from this receiver, and hasn't been released.
+spec fn Receiver.has_lent(self, chain: Chain) -> Bool {
+  0 <= chain.loan.number < @loans.size
+    and @loans[chain.loan.number] == chain.loan
+    and chain.connection == chain.loan.connection
+    and chain.slices == chain.loan.slices
+}
+
 // What `is_open` returns, or false where it would panic.
 spec fn Receiver.has_open(self, connection: Connection) -> Bool {
   connection.receiver_id == @config.id
@@ -177,6 +240,9 @@ spec fn Receiver.changes_only(self, before: Receiver, connection: Connection) ->
 }
 
 pub fn Receiver.new(config: Config = Config {}) -> Receiver {
+  claim result.is_sound and result.config == config and result.loans.is_empty()
+  claim every connection: Connection { not result.has_open(connection) }
+
   pool = Pool.new(config.small.ring(), config.medium.ring(), config.large.ring())
   Receiver { config, pool }
 }
@@ -203,6 +269,7 @@ pub fn Receiver.open(edit self) -> Connection {
 // Ends a connection and discards what it has unread. Its chains stay valid, and still have to be
 // released. Closing it again does nothing.
 pub fn Receiver.close(edit self, connection: Connection) {
+  claim @keeps_unread_of(old self, connection)
   claim not @has_open(connection) and @changes_only(old self, connection)
   claim if (old self).has_open(connection) { @has_closed(connection) }
 
@@ -231,6 +298,17 @@ pub fn Receiver.arrive(edit self, connection: Connection, bytes: [u8]) -> Delive
   claim (result is :paused(_)) == @is_paused(connection)
   claim @state_of(connection).buffers_in_all()
     <= max(was.buffers_in_all(), @config.max_held_buffers)
+
+  // The bytes that it reports taking go at the end of this connection's, and nowhere else.
+  claim @keeps_unread_of(old self, connection)
+  claim if @is_sound {
+    @unread(connection)
+      == (old self).unread(connection) + match result {
+        :complete => bytes
+        :paused(taken) => bytes[..taken]
+        :closed => []
+      }
+  }
 
   // A connection is only paused at a limit, or when every ring is full.
   claim if was.flow is :flowing and result is :paused(taken) {
@@ -314,6 +392,8 @@ pub fn Receiver.next_readable(edit self) -> Connection? {
 
 // Returns the number of bytes that have arrived and haven't been read.
 pub fn Receiver.unread_size(self, connection: Connection) -> Size {
+  claim if @is_sound { result == @unread(connection).size }
+
   if @is_open(connection) { @slots[connection.slot].unread.size } else { 0 }
 }
 
@@ -331,6 +411,30 @@ pub fn Receiver.read(edit self, connection: Connection, at_most: Size = everythi
     @readable.order.has(connection.slot)
   }
 
+  // The chain has this connection's oldest unread bytes, as many as were asked for.
+  claim @keeps_unread_of(old self, connection)
+  claim if @is_sound {
+    unread = (old self).unread(connection)
+    wanted = min(unread.size, at_most)
+    @unread(connection) == unread[wanted..]
+      and if result is some(chain) {
+        wanted > 0
+          and chain.connection == connection
+          and chain.size() == wanted
+          and chain.loan.bytes == unread[..wanted]
+      } else {
+        wanted == 0
+      }
+  }
+
+  claim if result is some(chain) {
+    @has_lent(chain)
+      and @loans == old @loans + [some(chain.loan)]
+      and chain.loan.number == old @loans.size
+  } else {
+    @loans == old @loans
+  }
+
   size = min(@unread_size(connection), at_most)
   if size == 0 { return none }
 
@@ -339,7 +443,7 @@ pub fn Receiver.read(edit self, connection: Connection, at_most: Size = everythi
     proof_only(:slot(connection.slot)),
     edit slot.unread,
     u32(size),
-    proof_only(:chain(0)),
+    proof_only(:chain(@loans.size)),
   )
   slot.lent_bytes += slices.size
   slot.lent_buffers += slices.buffers
@@ -350,28 +454,45 @@ pub fn Receiver.read(edit self, connection: Connection, at_most: Size = everythi
     @readable.remove(connection.slot)
   }
 
-  Chain { connection, slices }
+  spec bytes = bytes_of(@pool.pieces(:chain(@loans.size)))
+  loan: ProofOnly<Loan> = proof_only(Loan { number: @loans.size, connection, slices, bytes })
+  @loans = proof_only(@loans + [some(loan)])
+  Chain { connection, slices, loan }
 }
 
 // Lends a chain's bytes where they lie, as in "for bytes in receiver.slices(chain)".
 pub fn Receiver.slices(self, chain: Chain) -> Slices {
   from self, chain
   require @owns(chain.connection)
+  claim if @is_sound and @has_lent(chain) {
+    result.is_valid() and result.unseen() == chain.loan.bytes
+  }
 
-  @pool.slices_of(proof_only(:chain(0)), chain.slices)
+  @pool.slices_of(proof_only(:chain(chain.loan.number)), chain.slices)
 }
 
 // Returns a copy of a chain's bytes, in one piece.
 pub fn Receiver.copy_bytes(self, chain: Chain) -> List<u8> {
+  claim if @is_sound and @has_lent(chain) { result == chain.loan.bytes }
+
   var all = List<u8>()
   all.reserve(chain.size())
-  for bytes in @slices(chain) { all.extend(bytes) }
+  for bytes in @slices(chain) {
+    invariant if @is_sound and @has_lent(chain) {
+      _rest.is_valid() and all + _rest.unseen() == chain.loan.bytes
+    }
+
+    all.extend(bytes)
+  }
+
   all
 }
 
 // Gives a chain back. Chains may be released in any order.
 pub fn Receiver.release(edit self, take chain: Chain) {
   require @owns(chain.connection)
+  claim @is_sound == (old @is_sound and (old self).has_lent(chain))
+  claim if @is_sound { @loans == (old @loans).with_item_at(chain.loan.number, none) }
   claim @changes_only(old self, chain.connection)
 
   // One that reached a limit has to get down to half of both, before it joins the queue.
@@ -380,9 +501,13 @@ pub fn Receiver.release(edit self, take chain: Chain) {
     now.flow == if now.is_down_to_half(@config) { :waiting } else { :over_limit }
   }
 
-  Chain { connection, slices } = take chain
-  @pool.release(proof_only(:chain(0)), slices)
-  if not @is_open(connection) { return }
+  spec is_ours = @has_lent(chain)
+  Chain { connection, slices, loan } = take chain
+  is_open = @is_open(connection)
+  @pool.release(proof_only(:chain(loan.number)), slices)
+  @is_sound = proof_only(@is_sound and is_ours)
+  @loans = proof_only(if is_ours { @loans.with_item_at(loan.number, none) } else { @loans })
+  if not is_open { return }
 
   edit slot = @slots[connection.slot]
   slot.lent_bytes -= slices.size
