@@ -3,7 +3,9 @@
 
 pub module
 
-import ./internal/pieces { bytes_of }
+part rules
+
+import ./internal/pieces { Place, bytes_of, lies_in }
 import ./internal/pool { Holder, Pool, SliceList }
 import ./internal/ring { Ring }
 import ./internal/sizing { RecentReads }
@@ -36,6 +38,14 @@ pub data Config {
 
 fn Config.tier_that_fits(self, size: Size) -> Tier {
   sizing.tier_that_fits(size, @small.buffer_size, @medium.buffer_size)
+}
+
+spec fn Config.buffer_count(self, tier: Tier) -> Int {
+  match tier {
+    :small => @small.buffer_count
+    :medium => @medium.buffer_count
+    :large => @large.buffer_count
+  }
 }
 
 // Refers to a connection until that's closed, and never to another one.
@@ -132,7 +142,9 @@ pub unique type Receiver {
   // if the two have different ones.
   is_sound: ProofOnly<Bool> = proof_only(true),
 }
-  claim if @is_sound { @owns_all_slices() }
+  claim if @is_sound { @owns_all_slices() and @counts_all_loans() }
+  claim @slots.size <= 1 << 32
+  claim every tier: Tier { @pool.store.buffer_count(tier) == @config.buffer_count(tier) }
   claim every method except [release] { @is_sound == old @is_sound }
   // Only an arrival, a read or a close changes any connection's unread bytes.
   claim every method except [arrive, read, close] { @keeps_unread_of(old self, none) }
@@ -193,6 +205,28 @@ spec fn Receiver.owns_all_slices(self) -> Bool {
         :chain(at) => 0 <= at < @loans.size
       }
     }
+}
+
+// Whether each open connection's totals are those of its own unreleased chains.
+spec fn Receiver.counts_all_loans(self) -> Bool {
+  (every entry in @loans {
+    if entry is some(loan) { @has_open(loan.connection) or @has_closed(loan.connection) }
+  })
+    and every connection: Connection {
+      if @has_open(connection) {
+        slot = @slots[connection.slot]
+        slot.lent_bytes == @loans.sum(entry => lent_to(connection, entry).size)
+          and slot.lent_buffers == @loans.sum(entry => lent_to(connection, entry).buffers)
+      }
+    }
+}
+
+spec fn lent_to(connection: Connection, entry: Loan?) -> SliceList {
+  if entry is some(loan) and loan.connection == connection {
+    loan.slices
+  } else {
+    SliceList.empty()
+  }
 }
 
 // The bytes that lie in the rings for a connection, and haven't been read.

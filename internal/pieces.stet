@@ -5,6 +5,10 @@ pub spec data Place { tier: Tier, buffer: u32 }
 
 pub spec fn place_of(piece: Piece) -> Place { Place { tier: piece.tier, buffer: piece.buffer } }
 
+pub spec fn lies_in(pieces: [Piece], place: Place) -> Bool {
+  any piece in pieces { place_of(piece) == place }
+}
+
 pub spec fn bytes_of(pieces: [Piece]) -> [u8] { pieces.flat_map(piece => piece.bytes) }
 
 // The buffers that a list lies in. One is listed again if the list leaves it and comes back.

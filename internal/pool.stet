@@ -1,9 +1,9 @@
 // The linked lists of slices that hold each connection's bytes.
 part proofs/pool
 
-import ./pieces { buffers_of, buffers_of_joined, bytes_of, halving_keeps_totals }
+import ./pieces { Place, buffers_of, buffers_of_joined, bytes_of, halving_keeps_totals, lies_in }
 import ./ring { Ring }
-import ./slice_store { Piece, SliceStore, Tier }
+import ./slice_store { Piece, SliceStore, Tier, free_when_unused }
 
 // Some slices, in order. `first` and `last` mean nothing while it's empty.
 pub type SliceList {
@@ -94,9 +94,21 @@ pub spec fn Pool.changes_only(self, before: Pool, one: Holder, other: Holder) ->
   }
 }
 
+// A buffer is back in its ring exactly when no list has a slice in it.
+pub proof fn free_when_unheld(pool: Pool, place: Place) {
+  require pool.is_valid(), place.buffer < pool.store.buffer_count(place.tier)
+  claim pool.store.is_free(place.tier, place.buffer)
+    == every holder: Holder { not lies_in(pool.pieces(holder), place) }
+
+  free_when_unused(pool.store, place.tier, place.buffer)
+}
+
 pub fn Pool.new(take small: Ring, take medium: Ring, take large: Ring) -> Pool {
   proved require every ring in [small, medium, large] { ring.slice_counts.all(count => count == 0) }
   claim result.is_valid() and every holder: Holder { result.pieces(holder).is_empty() }
+  claim every tier: Tier {
+    result.store.buffer_count(tier) == [small, medium, large][Int(tier)].slice_counts.size
+  }
 
   Pool { store: SliceStore.new(small, medium, large) }
 }

@@ -1,0 +1,68 @@
+// SPEC.md's rules about buffers, which follow from the Receiver's claims. Each holds between any
+// two calls, as long as the receiver hasn't been given another's chain to release.
+part of rxbuf
+
+// Whether any of a connection's unread bytes, or of its unreleased chains, lie in a buffer. That
+// includes the chains of one that's been closed.
+spec fn Receiver.keeps(self, connection: Connection, place: Place) -> Bool {
+  (@has_open(connection) and lies_in(@pool.pieces(:slot(connection.slot)), place))
+    or any at, entry in @loans {
+      entry is some(loan)
+        and loan.connection == connection
+        and lies_in(@pool.pieces(:chain(at)), place)
+    }
+}
+
+// Whether a connection has nothing unread, and all its chains have been released.
+spec fn Receiver.is_idle(self, connection: Connection) -> Bool {
+  @state_of(connection).unread.size == 0
+    and every entry in @loans { entry?.connection != connection }
+}
+
+// A buffer is back in its ring exactly when every slice that was cut from it has been released.
+pub proof fn buffer_returns_with_last_slice(receiver: Receiver, tier: Tier, buffer: u32) {
+  require receiver.is_sound, buffer < receiver.config.buffer_count(tier)
+  claim receiver.pool.store.is_free(tier, buffer)
+    == every connection: Connection { not receiver.keeps(connection, Place { tier, buffer }) }
+
+  place = Place { tier, buffer }
+  pool.free_when_unheld(receiver.pool, place)
+  if every connection: Connection { not receiver.keeps(connection, place) } {
+    prove every holder: Holder { not lies_in(receiver.pool.pieces(holder), place) } by {
+      prove receiver.keeps(receiver.owner_of(holder), place)
+    }
+  }
+}
+
+// The connection whose bytes a holder has, if it has any.
+spec fn Receiver.owner_of(self, holder: Holder) -> Connection {
+  require @owns_all_slices(), not @pool.pieces(holder).is_empty()
+
+  match holder {
+    :slot(at) => Connection {
+      slot: u32(at),
+      generation: @slots[at].generation,
+      receiver_id: @config.id,
+    }
+    :chain(at) => (@loans[at] else never).connection
+  }
+}
+
+// An idle connection holds no buffer, and isn't paused for holding too much.
+pub proof fn idle_connection_holds_nothing(receiver: Receiver, connection: Connection) {
+  require receiver.is_sound, receiver.is_idle(connection)
+  claim every place: Place { not receiver.keeps(connection, place) }
+  claim receiver.state_of(connection).flow is not :over_limit
+}
+
+// No buffer leaks. When every connection is idle, `free_buffers` gives the whole of each ring.
+pub proof fn all_buffers_come_back(receiver: Receiver, tier: Tier) {
+  require receiver.is_sound, every connection: Connection { receiver.is_idle(connection) }
+  claim receiver.free_buffers(tier) == receiver.config.buffer_count(tier)
+
+  prove every buffer in 0..receiver.config.buffer_count(tier) {
+    receiver.pool.store.is_free(tier, buffer)
+  } by {
+    buffer_returns_with_last_slice(receiver, tier, u32(buffer))
+  }
+}
