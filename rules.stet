@@ -66,3 +66,66 @@ pub proof fn all_buffers_come_back(receiver: Receiver, tier: Tier) {
     buffer_returns_with_last_slice(receiver, tier, u32(buffer))
   }
 }
+
+// A connection's unread bytes and unreleased chains together are within both of its limits. These
+// are the bytes and the buffers themselves, and not the receiver's counts of them.
+pub proof fn connection_stays_within_limits(receiver: Receiver, connection: Connection) {
+  require receiver.is_sound, receiver.has_open(connection)
+  claim receiver.unread(connection).size
+      + receiver.loans.sum(entry => bytes_lent_to(connection, entry))
+    <= receiver.config.max_held_bytes
+  claim receiver.allowance(connection).size <= receiver.config.max_held_buffers
+  claim every place: Place {
+    if receiver.keeps(connection, place) { receiver.allowance(connection).has(place) }
+  }
+
+  sum_same(
+    receiver.loans,
+    entry => bytes_lent_to(connection, entry),
+    entry => lent_to(connection, entry).size,
+  )
+}
+
+spec fn bytes_lent_to(connection: Connection, entry: Loan?) -> Int {
+  if entry is some(loan) and loan.connection == connection { loan.bytes.size } else { 0 }
+}
+
+// Partial reads can take a connection's count of buffers past its limit, so the count alone doesn't
+// show that the limit is kept. An allowance is a list of buffers that's no longer than the limit,
+// and has all those that the connection keeps. It's made anew when an arrival takes another buffer.
+spec data Allowance { places: List<Place> }
+
+spec fn Receiver.allowance(self, connection: Connection) -> [Place] {
+  if @allowances.get(connection) is some(allowance) { allowance.places } else { [] }
+}
+
+spec fn Receiver.keeps_to_allowances(self) -> Bool {
+  every connection: Connection {
+    @allowance(connection).size <= @config.max_held_buffers and every place: Place {
+      if @keeps(connection, place) { @allowance(connection).has(place) }
+    }
+  }
+}
+
+// The buffers of each chain that's lent to a connection.
+spec fn places_lent_to(connection: Connection, loans: [Loan?]) -> [Place] {
+  claim every entry in loans {
+    if entry is some(loan) and loan.connection == connection {
+      every place in loan.places { result.has(place) }
+    }
+  }
+
+  claim if every entry in loans {
+    if entry is some(loan) { loan.places.size == loan.slices.buffers }
+  } {
+    result.size == loans.sum(entry => lent_to(connection, entry).buffers)
+  }
+
+  if loans.is_empty() { return [] }
+  before = places_lent_to(connection, loans[..loans.size - 1])
+  if loans[loans.size - 1] is some(loan) and loan.connection == connection {
+    before + loan.places
+  } else {
+    before
+  }
+}

@@ -5,7 +5,7 @@ pub module
 
 part rules
 
-import ./internal/pieces { Place, bytes_of, lies_in }
+import ./internal/pieces { Place, buffers_of, bytes_of, lies_in, place_of }
 import ./internal/pool { Holder, Pool, SliceList }
 import ./internal/ring { Ring }
 import ./internal/sizing { RecentReads }
@@ -67,7 +67,13 @@ pub unique type Chain {
 } must finish
 
 // What a proof remembers of a chain: how many were read before it, and what it had then.
-spec data Loan { number: Int, connection: Connection, slices: SliceList, bytes: List<u8> }
+spec data Loan {
+  number: Int,
+  connection: Connection,
+  slices: SliceList,
+  bytes: List<u8>,
+  places: List<Place>,
+}
 
 // Returns the number of bytes in the chain, which is never 0.
 pub fn Chain.size(self) -> Size { @slices.size }
@@ -138,11 +144,14 @@ pub unique type Receiver {
   waiting: SlotQueue = SlotQueue.new(),
   // Each chain that's been read, or none once it's been released.
   loans: ProofOnly<List<Loan?>> = proof_only([]),
+  allowances: ProofOnly<SpecMap<Connection, Allowance>> =
+    proof_only(SpecMap<Connection, Allowance>()),
   // This is true until it's given another receiver's chain to release. The id only catches that
   // if the two have different ones.
   is_sound: ProofOnly<Bool> = proof_only(true),
 }
   claim if @is_sound { @owns_all_slices() and @counts_all_loans() }
+  claim if @is_sound { @keeps_to_allowances() }
   claim @slots.size <= 1 << 32
   claim every tier: Tier { @pool.store.buffer_count(tier) == @config.buffer_count(tier) }
   claim every method except [release] { @is_sound == old @is_sound }
@@ -194,7 +203,9 @@ spec fn Receiver.owns_all_slices(self) -> Bool {
     and (every at, entry in @loans {
       pieces = @pool.pieces(:chain(at))
       if entry is some(loan) {
-        loan.slices.describes(pieces) and loan.bytes == bytes_of(pieces)
+        loan.slices.describes(pieces)
+          and loan.bytes == bytes_of(pieces)
+          and loan.places == buffers_of(pieces)
       } else {
         pieces.is_empty()
       }
@@ -371,6 +382,47 @@ pub fn Receiver.arrive(edit self, connection: Connection, bytes: [u8]) -> Delive
   max_buffers = Int(@config.max_held_buffers) - slot.lent_buffers
   taken =
     @pool.append(proof_only(:slot(connection.slot)), edit slot.unread, allowed, tier, max_buffers)
+  spec places =
+    buffers_of(@pool.pieces(:slot(connection.slot))) + places_lent_to(connection, @loans)
+  @allowances = proof_only(
+    if slot.unread.buffers > was.unread.buffers {
+      @allowances.with_entry(connection, Allowance { places })
+    } else {
+      @allowances
+    }
+  )
+  proof if @is_sound {
+    prove every other: Connection {
+      every place: Place {
+        if @keeps(other, place)
+            and (other != connection or slot.unread.buffers == was.unread.buffers) {
+          (old self).keeps(other, place)
+        }
+      }
+    }
+
+    prove every place: Place {
+      if lies_in(@pool.pieces(:slot(connection.slot)), place) { places.has(place) }
+    }
+
+    prove every at, entry in @loans {
+      if entry is some(loan) and loan.connection == connection {
+        every piece in @pool.pieces(:chain(at)) { places.has(place_of(piece)) }
+      }
+    } by {
+      prove entry is some(loan) and loan.places == buffers_of(@pool.pieces(:chain(at)))
+      prove every place in buffers_of(@pool.pieces(:chain(at))) {
+        places_lent_to(connection, @loans).has(place)
+      }
+    }
+
+    prove every place: Place {
+      if @keeps(connection, place) { places.has(place) }
+    }
+
+    prove places.size == slot.buffers_in_all()
+    prove @keeps_to_allowances()
+  }
 
   // Even if nothing was taken, a reader that's waiting for more has to learn of the pause.
   if slot.unread.size > 0 { @readable.push(connection.slot) }
@@ -488,8 +540,16 @@ pub fn Receiver.read(edit self, connection: Connection, at_most: Size = everythi
     @readable.remove(connection.slot)
   }
 
-  spec bytes = bytes_of(@pool.pieces(:chain(@loans.size)))
-  loan: ProofOnly<Loan> = proof_only(Loan { number: @loans.size, connection, slices, bytes })
+  spec pieces = @pool.pieces(:chain(@loans.size))
+  loan: ProofOnly<Loan> = proof_only(
+    Loan {
+      number: @loans.size,
+      connection,
+      slices,
+      bytes: bytes_of(pieces),
+      places: buffers_of(pieces),
+    }
+  )
   @loans = proof_only(@loans + [some(loan)])
   Chain { connection, slices, loan }
 }

@@ -11,6 +11,11 @@ pub spec fn lies_in(pieces: [Piece], place: Place) -> Bool {
 
 pub spec fn bytes_of(pieces: [Piece]) -> [u8] { pieces.flat_map(piece => piece.bytes) }
 
+// Whether some slices lie only in buffers that the others do.
+pub spec fn lies_within(pieces: [Piece], others: [Piece]) -> Bool {
+  every piece in pieces { lies_in(others, place_of(piece)) }
+}
+
 // The buffers that a list lies in. One is listed again if the list leaves it and comes back.
 pub spec fn buffers_of(pieces: [Piece]) -> [Place] {
   claim every piece in pieces { result.has(place_of(piece)) }

@@ -1,7 +1,9 @@
 // The linked lists of slices that hold each connection's bytes.
 part proofs/pool
 
-import ./pieces { Place, buffers_of, buffers_of_joined, bytes_of, halving_keeps_totals, lies_in }
+import ./pieces {
+  Place, buffers_of, buffers_of_joined, bytes_of, halving_keeps_totals, lies_in, lies_within,
+}
 import ./ring { Ring }
 import ./slice_store { Piece, SliceStore, Tier, free_when_unused }
 
@@ -141,6 +143,10 @@ pub fn Pool.append(
       and bytes_of(@pieces(holder)) == bytes_of((old self).pieces(holder)) + bytes[..result]
   }
 
+  claim if was_valid and list.buffers == old list.buffers {
+    lies_within(@pieces(holder), (old self).pieces(holder))
+  }
+
   var copied = 0
   while copied < bytes.size {
     invariant 0 <= copied <= bytes.size and list.size == old list.size + copied
@@ -149,6 +155,10 @@ pub fn Pool.append(
     invariant if was_valid {
       @has(holder, list)
         and bytes_of(@pieces(holder)) == bytes_of((old self).pieces(holder)) + bytes[..copied]
+    }
+
+    invariant if was_valid and list.buffers == old list.buffers {
+      lies_within(@pieces(holder), (old self).pieces(holder))
     }
 
     tier = @tier_with_room(preferred) else break
@@ -184,6 +194,10 @@ pub fn Pool.split_front(
     @has(heir, result)
       and @has(holder, list)
       and bytes_of(@pieces(heir)) + bytes_of(@pieces(holder)) == bytes_of(before)
+  }
+
+  claim if was_valid {
+    lies_within(@pieces(heir), before) and lies_within(@pieces(holder), before)
   }
 
   if size == list.size {
@@ -358,6 +372,10 @@ fn Pool.extend_last(
   spec before = (old self).pieces(holder)
   claim result <= bytes.size and list.size == old list.size + result
   claim list.buffers == old list.buffers and @changes_only(old self, holder, holder)
+  claim if (old self).has(holder, old list) and list.buffers == old list.buffers {
+    lies_within(@pieces(holder), before)
+  }
+
   claim if (old self).has(holder, old list) {
     @has(holder, list) and bytes_of(@pieces(holder)) == bytes_of(before) + bytes[..result]
   }
@@ -390,6 +408,10 @@ fn Pool.add_slice(
   claim list.buffers
     == old list.buffers + if (old self).ends_in_open_buffer(old list, tier) { 0 } else { 1 }
   claim @changes_only(old self, holder, holder)
+  claim if (old self).has(holder, old list) and list.buffers == old list.buffers {
+    lies_within(@pieces(holder), before)
+  }
+
   claim if (old self).has(holder, old list) {
     @has(holder, list) and bytes_of(@pieces(holder)) == bytes_of(before) + bytes[..result]
   }
@@ -442,6 +464,8 @@ fn Pool.split_slice(
       and front_size < before[position].bytes.size
       and now[position] == Piece { ..before[position], bytes: before[position].bytes[..front_size] }
   }
+
+  claim if was_valid { lies_within(@pieces(holder), before) }
 
   back = @store.split(record, front_size)
   if list.last == record { list.last = back }
