@@ -176,6 +176,10 @@ pub unique type Receiver {
   // The queues have only connections that belong there.
   claim every at in @waiting.order { @slots.get(at) is some(slot) and slot.flow is :waiting }
   claim every at in @readable.order { @slots.get(at) is some(slot) and slot.unread.size > 0 }
+  // One that's to be reported as readable stays so, until it is or it has nothing left to read.
+  claim every method except [next_readable] {
+    every at in old @readable.order { @readable.order.has(at) or @slots.get(at)?.unread.size == 0 }
+  }
   // A slot is blank when it's given to a new connection.
   claim every slot in @slots {
     if slot.flow is :vacant { slot == Slot { generation: slot.generation, flow: :vacant } }
@@ -314,6 +318,9 @@ pub fn Receiver.open(edit self) -> Connection {
 // Ends a connection and discards what it has unread. Its chains stay valid, and still have to be
 // released. Closing it again does nothing.
 pub fn Receiver.close(edit self, connection: Connection) {
+  claim @waiting.order == (old @waiting.order).filter(
+    at => at != connection.slot or not (old self).has_open(connection)
+  )
   claim @keeps_unread_of(old self, connection)
   claim not @has_open(connection) and @changes_only(old self, connection)
   claim if (old self).has_open(connection) { @has_closed(connection) }
@@ -442,6 +449,8 @@ pub fn Receiver.prefetch(self, connection: Connection) {
 
 // A paused connection takes no bytes, because it holds too much or because the rings were full.
 pub fn Receiver.is_paused(self, connection: Connection) -> Bool {
+  claim result == (@state_of(connection).flow is :over_limit | :waiting)
+
   @is_open(connection) and @slots[connection.slot].flow is not :flowing
 }
 
@@ -590,10 +599,13 @@ pub fn Receiver.release(edit self, take chain: Chain) {
   claim @changes_only(old self, chain.connection)
 
   // One that reached a limit has to get down to half of both, before it joins the queue.
-  claim if (old self).state_of(chain.connection).flow is :over_limit {
-    now = @state_of(chain.connection)
-    now.flow == if now.is_down_to_half(@config) { :waiting } else { :over_limit }
-  }
+  spec flow = old @state_of(chain.connection).flow
+  claim @state_of(chain.connection).flow
+    == if flow is :over_limit and @state_of(chain.connection).is_down_to_half(@config) {
+      :waiting
+    } else {
+      flow
+    }
 
   spec is_ours = @has_lent(chain)
   Chain { connection, slices, loan } = take chain
@@ -613,7 +625,12 @@ pub fn Receiver.release(edit self, take chain: Chain) {
 }
 
 // Returns the number of buffers in a ring that have no slices cut from them.
-pub fn Receiver.free_buffers(self, tier: Tier) -> Size { @pool.free_buffers(tier) }
+pub fn Receiver.free_buffers(self, tier: Tier) -> Size {
+  claim result
+    == range_list(0, @config.buffer_count(tier)).count(buffer => @pool.store.is_free(tier, buffer))
+
+  @pool.free_buffers(tier)
+}
 
 fn Receiver.owns(self, connection: Connection) -> Bool { connection.receiver_id == @config.id }
 

@@ -88,7 +88,12 @@ pub fn Ring.free_count(self) -> Size {
   @free.size
 }
 
-pub fn Ring.has_room(self) -> Bool { @room > 0 or @free.size > 0 }
+pub fn Ring.has_room(self) -> Bool {
+  // The unfilled end of the open buffer counts, as well as a free buffer.
+  claim result == any buffer in 0..@slice_counts.size { not @is_in_use(buffer, @buffer_size - 1) }
+
+  @room > 0 or @free.size > 0
+}
 
 // Whether the next bytes will go in this buffer, which already has some.
 pub fn Ring.is_open(self, buffer: u32) -> Bool { @room > 0 and @open == buffer }

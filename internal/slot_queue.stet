@@ -61,8 +61,7 @@ pub fn SlotQueue.push(edit self, slot: u32) {
 
 // Takes a slot out of the queue, if it's there.
 pub fn SlotQueue.remove(edit self, slot: u32) {
-  claim @order
-    == if (old @order).find(slot) is some(at) { (old @order).without(at) } else { old @order }
+  claim @order == (old @order).filter(other => other != slot)
   claim every other: u32 {
     @order.has(other) == (other != slot and (old @order).has(other))
   }
