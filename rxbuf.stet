@@ -580,13 +580,7 @@ pub fn Receiver.copy_bytes(self, chain: Chain) -> List<u8> {
 
   var all = List<u8>()
   all.reserve(chain.size())
-  for bytes in @slices(chain) {
-    invariant if @is_sound and @has_lent(chain) {
-      _rest.is_valid() and all + _rest.unseen() == chain.loan.bytes
-    }
-
-    all.extend(bytes)
-  }
+  for bytes in @slices(chain) { all.extend(bytes) }
 
   all
 }

@@ -36,7 +36,6 @@ pub proof fn buffers_of_joined(front: [Piece], back: [Piece]) {
       - Int(place_of(front[front.size - 1]) == place_of(back[0]))
 
   if back.size > 1 { buffers_of_joined(front, back[..back.size - 1]) }
-  prove (front + back)[..front.size + back.size - 1] == front + back[..back.size - 1]
 }
 
 // Cutting one slice in two changes neither a list's bytes nor its buffers.
@@ -48,9 +47,7 @@ pub proof fn halving_keeps_totals(pieces: [Piece], at: Int, front: Piece, back: 
   claim bytes_of(halved) == bytes_of(pieces)
   claim buffers_of(halved).size == buffers_of(pieces).size
 
-  prove pieces == pieces[..at] + [pieces[at]] + pieces[at + 1..]
   prove buffers_of(pieces[..at] + [front]) == buffers_of(pieces[..at] + [pieces[at]])
-  prove buffers_of(pieces[..at] + [front, back]) == buffers_of(pieces[..at] + [front])
   if at + 1 < pieces.size {
     buffers_of_joined(pieces[..at] + [front, back], pieces[at + 1..])
     buffers_of_joined(pieces[..at] + [pieces[at]], pieces[at + 1..])

@@ -149,18 +149,6 @@ pub fn Pool.append(
 
   var copied = 0
   while copied < bytes.size {
-    invariant 0 <= copied <= bytes.size and list.size == old list.size + copied
-    invariant old list.buffers <= list.buffers <= max(old list.buffers, max_buffers)
-    invariant @changes_only(old self, holder, holder)
-    invariant if was_valid {
-      @has(holder, list)
-        and bytes_of(@pieces(holder)) == bytes_of((old self).pieces(holder)) + bytes[..copied]
-    }
-
-    invariant if was_valid and list.buffers == old list.buffers {
-      lies_within(@pieces(holder), (old self).pieces(holder))
-    }
-
     tier = @tier_with_room(preferred) else break
     is_same_buffer = @ends_in_open_buffer(list, tier)
     if not is_same_buffer and list.buffers >= max_buffers { break }

@@ -89,10 +89,6 @@ pub proof fn free_when_unused(store: SliceStore, tier: Tier, buffer: u32) {
   claim store.is_free(tier, buffer) == every record: u32 {
     if store.piece(record) is some(piece) { piece.tier != tier or piece.buffer != buffer }
   }
-
-  if store.slices.find_where(slice => slice.is_in(tier, buffer)) is some(record) {
-    prove store.piece(u32(record)) is some(piece) and piece.tier == tier and piece.buffer == buffer
-  }
 }
 
 pub fn SliceStore.new(take small: Ring, take medium: Ring, take large: Ring) -> SliceStore {

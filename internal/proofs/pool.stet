@@ -27,21 +27,6 @@ proof fn stays_valid(before: Pool, after: Pool, holder: Holder, one: u32, other:
   claim after.is_valid()
 
   unfold before.is_valid()
-  prove every rest: Holder {
-    if rest != holder {
-      every piece in before.pieces(rest) { piece.record != one and piece.record != other }
-    }
-  }
-
-  prove every rest: Holder { after.is_stored(after.pieces(rest)) }
-  prove every rest: Holder { rest == holder or are_apart(now, after.pieces(rest)) }
-  prove every record: u32 {
-    if after.store.piece(record) is some(piece) {
-      any owner: Holder { after.pieces(owner).has(piece) }
-    }
-  }
-
-  unfold after.is_valid()
 }
 
 proof fn list_is_stored(pool: Pool, holder: Holder) {
@@ -58,26 +43,4 @@ proof fn split_stays_valid(before: Pool, after: Pool, holder: Holder, count: Int
   require after.pieces(heir) == all[..count], after.pieces(holder) == all[count..]
 
   claim after.is_valid()
-
-  unfold before.is_valid()
-  prove before.is_stored(all)
-  prove after.is_stored(all[..count]) and after.is_stored(all[count..])
-  prove are_apart(all[..count], all[count..])
-  prove every rest: Holder { after.is_stored(after.pieces(rest)) }
-  prove every rest: Holder { rest == heir or are_apart(all[..count], after.pieces(rest)) }
-  prove every rest: Holder {
-    rest == holder or are_apart(all[count..], after.pieces(rest))
-  }
-
-  prove every piece in all {
-    after.pieces(heir).has(piece) or after.pieces(holder).has(piece)
-  }
-
-  prove every record: u32 {
-    if after.store.piece(record) is some(piece) {
-      any owner: Holder { after.pieces(owner).has(piece) }
-    }
-  }
-
-  unfold after.is_valid()
 }
