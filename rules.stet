@@ -2,17 +2,6 @@
 // two calls, as long as the receiver hasn't been given another's chain to release.
 part of rxbuf
 
-// Whether any of a connection's unread bytes, or of its unreleased chains, lie in a buffer. That
-// includes the chains of one that's been closed.
-spec fn Receiver.keeps(self, connection: Connection, place: Place) -> Bool {
-  (@has_open(connection) and lies_in(@pool.pieces(:slot(connection.slot)), place))
-    or any at, entry in @loans {
-      entry is some(loan)
-        and loan.connection == connection
-        and lies_in(@pool.pieces(:chain(at)), place)
-    }
-}
-
 // Whether a connection has nothing unread, and all its chains have been released.
 spec fn Receiver.is_idle(self, connection: Connection) -> Bool {
   @state_of(connection).unread.size == 0
@@ -27,6 +16,8 @@ pub proof fn buffer_returns_with_last_slice(receiver: Receiver, tier: Tier, buff
 
   place = Place { tier, buffer }
   pool.free_when_unheld(receiver.pool, place)
+
+  // If some list did lie in the buffer, its owner would keep it.
   if every connection: Connection { not receiver.keeps(connection, place) } {
     prove every holder: Holder { not lies_in(receiver.pool.pieces(holder), place) } by {
       prove receiver.keeps(receiver.owner_of(holder), place)
@@ -88,44 +79,4 @@ pub proof fn connection_stays_within_limits(receiver: Receiver, connection: Conn
 
 spec fn bytes_lent_to(connection: Connection, entry: Loan?) -> Int {
   if entry is some(loan) and loan.connection == connection { loan.bytes.size } else { 0 }
-}
-
-// Partial reads can take a connection's count of buffers past its limit, so the count alone doesn't
-// show that the limit is kept. An allowance is a list of buffers that's no longer than the limit,
-// and has all those that the connection keeps. It's made anew when an arrival takes another buffer.
-spec data Allowance { places: List<Place> }
-
-spec fn Receiver.allowance(self, connection: Connection) -> [Place] {
-  if @allowances.get(connection) is some(allowance) { allowance.places } else { [] }
-}
-
-spec fn Receiver.keeps_to_allowances(self) -> Bool {
-  every connection: Connection {
-    @allowance(connection).size <= @config.max_held_buffers and every place: Place {
-      if @keeps(connection, place) { @allowance(connection).has(place) }
-    }
-  }
-}
-
-// The buffers of each chain that's lent to a connection.
-spec fn places_lent_to(connection: Connection, loans: [Loan?]) -> [Place] {
-  claim every entry in loans {
-    if entry is some(loan) and loan.connection == connection {
-      every place in loan.places { result.has(place) }
-    }
-  }
-
-  claim if every entry in loans {
-    if entry is some(loan) { loan.places.size == loan.slices.buffers }
-  } {
-    result.size == loans.sum(entry => lent_to(connection, entry).buffers)
-  }
-
-  if loans.is_empty() { return [] }
-  before = places_lent_to(connection, loans[..loans.size - 1])
-  if loans[loans.size - 1] is some(loan) and loan.connection == connection {
-    before + loan.places
-  } else {
-    before
-  }
 }

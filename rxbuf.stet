@@ -1,9 +1,11 @@
 // Receive buffers on demand. Many connections share three rings of buffers, and a connection uses
 // a part of one only from when bytes arrive until the application has released them.
+//
+// terms.stet defines the words in the claims, and rules.stet has the rules that follow from them.
 
 pub module
 
-part rules
+part rules, terms
 
 import ./internal/pieces { Place, buffers_of, bytes_of, lies_in, place_of }
 import ./internal/pool { Holder, Pool, SliceList }
@@ -40,14 +42,6 @@ fn Config.tier_that_fits(self, size: Size) -> Tier {
   sizing.tier_that_fits(size, @small.buffer_size, @medium.buffer_size)
 }
 
-spec fn Config.buffer_count(self, tier: Tier) -> Int {
-  match tier {
-    :small => @small.buffer_count
-    :medium => @medium.buffer_count
-    :large => @large.buffer_count
-  }
-}
-
 // Refers to a connection until that's closed, and never to another one.
 pub type Connection {
   // No two open connections have the same slot, and slots are reused before new ones are added.
@@ -65,15 +59,6 @@ pub unique type Chain {
   slices: SliceList,
   loan: ProofOnly<Loan>,
 } must finish
-
-// What a proof remembers of a chain: how many were read before it, and what it had then.
-spec data Loan {
-  number: Int,
-  connection: Connection,
-  slices: SliceList,
-  bytes: List<u8>,
-  places: List<Place>,
-}
 
 // Returns the number of bytes in the chain, which is never 0.
 pub fn Chain.size(self) -> Size { @slices.size }
@@ -116,15 +101,6 @@ fn Slot.is_at_limit(self, config: Config) -> Bool {
   @held_bytes() >= config.max_held_bytes or @held_buffers() >= config.max_held_buffers
 }
 
-// Claims use these, and not the functions above, so that a slip in those can't hide.
-spec fn Slot.bytes_in_all(self) -> Int { @unread.size + @lent_bytes }
-
-spec fn Slot.buffers_in_all(self) -> Int { @unread.buffers + @lent_buffers }
-
-spec fn Slot.is_down_to_half(self, config: Config) -> Bool {
-  2 * @bytes_in_all() <= config.max_held_bytes and 2 * @buffers_in_all() <= config.max_held_buffers
-}
-
 // Waiting for half keeps a busy connection from being paused again after every release.
 fn Slot.may_resume(self, config: Config) -> Bool {
   // One that has given everything back is never left paused.
@@ -144,12 +120,14 @@ pub unique type Receiver {
   waiting: SlotQueue = SlotQueue.new(),
   // Each chain that's been read, or none once it's been released.
   loans: ProofOnly<List<Loan?>> = proof_only([]),
+  // For each connection, some buffers that include all those that it keeps.
   allowances: ProofOnly<SpecMap<Connection, Allowance>> =
     proof_only(SpecMap<Connection, Allowance>()),
   // This is true until it's given another receiver's chain to release. The id only catches that
   // if the two have different ones.
   is_sound: ProofOnly<Bool> = proof_only(true),
 }
+  // Every slice belongs to one connection's unread bytes or to one chain, and is counted there.
   claim if @is_sound { @owns_all_slices() and @counts_all_loans() }
   claim if @is_sound { @keeps_to_allowances() }
   claim @slots.size <= 1 << 32
@@ -200,94 +178,6 @@ pub unique type Receiver {
     (old @waiting.order).is_prefix_of(@waiting.order)
   }
 
-// Whether the pool's lists are just the connections' unread bytes and the chains that are out.
-spec fn Receiver.owns_all_slices(self) -> Bool {
-  @pool.is_valid()
-    and (every at, slot in @slots { slot.unread.describes(@pool.pieces(:slot(at))) })
-    and (every at, entry in @loans {
-      pieces = @pool.pieces(:chain(at))
-      if entry is some(loan) {
-        loan.slices.describes(pieces)
-          and loan.bytes == bytes_of(pieces)
-          and loan.places == buffers_of(pieces)
-      } else {
-        pieces.is_empty()
-      }
-    })
-    and every holder: Holder {
-      @pool.pieces(holder).is_empty() or match holder {
-        :slot(at) => 0 <= at < @slots.size
-        :chain(at) => 0 <= at < @loans.size
-      }
-    }
-}
-
-// Whether each open connection's totals are those of its own unreleased chains.
-spec fn Receiver.counts_all_loans(self) -> Bool {
-  (every entry in @loans {
-    if entry is some(loan) { @has_open(loan.connection) or @has_closed(loan.connection) }
-  })
-    and every connection: Connection {
-      if @has_open(connection) {
-        slot = @slots[connection.slot]
-        slot.lent_bytes == @loans.sum(entry => lent_to(connection, entry).size)
-          and slot.lent_buffers == @loans.sum(entry => lent_to(connection, entry).buffers)
-      }
-    }
-}
-
-spec fn lent_to(connection: Connection, entry: Loan?) -> SliceList {
-  if entry is some(loan) and loan.connection == connection {
-    loan.slices
-  } else {
-    SliceList.empty()
-  }
-}
-
-// The bytes that lie in the rings for a connection, and haven't been read.
-spec fn Receiver.unread(self, connection: Connection) -> [u8] {
-  if @has_open(connection) { bytes_of(@pool.pieces(:slot(connection.slot))) } else { [] }
-}
-
-// Whether every connection but this one has the unread bytes that it had.
-spec fn Receiver.keeps_unread_of(self, before: Receiver, changed: Connection?) -> Bool {
-  if @is_sound {
-    every other: Connection { changed == other or @unread(other) == before.unread(other) }
-  }
-}
-
-// Whether a chain came from this receiver, and hasn't been released.
-spec fn Receiver.has_lent(self, chain: Chain) -> Bool {
-  0 <= chain.loan.number < @loans.size
-    and @loans[chain.loan.number] == chain.loan
-    and chain.connection == chain.loan.connection
-    and chain.slices == chain.loan.slices
-}
-
-// What `is_open` returns, or false where it would panic.
-spec fn Receiver.has_open(self, connection: Connection) -> Bool {
-  connection.receiver_id == @config.id
-    and @slots.get(connection.slot) is some(slot)
-    and slot.generation == connection.generation
-    and slot.flow is not :vacant
-}
-
-spec fn Receiver.has_closed(self, connection: Connection) -> Bool {
-  @slots.get(connection.slot) is some(slot) and slot.generation > connection.generation
-}
-
-// A connection's state, which is blank unless it's open.
-spec fn Receiver.state_of(self, connection: Connection) -> Slot {
-  if @has_open(connection) { @slots[connection.slot] } else { Slot { flow: :vacant } }
-}
-
-// Whether every other connection is open or closed, paused or not, and holds as much as it did.
-spec fn Receiver.changes_only(self, before: Receiver, connection: Connection) -> Bool {
-  every other: Connection {
-    other == connection or @state_of(other) == before.state_of(other)
-  }
-}
-
 pub fn Receiver.new(config: Config = Config {}) -> Receiver {
   claim result.is_sound and result.config == config and result.loans.is_empty()
   claim every connection: Connection { not result.has_open(connection) }
@@ -318,12 +208,14 @@ pub fn Receiver.open(edit self) -> Connection {
 // Ends a connection and discards what it has unread. Its chains stay valid, and still have to be
 // released. Closing it again does nothing.
 pub fn Receiver.close(edit self, connection: Connection) {
-  claim @waiting.order == (old @waiting.order).filter(
-    at => at != connection.slot or not (old self).has_open(connection)
-  )
-  claim @keeps_unread_of(old self, connection)
   claim not @has_open(connection) and @changes_only(old self, connection)
-  claim if (old self).has_open(connection) { @has_closed(connection) }
+  claim @keeps_unread_of(old self, connection)
+  claim if (old self).has_open(connection) {
+    @has_closed(connection)
+      and @waiting.order == (old @waiting.order).filter(other => other != connection.slot)
+  } else {
+    identical(self, old self)
+  }
 
   if not @is_open(connection) { return }
   edit slot = @slots[connection.slot]
@@ -375,7 +267,7 @@ pub fn Receiver.arrive(edit self, connection: Connection, bytes: [u8]) -> Delive
   }
 
   // The reader hears of new bytes, and of a pause.
-  claim if was.flow is :flowing and bytes.size > 0 and @unread_size(connection) > 0 {
+  claim if was.flow is :flowing and bytes.size > 0 and @state_of(connection).unread.size > 0 {
     @readable.order.has(connection.slot)
   }
 
@@ -389,45 +281,27 @@ pub fn Receiver.arrive(edit self, connection: Connection, bytes: [u8]) -> Delive
   max_buffers = Int(@config.max_held_buffers) - slot.lent_buffers
   taken =
     @pool.append(proof_only(:slot(connection.slot)), edit slot.unread, allowed, tier, max_buffers)
-  spec places =
-    buffers_of(@pool.pieces(:slot(connection.slot))) + places_lent_to(connection, @loans)
+
+  spec took_buffer = slot.unread.buffers > was.unread.buffers
+  spec allowance = Allowance { places: counted_places(@pool, @loans, connection) }
   @allowances = proof_only(
-    if slot.unread.buffers > was.unread.buffers {
-      @allowances.with_entry(connection, Allowance { places })
-    } else {
-      @allowances
-    }
+    if took_buffer { @allowances.with_entry(connection, allowance) } else { @allowances }
   )
   proof if @is_sound {
+    counted_places_are_all(@pool, @loans, connection)
+    prove allowance.places.size == slot.buffers_in_all()
     prove every other: Connection {
       every place: Place {
-        if @keeps(other, place)
-            and (other != connection or slot.unread.buffers == was.unread.buffers) {
-          (old self).keeps(other, place)
+        if @keeps(other, place) {
+          if other == connection and took_buffer {
+            allowance.places.has(place)
+          } else {
+            (old self).keeps(other, place)
+          }
         }
       }
     }
 
-    prove every place: Place {
-      if lies_in(@pool.pieces(:slot(connection.slot)), place) { places.has(place) }
-    }
-
-    prove every at, entry in @loans {
-      if entry is some(loan) and loan.connection == connection {
-        every piece in @pool.pieces(:chain(at)) { places.has(place_of(piece)) }
-      }
-    } by {
-      prove entry is some(loan) and loan.places == buffers_of(@pool.pieces(:chain(at)))
-      prove every place in buffers_of(@pool.pieces(:chain(at))) {
-        places_lent_to(connection, @loans).has(place)
-      }
-    }
-
-    prove every place: Place {
-      if @keeps(connection, place) { places.has(place) }
-    }
-
-    prove places.size == slot.buffers_in_all()
     prove @keeps_to_allowances()
   }
 
@@ -480,7 +354,7 @@ pub fn Receiver.next_resumed(edit self) -> Connection? {
 // it isn't returned again until more arrive or it's paused.
 pub fn Receiver.next_readable(edit self) -> Connection? {
   claim result?.slot == (old @readable.order).first() and @slots == old @slots
-  claim if result is some(connection) { @unread_size(connection) > 0 }
+  claim if result is some(connection) { @state_of(connection).unread.size > 0 }
 
   @connection_in(try @readable.pop())
 }
@@ -502,7 +376,7 @@ pub fn Receiver.read(edit self, connection: Connection, at_most: Size = everythi
       == was.recent_reads.with_read(@config.tier_that_fits(chain.size()))
   }
 
-  claim if result is not none and @unread_size(connection) > 0 {
+  claim if result is not none and @state_of(connection).unread.size > 0 {
     @readable.order.has(connection.slot)
   }
 
@@ -581,7 +455,6 @@ pub fn Receiver.copy_bytes(self, chain: Chain) -> List<u8> {
   var all = List<u8>()
   all.reserve(chain.size())
   for bytes in @slices(chain) { all.extend(bytes) }
-
   all
 }
 

@@ -1,0 +1,192 @@
+// The terms that the Receiver's claims use. None of this is compiled.
+part of rxbuf
+
+spec fn Config.buffer_count(self, tier: Tier) -> Int {
+  match tier {
+    :small => @small.buffer_count
+    :medium => @medium.buffer_count
+    :large => @large.buffer_count
+  }
+}
+
+// Claims use these, and not `held_bytes` and the like, so that a slip in those can't hide.
+spec fn Slot.bytes_in_all(self) -> Int { @unread.size + @lent_bytes }
+
+spec fn Slot.buffers_in_all(self) -> Int { @unread.buffers + @lent_buffers }
+
+spec fn Slot.is_down_to_half(self, config: Config) -> Bool {
+  2 * @bytes_in_all() <= config.max_held_bytes and 2 * @buffers_in_all() <= config.max_held_buffers
+}
+
+// What a proof remembers of a chain: how many were read before it, and what it had then.
+spec data Loan {
+  number: Int,
+  connection: Connection,
+  slices: SliceList,
+  bytes: List<u8>,
+  places: List<Place>,
+}
+
+// Whether the pool's lists are just the connections' unread bytes and the chains that are out.
+spec fn Receiver.owns_all_slices(self) -> Bool {
+  @pool.is_valid()
+    and (every at, slot in @slots { slot.unread.describes(@pool.pieces(:slot(at))) })
+    and (every at, entry in @loans {
+      pieces = @pool.pieces(:chain(at))
+      if entry is some(loan) {
+        loan.slices.describes(pieces)
+          and loan.bytes == bytes_of(pieces)
+          and loan.places == buffers_of(pieces)
+      } else {
+        pieces.is_empty()
+      }
+    })
+    and every holder: Holder {
+      @pool.pieces(holder).is_empty() or match holder {
+        :slot(at) => 0 <= at < @slots.size
+        :chain(at) => 0 <= at < @loans.size
+      }
+    }
+}
+
+// Whether each open connection's totals are those of its own unreleased chains.
+spec fn Receiver.counts_all_loans(self) -> Bool {
+  (every entry in @loans {
+    if entry is some(loan) { @has_open(loan.connection) or @has_closed(loan.connection) }
+  })
+    and every connection: Connection {
+      if @has_open(connection) {
+        slot = @slots[connection.slot]
+        slot.lent_bytes == @loans.sum(entry => lent_to(connection, entry).size)
+          and slot.lent_buffers == @loans.sum(entry => lent_to(connection, entry).buffers)
+      }
+    }
+}
+
+spec fn lent_to(connection: Connection, entry: Loan?) -> SliceList {
+  if entry is some(loan) and loan.connection == connection {
+    loan.slices
+  } else {
+    SliceList.empty()
+  }
+}
+
+// The bytes that lie in the rings for a connection, and haven't been read.
+spec fn Receiver.unread(self, connection: Connection) -> [u8] {
+  if @has_open(connection) { bytes_of(@pool.pieces(:slot(connection.slot))) } else { [] }
+}
+
+// Whether every connection but this one has the unread bytes that it had.
+spec fn Receiver.keeps_unread_of(self, before: Receiver, changed: Connection?) -> Bool {
+  if @is_sound {
+    every other: Connection { changed == other or @unread(other) == before.unread(other) }
+  }
+}
+
+// Whether a chain came from this receiver, and hasn't been released.
+spec fn Receiver.has_lent(self, chain: Chain) -> Bool {
+  0 <= chain.loan.number < @loans.size
+    and @loans[chain.loan.number] == chain.loan
+    and chain.connection == chain.loan.connection
+    and chain.slices == chain.loan.slices
+}
+
+// What `is_open` returns, or false where it would panic.
+spec fn Receiver.has_open(self, connection: Connection) -> Bool {
+  connection.receiver_id == @config.id
+    and @slots.get(connection.slot) is some(slot)
+    and slot.generation == connection.generation
+    and slot.flow is not :vacant
+}
+
+spec fn Receiver.has_closed(self, connection: Connection) -> Bool {
+  @slots.get(connection.slot) is some(slot) and slot.generation > connection.generation
+}
+
+// A connection's state, which is blank unless it's open.
+spec fn Receiver.state_of(self, connection: Connection) -> Slot {
+  if @has_open(connection) { @slots[connection.slot] } else { Slot { flow: :vacant } }
+}
+
+// Whether every other connection is open or closed, paused or not, and holds as much as it did.
+spec fn Receiver.changes_only(self, before: Receiver, connection: Connection) -> Bool {
+  every other: Connection {
+    other == connection or @state_of(other) == before.state_of(other)
+  }
+}
+
+// Whether any of a connection's unread bytes, or of its unreleased chains, lie in a buffer. That
+// includes the chains of one that's been closed.
+spec fn Receiver.keeps(self, connection: Connection, place: Place) -> Bool {
+  (@has_open(connection) and lies_in(@pool.pieces(:slot(connection.slot)), place))
+    or any at, entry in @loans {
+      entry is some(loan)
+        and loan.connection == connection
+        and lies_in(@pool.pieces(:chain(at)), place)
+    }
+}
+
+// Partial reads can take a connection's count of buffers past its limit, so the count alone doesn't
+// show that the limit is kept. An allowance is a list of buffers that's no longer than the limit,
+// and has all those that the connection keeps. It's made anew when an arrival takes another buffer.
+spec data Allowance { places: List<Place> }
+
+spec fn Receiver.allowance(self, connection: Connection) -> [Place] {
+  if @allowances.get(connection) is some(allowance) { allowance.places } else { [] }
+}
+
+spec fn Receiver.keeps_to_allowances(self) -> Bool {
+  every connection: Connection {
+    @allowance(connection).size <= @config.max_held_buffers and every place: Place {
+      if @keeps(connection, place) { @allowance(connection).has(place) }
+    }
+  }
+}
+
+// The buffers that count toward a connection's limit, each as often as it's counted.
+spec fn counted_places(pool: Pool, loans: [Loan?], connection: Connection) -> [Place] {
+  buffers_of(pool.pieces(:slot(connection.slot))) + places_lent_to(connection, loans)
+}
+
+// A connection's slices lie in no others.
+proof fn counted_places_are_all(pool: Pool, loans: [Loan?], connection: Connection) {
+  require every at, entry in loans {
+    if entry is some(loan) { loan.places == buffers_of(pool.pieces(:chain(at))) }
+  }
+
+  spec places = counted_places(pool, loans, connection)
+  claim every piece in pool.pieces(:slot(connection.slot)) { places.has(place_of(piece)) }
+  claim every at, entry in loans {
+    if entry is some(loan) and loan.connection == connection {
+      every piece in pool.pieces(:chain(at)) { places.has(place_of(piece)) }
+    }
+  } by {
+    prove entry is some(loan) and loan.places == buffers_of(pool.pieces(:chain(at)))
+    prove every place in buffers_of(pool.pieces(:chain(at))) {
+      places_lent_to(connection, loans).has(place)
+    }
+  }
+}
+
+// The buffers of each chain that's lent to a connection.
+spec fn places_lent_to(connection: Connection, loans: [Loan?]) -> [Place] {
+  claim every entry in loans {
+    if entry is some(loan) and loan.connection == connection {
+      every place in loan.places { result.has(place) }
+    }
+  }
+
+  claim if every entry in loans {
+    if entry is some(loan) { loan.places.size == loan.slices.buffers }
+  } {
+    result.size == loans.sum(entry => lent_to(connection, entry).buffers)
+  }
+
+  if loans.is_empty() { return [] }
+  before = places_lent_to(connection, loans[..loans.size - 1])
+  if loans[loans.size - 1] is some(loan) and loan.connection == connection {
+    before + loan.places
+  } else {
+    before
+  }
+}
