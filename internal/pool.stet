@@ -136,6 +136,7 @@ pub fn Pool.append(
   spec was_valid = (old self).has(holder, old list)
   claim result <= bytes.size and list.size == old list.size + result
   claim old list.buffers <= list.buffers <= max(old list.buffers, max_buffers)
+  claim terminates
   claim result == bytes.size or list.buffers >= max_buffers or not @has_room()
   claim @changes_only(old self, holder, holder)
   claim if was_valid {
@@ -358,14 +359,12 @@ fn Pool.extend_last(
 ) -> u32 {
   require list.size > 0
   spec before = (old self).pieces(holder)
-  claim result <= bytes.size and list.size == old list.size + result
+  claim min(bytes.size, 1) <= result <= bytes.size and list.size == old list.size + result
   claim list.buffers == old list.buffers and @changes_only(old self, holder, holder)
-  claim if (old self).has(holder, old list) and list.buffers == old list.buffers {
-    lies_within(@pieces(holder), before)
-  }
-
   claim if (old self).has(holder, old list) {
-    @has(holder, list) and bytes_of(@pieces(holder)) == bytes_of(before) + bytes[..result]
+    @has(holder, list)
+      and bytes_of(@pieces(holder)) == bytes_of(before) + bytes[..result]
+      and lies_within(@pieces(holder), before)
   }
 
   size = @store.extend(list.last, bytes)
@@ -392,7 +391,7 @@ fn Pool.add_slice(
   tier: Tier,
 ) -> u32 {
   spec before = (old self).pieces(holder)
-  claim result <= bytes.size and list.size == old list.size + result
+  claim min(bytes.size, 1) <= result <= bytes.size and list.size == old list.size + result
   claim list.buffers
     == old list.buffers + if (old self).ends_in_open_buffer(old list, tier) { 0 } else { 1 }
   claim @changes_only(old self, holder, holder)

@@ -164,7 +164,7 @@ pub fn SliceStore.cut(edit self, tier: Tier, bytes: [u8]) -> u32 {
 
 // Adds as many of the bytes as fit to a slice that `can_extend` accepts, and returns how many.
 pub fn SliceStore.extend(edit self, record: u32, bytes: [u8]) -> u32 {
-  claim result <= bytes.size and @changes_only(old self, record, record)
+  claim min(bytes.size, 1) <= result <= bytes.size and @changes_only(old self, record, record)
   claim (old self).piece(record) is some(was)
     and @piece(record) == Piece { ..was, bytes: was.bytes + bytes[..result] }
 
