@@ -106,7 +106,6 @@ pub proof fn free_when_unheld(pool: Pool, place: Place) {
 }
 
 pub fn Pool.new(take small: Ring, take medium: Ring, take large: Ring) -> Pool {
-  proved require every ring in [small, medium, large] { ring.slice_counts.all(count => count == 0) }
   claim result.is_valid() and every holder: Holder { result.pieces(holder).is_empty() }
   claim every tier: Tier {
     result.store.buffer_count(tier) == [small, medium, large][Int(tier)].slice_counts.size

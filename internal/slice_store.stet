@@ -92,7 +92,7 @@ pub proof fn free_when_unused(store: SliceStore, tier: Tier, buffer: u32) {
 }
 
 pub fn SliceStore.new(take small: Ring, take medium: Ring, take large: Ring) -> SliceStore {
-  proved require every ring in [small, medium, large] { ring.slice_counts.all(count => count == 0) }
+  require every ring in [small, medium, large] { ring.slice_counts.all(count => count == 0) }
   claim every record: u32 { result.piece(record) is none }
   claim every tier: Tier {
     result.buffer_count(tier) == [small, medium, large][Int(tier)].slice_counts.size
