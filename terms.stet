@@ -160,11 +160,6 @@ proof fn counted_places_are_all(pool: Pool, loans: [Loan?], connection: Connecti
     if entry is some(loan) and loan.connection == connection {
       every piece in pool.pieces(:chain(at)) { places.has(place_of(piece)) }
     }
-  } by {
-    prove entry is some(loan) and loan.places == buffers_of(pool.pieces(:chain(at)))
-    prove every place in buffers_of(pool.pieces(:chain(at))) {
-      places_lent_to(connection, loans).has(place)
-    }
   }
 }
 

@@ -46,10 +46,4 @@ pub proof fn halving_keeps_totals(pieces: [Piece], at: Int, front: Piece, back: 
   spec halved = pieces[..at] + [front, back] + pieces[at + 1..]
   claim bytes_of(halved) == bytes_of(pieces)
   claim buffers_of(halved).size == buffers_of(pieces).size
-
-  prove buffers_of(pieces[..at] + [front]) == buffers_of(pieces[..at] + [pieces[at]])
-  if at + 1 < pieces.size {
-    buffers_of_joined(pieces[..at] + [front, back], pieces[at + 1..])
-    buffers_of_joined(pieces[..at] + [pieces[at]], pieces[at + 1..])
-  }
 }
