@@ -167,7 +167,12 @@ pub unique type Receiver {
     every i in 0..j { @vacant_slots[i] != @vacant_slots[j] }
   }
   claim every method { @config == old @config }
-  // A connection that's been closed stays closed.
+  // A connection stays open until it's closed, and then stays closed.
+  claim every method except [close] {
+    every connection: Connection {
+      if (old self).has_open(connection) { @has_open(connection) }
+    }
+  }
   claim every method {
     every connection: Connection {
       if (old self).has_closed(connection) { @has_closed(connection) }
@@ -240,6 +245,7 @@ pub fn Receiver.arrive(edit self, connection: Connection, bytes: [u8]) -> Delive
   claim @changes_only(old self, connection)
   claim (result is :closed) == not (old self).has_open(connection)
   claim (result is :paused(_)) == @is_paused(connection)
+  claim if was.flow is not :flowing { identical(self, old self) }
   claim @state_of(connection).buffers_in_all()
     <= max(was.buffers_in_all(), @config.max_held_buffers)
 

@@ -35,6 +35,11 @@ spec fn Ring.is_in_use(self, buffer: Int, offset: Int) -> Bool {
     and not (buffer == @open and offset >= @buffer_size - @room)
 }
 
+// Whether some buffer is free, or is open and has an end that hasn't been filled.
+pub spec fn Ring.has_unused_end(self) -> Bool {
+  any buffer in 0..@slice_counts.size { not @is_in_use(buffer, @buffer_size - 1) }
+}
+
 // Whether each byte that was in use is still in use, and is what it was.
 spec fn Ring.keeps_bytes_of(self, before: Ring) -> Bool {
   every buffer in 0..before.slice_counts.size {
@@ -89,8 +94,7 @@ pub fn Ring.free_count(self) -> Size {
 }
 
 pub fn Ring.has_room(self) -> Bool {
-  // The unfilled end of the open buffer counts, as well as a free buffer.
-  claim result == any buffer in 0..@slice_counts.size { not @is_in_use(buffer, @buffer_size - 1) }
+  claim result == @has_unused_end()
 
   @room > 0 or @free.size > 0
 }

@@ -109,6 +109,7 @@ pub fn SliceStore.free_buffers(self, tier: Tier) -> Size {
 
 pub fn SliceStore.has_room(self, tier: Tier) -> Bool {
   claim if @free_buffers(tier) > 0 { result }
+  claim result == @rings[Int(tier)].has_unused_end()
 
   @rings[Int(tier)].has_room()
 }
