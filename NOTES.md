@@ -18,9 +18,10 @@
 ## Other rules
 - A ring hands out the buffer that came back last, and not the oldest, since that's faster.
 - A full ring falls back on a larger one before a smaller one, and the large ring on the medium one first.
-- A buffer counts as full once it has one slice for each 16 of its bytes, or 16 slices if that's more. That bounds the memory that tiny arrivals can use up in slice records.
+- A buffer counts as full once it has one slice for each 16 of its bytes, or 16 slices if that's more. That's looked at when an arrival starts a slice in it, and it then stays full until it's back in its ring. That bounds the memory that tiny arrivals can use up in slice records.
 - Arrivals for one connection that end up next to each other are read as one slice.
 - Reaching a limit exactly doesn't pause a connection. The first byte that doesn't fit does.
 - Reads are never refused, so many partial reads can take a connection's count of buffers past its limit. They don't add to the buffers that it really keeps.
 - Connections are resumed in the order that they began to wait for room. One that isn't paused doesn't queue behind them.
+- A connection at its limit of buffers can still add to the buffer that its unread bytes end in, if that's where the arrival would go anyway.
 - A closed connection has nothing to read and isn't paused, and closing it again does nothing.

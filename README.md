@@ -72,17 +72,29 @@ bench/main.stet times 100,000 connections, in batches of 256 arrivals, from `arr
 | 1460 bytes, on 64 busy connections | 65 ns | 42 ns |
 
 ## What's proved, and what's tested
-**The compiler refuses** code that drops a chain, releases it twice, or uses its slices after releasing it.
+**The compiler refuses** code that drops a chain, releases it twice, or uses its slices after releasing it. test/misuse.sh checks that it still does.
 
-**Proved:**
-- A ring counts the slices in each buffer, and a buffer is free exactly when its count is 0. That the layer above gives back each slice once, to the right buffer, is only tested.
-- A new slice has the bytes that were offered, and overlaps no other. Putting bytes in a ring never changes those already in use.
-- The ring that's preferred is the largest that the arrival or one of the last four reads calls for. Matching a size to a ring, and recording each read, are only tested.
-- The rule for resuming accepts a connection that holds nothing, and refuses one that's at a limit. Counting what it holds is only tested.
+**Proved,** for any config and any order of calls. The claims are in rxbuf.stet and rules.stet.
+- **Each connection gets only its own bytes, complete and in order.** An arrival adds the bytes that it reports taking to the end of that connection's unread ones, and a read takes from the front. Nothing else changes them, apart from closing it.
+- **A chain's bytes don't change until it's released,** even if its connection is closed. `slices` and `copy_bytes` give exactly those bytes.
+- **A buffer is back in its ring exactly when no unread bytes and no unreleased chain lie in it.**
+- **An idle connection holds no buffer.** When all are idle, `free_buffers` gives the whole of each ring.
+- **A connection stays within both limits,** by the bytes that it really has and the buffers that they really lie in.
+- **A connection is only paused at a limit, or when every ring is full,** and is never forgotten. It joins the queue for room at once if the rings were full, and otherwise as soon as it's down to half of both limits. `next_resumed` returns the one that has waited longest whenever any ring has room.
+- A connection that gets new bytes, or is read in part, is queued for `next_readable`. Only that call takes it out while it has something to read.
+- A closed connection stays closed, and the one that takes its slot starts with nothing.
+- Given the rings that suit an arrival and the last four reads, the largest is preferred.
 
-**Only tested,** against a plain list for each connection, and by a run that checks 2 GB over 100,000 connections:
-- Each connection gets its own bytes, complete and in order, and a chain doesn't change while it's held.
-- A connection that holds no bytes holds no buffer.
-- A connection stays within its limits, and a paused one is resumed.
+**Where the proofs stop:**
+- They're about calls that return. That a correct call never panics or loops forever is only tested.
+- They suppose that a chain is only given to the receiver that it came from. Giving it to another panics if their `id`s differ. If they're the same, as they are by default, it can read or free someone else's bytes.
+- Your code has to call `next_resumed`, and offer the bytes that weren't taken.
+
+**Only tested,** by tests/model.tests, whose models predict every answer:
+- Matching a size to a ring, which ring an arrival really goes to, and where one slice ends and the next begins.
+- When a buffer counts as full for having too many slices.
+- The order in which `next_readable` reports connections.
+
+Other tests check that slots and slice records are reused, and a script checks every byte of 2 GB over 100,000 connections.
 
 **Checked at run time:** indexes and arithmetic, the config, and the receiver's `id`.
