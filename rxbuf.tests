@@ -122,6 +122,18 @@ test "one receiver refuses another's connection or chain, in every call" {
   expect tasks.isolated(() => call_across(call, 1)) fails tasks.StopReport { .. }
 }
 
+fn read_with_anothers_connection() -> List<Text> {
+  var first = Receiver.new(tiny), second = Receiver.new(tiny)
+  ann = first.open()
+  _ = second.arrive(second.open(), "secret")
+  second.drain(ann)
+}
+
+test "a connection can't read from another receiver that has the same config" {
+  sim.allow_panics(1)
+  expect tasks.isolated(() => read_with_anothers_connection()) fails tasks.StopReport { .. }
+}
+
 test "a vacant slot takes no bytes, even for a connection of another receiver with the same id" {
   var first = Receiver.new(tiny), second = Receiver.new(tiny)
   first.close(first.open())
