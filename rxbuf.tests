@@ -85,41 +85,57 @@ type Call =
   | copy_bytes
   | release
 
-// Makes a call on one receiver, with a connection or a chain from another. The two are in the same
-// state, so nothing but the id can tell that it's a mistake.
-fn call_across(call: Call, other_id: u32) {
-  var first = Receiver.new(tiny), second = Receiver.new(Config { ..tiny, id: other_id })
-  ann = first.open()
-  bo = second.open()
-  _ = first.arrive(ann, "ann")
-  _ = second.arrive(bo, "bob")
-  anns = first.read(ann) else panic("bytes are unread")
-  bos = second.read(bo) else panic("bytes are unread")
-  match call {
-    :arrive => _ = second.arrive(ann, "x")
-    :read => _ = second.drain(ann)
-    :close => second.close(ann)
-    :is_open => _ = second.is_open(ann)
-    :is_paused => _ = second.is_paused(ann)
-    :unread_size => _ = second.unread_size(ann)
-    :slices => _ = second.slices(anns).count()
-    :copy_bytes => _ = second.copy_bytes(anns)
-    :release => {
-      second.release(take anns)
-      first.release(take bos)
-      return
-    }
-  }
+// What a receiver has been through, before the connection and the chain that a test uses.
+type Past { closed: Int, open: Int, has_closed_own: Bool } where 0 <= closed <= 3 and 0 <= open <= 3
 
-  first.release(take anns)
-  second.release(take bos)
+fn Receiver.live_through(edit self, past: Past) -> Chain {
+  for _ in 0..past.open { _ = @open() }
+  for _ in 0..past.closed { @close(@open()) }
+  connection = @open()
+  _ = @arrive(connection, "bytes")
+  chain = @read(connection, 3) else panic("bytes are unread")
+  if past.has_closed_own { @close(connection) }
+  chain
 }
 
-test "one receiver refuses another's connection or chain, in every call" {
+// Makes a call on one of two receivers, with its own connection or chain or else the other's. They
+// have the same config and the same past, so nothing but who they are can tell that it's a mistake.
+fn call_on_twin(call: Call, past: Past, is_mixed_up: Bool) {
+  var receiver = Receiver.new(tiny), twin = Receiver.new(tiny)
+  var chain = receiver.live_through(past), twins_chain = twin.live_through(past)
+  if is_mixed_up { swap(edit chain, edit twins_chain) }
+  match call {
+    :arrive => _ = receiver.arrive(chain.connection, "x")
+    :read => _ = receiver.drain(chain.connection)
+    :close => receiver.close(chain.connection)
+    :is_open => _ = receiver.is_open(chain.connection)
+    :is_paused => _ = receiver.is_paused(chain.connection)
+    :unread_size => _ = receiver.unread_size(chain.connection)
+    :slices => _ = receiver.slices(chain).count()
+    :copy_bytes => _ = receiver.copy_bytes(chain)
+    :release => {}
+  }
+
+  if is_mixed_up and call is not :release { swap(edit chain, edit twins_chain) }
+  receiver.release(take chain)
+  twin.release(take twins_chain)
+}
+
+test "one receiver refuses another's connection or chain, in every call" (past: Past) {
   call = each(Call.all)
-  call_across(call, 0)  // So the panic below is from the id, and from nothing else.
+  call_on_twin(call, past, false)  // So the panic below is from the mix-up, and from nothing else.
   sim.allow_panics(1)
-  expect tasks.isolated(() => call_across(call, 1)) fails tasks.StopReport { .. }
+  expect tasks.isolated(() => call_on_twin(call, past, true)) fails tasks.StopReport { .. }
+}
+
+test "no two receivers' connections are equal, even if one replaces the other" {
+  var connections = Set<Connection>()
+  for _ in 0..100 {
+    var receiver = Receiver.new(tiny)
+    connections.add(receiver.open())
+  }
+
+  expect connections.size == 100
 }
 
 fn read_with_anothers_connection() -> List<Text> {
