@@ -8,7 +8,7 @@
 - **May arrivals for different connections share a buffer?** Yes. Otherwise each connection with one unread byte would need a buffer to itself.
 
 ## Rules that must always hold
-1. My connection gets only its own bytes, all of them, once and in order.
+1. My connection gets only its own bytes, all of them, once and in order, however many receivers my program has.
 2. The bytes in a chain don't change until I release it.
 3. A buffer goes back to its ring when the last slice cut from it is released, and never sooner.
 4. A connection with nothing unread, whose chains I've released, holds no buffer.

@@ -1,7 +1,7 @@
 # rxbuf
 Receive buffers on demand. A hundred thousand mostly idle connections share three rings of small, medium and large buffers, and a buffer is chosen only when bytes arrive. An idle connection costs 48 bytes, and the default rings take 32 MiB in all.
 
-The package does no input or output. Whatever plays the network calls `arrive`, and the application reads chains of slices and releases them. Add it with `stet add DIR local/rxbuf`.
+The package does no input or output. Whatever plays the network calls `arrive`, and the application reads chains of slices and releases them. Add it with `stet add DIR local/rxbuf`, and put `may use Random` below its entry in your package.stet. Each receiver draws a random id, so that giving it another's connection or chain panics.
 
 ```stet
 import local/rxbuf { Receiver }
@@ -60,7 +60,6 @@ A connection is paused when an arrival can't be taken whole, and takes nothing m
 | `small`, `medium`, `large` | 4096 × 2 KiB, 512 × 16 KiB, 256 × 64 KiB | Each is a `RingShape { buffer_size, buffer_count }`. The sizes can't go down. |
 | `max_held_bytes` | 256 KiB | For each connection, in unread bytes and unreleased chains. |
 | `max_held_buffers` | 32 | The same, in buffers. One counts again for each chain that's in it. |
-| `id` | 0 | Give each of several receivers its own, so that mixing up their chains or connections panics. |
 
 ## Speed
 bench/main.stet times 100,000 connections, in batches of 256 arrivals, from `arrive` to `release`. These are from one core of a Xeon with a 300 MiB cache.
@@ -87,7 +86,7 @@ bench/main.stet times 100,000 connections, in batches of 256 arrivals, from `arr
 
 **Where the proofs stop:**
 - They're about calls that return. That a correct call never panics or loops forever is only tested.
-- They suppose that a chain is only given to the receiver that it came from. Giving it to another panics if their `id`s differ. If they're the same, as they are by default, it can read or free someone else's bytes.
+- They suppose that a chain is only given to the receiver that it came from. That's checked on every call but `prefetch`, for connections too. The check misses only if two receivers drew the same id, which is one chance in 2^63.
 - Your code has to call `next_resumed`, and offer the bytes that weren't taken.
 
 **Only tested,** by tests/model.tests, whose models predict every answer:
@@ -97,4 +96,4 @@ bench/main.stet times 100,000 connections, in batches of 256 arrivals, from `arr
 
 Other tests check that slots and slice records are reused, and a script checks every byte of 2 GB over 100,000 connections.
 
-**Checked at run time:** indexes and arithmetic, the config, and the receiver's `id`.
+**Checked at run time:** indexes and arithmetic, the config, and which receiver a connection or a chain is from.

@@ -30,11 +30,7 @@ spec fn Receiver.owner_of(self, holder: Holder) -> Connection {
   require @owns_all_slices(), not @pool.pieces(holder).is_empty()
 
   match holder {
-    :slot(at) => Connection {
-      slot: u32(at),
-      generation: @slots[at].generation,
-      receiver_id: @config.id,
-    }
+    :slot(at) => Connection { slot: u32(at), generation: @slots[at].generation, receiver_id: @id }
     :chain(at) => (@loans[at] else never).connection
   }
 }

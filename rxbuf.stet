@@ -7,6 +7,7 @@ pub module
 
 part rules, terms
 
+import clock
 import ./internal/pieces { Place, buffers_of, bytes_of, lies_in, place_of }
 import ./internal/pool { Holder, Pool, SliceList }
 import ./internal/ring { Ring }
@@ -33,9 +34,6 @@ pub data Config {
   max_held_bytes: Positive = 256 << 10,
   // A buffer counts in full however little of it is used, and once for each chain that's in it.
   max_held_buffers: Positive = 32,
-  // If you have several receivers, give each its own id. Passing one of them another's connection
-  // or chain then panics, where it could otherwise reach someone else's bytes.
-  id: u32 = 0,
 } where small.buffer_size <= medium.buffer_size <= large.buffer_size
 
 fn Config.tier_that_fits(self, size: Size) -> Tier {
@@ -48,7 +46,7 @@ pub type Connection {
   // So it can index a list of the application's own state.
   pub readonly slot: u32,
   generation: u32,
-  receiver_id: u32,
+  receiver_id: Int,
 }
 
 pub Connection is Equal
@@ -112,6 +110,9 @@ fn Slot.may_resume(self, config: Config) -> Bool {
 }
 
 pub unique type Receiver {
+  // This is drawn at random, so that another receiver's connection or chain causes a panic, and
+  // can't reach someone else's bytes.
+  id: Int,
   config: Config,
   pool: Pool,
   slots: List<Slot> = [],
@@ -123,8 +124,8 @@ pub unique type Receiver {
   // For each connection, some buffers that include all those that it keeps.
   allowances: ProofOnly<SpecMap<Connection, Allowance>> =
     proof_only(SpecMap<Connection, Allowance>()),
-  // This is true until it's given another receiver's chain to release. The id only catches that
-  // if the two have different ones.
+  // This is true until it's given another receiver's chain to release. The id catches that,
+  // but a proof can't rule out that two receivers drew the same one.
   is_sound: ProofOnly<Bool> = proof_only(true),
 }
   // Every slice belongs to one connection's unread bytes or to one chain, and is counted there.
@@ -166,7 +167,7 @@ pub unique type Receiver {
   claim every j in 0..@vacant_slots.size {
     every i in 0..j { @vacant_slots[i] != @vacant_slots[j] }
   }
-  claim every method { @config == old @config }
+  claim every method { @id == old @id and @config == old @config }
   // A connection stays open until it's closed, and then stays closed.
   claim every method except [close] {
     every connection: Connection {
@@ -183,12 +184,13 @@ pub unique type Receiver {
     (old @waiting.order).is_prefix_of(@waiting.order)
   }
 
-pub fn Receiver.new(config: Config = Config {}) -> Receiver {
+// Allocates the rings. Connections and chains only work with the receiver that they came from.
+pub fn Receiver.new(config: Config = Config {}) -> Receiver uses Random.bytes {
   claim result.is_sound and result.config == config and result.loans.is_empty()
   claim every connection: Connection { not result.has_open(connection) }
 
   pool = Pool.new(config.small.ring(), config.medium.ring(), config.large.ring())
-  Receiver { config, pool }
+  Receiver { id: clock.random_id(Int.max_value()), config, pool }
 }
 
 fn RingShape.ring(self) -> Ring { Ring.new(@buffer_size, @buffer_count) }
@@ -505,8 +507,8 @@ pub fn Receiver.free_buffers(self, tier: Tier) -> Size {
   @pool.free_buffers(tier)
 }
 
-fn Receiver.owns(self, connection: Connection) -> Bool { connection.receiver_id == @config.id }
+fn Receiver.owns(self, connection: Connection) -> Bool { connection.receiver_id == @id }
 
 fn Receiver.connection_in(self, slot: u32) -> Connection {
-  Connection { slot, generation: @slots[slot].generation, receiver_id: @config.id }
+  Connection { slot, generation: @slots[slot].generation, receiver_id: @id }
 }

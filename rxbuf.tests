@@ -152,6 +152,7 @@ test "a connection can't read from another receiver that has the same config" {
 
 test "a vacant slot takes no bytes, even for a connection of another receiver with the same id" {
   var first = Receiver.new(tiny), second = Receiver.new(tiny)
+  second.id = first.id
   first.close(first.open())
   second.close(second.open())
   stranger = first.open()

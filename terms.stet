@@ -93,7 +93,7 @@ spec fn Receiver.has_lent(self, chain: Chain) -> Bool {
 
 // What `is_open` returns, or false where it would panic.
 spec fn Receiver.has_open(self, connection: Connection) -> Bool {
-  connection.receiver_id == @config.id
+  connection.receiver_id == @id
     and @slots.get(connection.slot) is some(slot)
     and slot.generation == connection.generation
     and slot.flow is not :vacant
