@@ -317,6 +317,20 @@ test "a reader that's waiting for more hears of a pause" {
   expect receiver.arrive(ann, "c") == :paused(0) and receiver.next_readable() == ann
 }
 
+test "a reader that keeps its chains until a message is whole hears of a pause" {
+  var receiver = Receiver.new(), chains = List<Chain>()
+  ann = receiver.open()
+  for _ in 0..32 {
+    expect receiver.arrive(ann, "x") == :complete and receiver.next_readable() == ann
+    chains.push(receiver.read(ann) else panic("a byte is unread"))
+  }
+
+  expect receiver.arrive(ann, "\n") == :paused(0)
+  expect receiver.next_readable() == ann and receiver.next_readable() is none
+  for chain in take chains { receiver.release(take chain) }
+  expect receiver.next_resumed() == ann
+}
+
 test "a closed connection's chain isn't credited to the one that takes its slot" {
   var receiver = Receiver.new(Config { ..tiny, max_held_bytes: 2 })
   ann = receiver.open()
