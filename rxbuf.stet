@@ -159,6 +159,15 @@ pub unique type Receiver {
   claim every method except [next_readable] {
     every at in old @readable.order { @readable.order.has(at) or @slots.get(at)?.unread.size == 0 }
   }
+  // No reader is left waiting for bytes that won't come until it gives back those that it holds.
+  claim every method {
+    every connection: Connection {
+      if @state_of(connection).is_paused_with_bytes()
+          and not (old self).state_of(connection).is_paused_with_bytes() {
+        @readable.order.has(connection.slot)
+      }
+    }
+  }
   // A slot is blank when it's given to a new connection.
   claim every slot in @slots {
     if slot.flow is :vacant { slot == Slot { generation: slot.generation, flow: :vacant } }

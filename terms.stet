@@ -18,6 +18,11 @@ spec fn Slot.is_down_to_half(self, config: Config) -> Bool {
   2 * @bytes_in_all() <= config.max_held_bytes and 2 * @buffers_in_all() <= config.max_held_buffers
 }
 
+// Whether no more bytes can come for a connection, perhaps until its reader gives some back.
+spec fn Slot.is_paused_with_bytes(self) -> Bool {
+  @flow is :over_limit | :waiting and @bytes_in_all() > 0
+}
+
 // What a proof remembers of a chain: how many were read before it, and what it had then.
 spec data Loan {
   number: Int,

@@ -20,10 +20,10 @@ type Step =
 type Shape { buffer_size: Int, buffer_count: Int }
   where 1 <= buffer_size <= 12 and 0 <= buffer_count <= 4
 
-type Setup { shapes: [Shape; 3], max_bytes: Int, max_buffers: Int }
+pub type Setup { shapes: [Shape; 3], max_bytes: Int, max_buffers: Int }
   where 1 <= max_bytes <= 120 and 1 <= max_buffers <= 12
 
-fn Setup.config(self) -> Config {
+pub fn Setup.config(self) -> Config {
   rings = @shapes.sorted_by(shape => shape.buffer_size).map(shape => RingShape {
     buffer_size: u32(shape.buffer_size),
     buffer_count: u32(shape.buffer_count),
