@@ -14,6 +14,7 @@
 4. A connection with nothing unread, whose chains I've released, holds no buffer.
 5. No connection takes in more than its limits allow, so one slow reader keeps only so many buffers from the others.
 6. A paused connection is resumed once there's room for it, and is never forgotten.
+7. If my connection is paused while I hold any of its bytes, I'm told, so I never wait for bytes that can't come.
 
 ## Other rules
 - A ring hands out the buffer that came back last, and not the oldest, since that's faster.

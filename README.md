@@ -37,7 +37,7 @@ demo/main.stet is the same loop with a network that keeps and offers those bytes
 | `open()` | Adds a connection. Its `slot` is a small number that can index your own state. |
 | `close(connection)` | Discards its unread bytes. Its chains stay valid until they're released. |
 | `arrive(connection, bytes)` | Copies bytes in, and answers `:complete`, `:paused(taken)` or `:closed`. |
-| `next_readable()` | Returns a connection that has new bytes. |
+| `next_readable()` | Returns a connection that has new bytes, or was paused while it holds some. |
 | `read(connection, at_most)` | Returns its unread bytes as a chain, or none. `at_most` may be left out. |
 | `slices(chain)`, `copy_bytes(chain)` | Lend a chain's bytes where they lie, or copy them into one list. |
 | `release(take chain)` | Gives a chain back, in any order. |
@@ -53,7 +53,7 @@ An arrival goes to the smallest ring whose buffers would hold it and each of the
 ## Pausing
 A connection is paused when an arrival can't be taken whole, and takes nothing more until `next_resumed` returns it. If it had reached one of its limits, it first has to get down to half of both. If the rings were full, it only waits for its turn.
 
-**Don't wait for more bytes on a paused connection.** If you leave part of a message unread, or keep its chain, the rest may never fit. `next_readable` reports a connection that's paused with bytes unread, so check `is_paused`, and then copy out and release what you have. Enough connections that are each within their limits can still fill the rings, so do the same for those that stall, or close them.
+**Don't wait for more bytes on a paused connection.** If you leave part of a message unread, or keep its chain, the rest may never fit. `next_readable` reports a connection that's paused while it holds any bytes, even if they're all in your chains and `read` gives none. So check `is_paused`, and then copy out and release what you have. Enough connections that are each within their limits can still fill the rings, so do the same for those that stall, or close them.
 
 | `Config` field | Default | |
 |-|-|-|
@@ -80,7 +80,7 @@ bench/main.stet times 100,000 connections, in batches of 256 arrivals, from `arr
 - **An idle connection holds no buffer.** When all are idle, `free_buffers` gives the whole of each ring.
 - **A connection stays within both limits,** by the bytes that it really has and the buffers that they really lie in.
 - **A connection is only paused at a limit, or when every ring is full,** and is never forgotten. It joins the queue for room at once if the rings were full, and otherwise as soon as it's down to half of both limits. `next_resumed` returns the one that has waited longest whenever any ring has room.
-- A connection that gets new bytes, or is read in part, is queued for `next_readable`. Only that call takes it out while it has something to read.
+- A connection that gets new bytes, is read in part, or is paused while it holds any, is queued for `next_readable`. Only that call takes it out while it has something to read, or is still paused and holding bytes.
 - A closed connection stays closed, and the one that takes its slot starts with nothing.
 - Given the rings that suit an arrival and the last four reads, the largest is preferred.
 
@@ -94,6 +94,6 @@ bench/main.stet times 100,000 connections, in batches of 256 arrivals, from `arr
 - When a buffer counts as full for having too many slices.
 - The order in which `next_readable` reports connections.
 
-Other tests check that slots and slice records are reused, and a script checks every byte of 2 GB over 100,000 connections.
+Other tests check that slots and slice records are reused, and that a reader that follows the advice on pausing gets every message, and a script checks every byte of 2 GB over 100,000 connections.
 
 **Checked at run time:** indexes and arithmetic, the config, and which receiver a connection or a chain is from.

@@ -154,10 +154,12 @@ pub unique type Receiver {
   }
   // The queues have only connections that belong there.
   claim every at in @waiting.order { @slots.get(at) is some(slot) and slot.flow is :waiting }
-  claim every at in @readable.order { @slots.get(at) is some(slot) and slot.unread.size > 0 }
-  // One that's to be reported as readable stays so, until it is or it has nothing left to read.
+  claim every at in @readable.order { @slots.get(at) is some(slot) and slot.has_news() }
+  // One that's to be reported as readable stays so, until it is or there's nothing left to report.
   claim every method except [next_readable] {
-    every at in old @readable.order { @readable.order.has(at) or @slots.get(at)?.unread.size == 0 }
+    every at in old @readable.order {
+      @readable.order.has(at) or (@slots.get(at) is some(slot) and not slot.has_news())
+    }
   }
   // No reader is left waiting for bytes that won't come until it gives back those that it holds.
   claim every method {
@@ -284,7 +286,7 @@ pub fn Receiver.arrive(edit self, connection: Connection, bytes: [u8]) -> Delive
   }
 
   // The reader hears of new bytes, and of a pause.
-  claim if was.flow is :flowing and bytes.size > 0 and @state_of(connection).unread.size > 0 {
+  claim if was.flow is :flowing and bytes.size > 0 and @state_of(connection).bytes_in_all() > 0 {
     @readable.order.has(connection.slot)
   }
 
@@ -322,8 +324,9 @@ pub fn Receiver.arrive(edit self, connection: Connection, bytes: [u8]) -> Delive
     prove @keeps_to_allowances()
   }
 
-  // Even if nothing was taken, a reader that's waiting for more has to learn of the pause.
-  if slot.unread.size > 0 { @readable.push(connection.slot) }
+  // A reader that's waiting for more has to learn of a pause, even if nothing was taken and all
+  // that it holds is in chains.
+  if slot.held_bytes() > 0 { @readable.push(connection.slot) }
   if taken == bytes.size { return :complete }
 
   slot.flow = if slot.is_at_limit(@config) { :over_limit } else { :waiting }
@@ -364,14 +367,16 @@ pub fn Receiver.next_resumed(edit self) -> Connection? {
   if not @pool.has_room() { return none }
   slot = try @waiting.pop()
   @slots[slot].flow = :flowing
+  if @slots[slot].unread.size == 0 { @readable.remove(slot) }
   @connection_in(slot)
 }
 
-// Returns the next connection that has new bytes to read, oldest first. If you read none of them,
-// it isn't returned again until more arrive or it's paused.
+// Returns the next connection that has new bytes to read, or was paused while it holds some, oldest
+// first. A paused one may have all its bytes in your chains, and none to read. If you read nothing,
+// it isn't returned again until more arrive or it's paused again.
 pub fn Receiver.next_readable(edit self) -> Connection? {
   claim result?.slot == (old @readable.order).first() and @slots == old @slots
-  claim if result is some(connection) { @state_of(connection).unread.size > 0 }
+  claim if result is some(connection) { @state_of(connection).has_news() }
 
   @connection_in(try @readable.pop())
 }
@@ -436,7 +441,7 @@ pub fn Receiver.read(edit self, connection: Connection, at_most: Size = everythi
   slot.recent_reads = slot.recent_reads.with_read(@config.tier_that_fits(slices.size))
   if slot.unread.size > 0 {
     @readable.push(connection.slot)
-  } else {
+  } else if slot.flow is :flowing {
     @readable.remove(connection.slot)
   }
 
@@ -502,6 +507,7 @@ pub fn Receiver.release(edit self, take chain: Chain) {
   edit slot = @slots[connection.slot]
   slot.lent_bytes -= slices.size
   slot.lent_buffers -= slices.buffers
+  if slot.flow is not :flowing and slot.held_bytes() == 0 { @readable.remove(connection.slot) }
   if slot.flow is :over_limit and slot.may_resume(@config) {
     slot.flow = :waiting
     @waiting.push(connection.slot)

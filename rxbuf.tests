@@ -331,6 +331,17 @@ test "a reader that keeps its chains until a message is whole hears of a pause" 
   expect receiver.next_resumed() == ann
 }
 
+test "a pause is reported even after a read of everything, but not once it's all released" {
+  var receiver = Receiver.new(Config { ..tiny, max_held_bytes: 2 })
+  ann = receiver.open()
+  bo = receiver.open()
+  for connection in [ann, bo] { expect receiver.arrive(connection, "abc") == :paused(2) }
+  expect receiver.drain(ann) == ["ab"]
+  chain = try receiver.read(bo)
+  expect receiver.next_readable() == bo and receiver.next_readable() is none
+  receiver.release(take chain)
+}
+
 test "a closed connection's chain isn't credited to the one that takes its slot" {
   var receiver = Receiver.new(Config { ..tiny, max_held_bytes: 2 })
   ann = receiver.open()

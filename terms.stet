@@ -23,6 +23,9 @@ spec fn Slot.is_paused_with_bytes(self) -> Bool {
   @flow is :over_limit | :waiting and @bytes_in_all() > 0
 }
 
+// Whether there's anything for `next_readable` to report.
+spec fn Slot.has_news(self) -> Bool { @unread.size > 0 or @is_paused_with_bytes() }
+
 // What a proof remembers of a chain: how many were read before it, and what it had then.
 spec data Loan {
   number: Int,

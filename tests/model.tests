@@ -78,7 +78,7 @@ fn World.arrive(edit self, who: Who, length: Length) {
   expect delivery != :closed
   taken = if delivery is :paused(size) { size } else { length }
   @plain[who].unread.extend(bytes[..taken])
-  if length > 0 and @plain[who].unread.size > 0 { @readable.push_unique(connection) }
+  if length > 0 and @held_bytes(connection) > 0 { @readable.push_unique(connection) }
   if delivery is :paused(_) {
     // A pause needs a reason. Each buffer that's held has at least one byte in it.
     held = @held_bytes(connection)
@@ -103,12 +103,7 @@ fn World.read(edit self, who: Who, at_most: Length?, edit chains: List<Chain>) {
   }
 
   expect not bytes.is_empty()
-  if @plain[who].unread.is_empty() {
-    @readable.retain(other => other != connection)
-  } else {
-    @readable.push_unique(connection)
-  }
-
+  if not @plain[who].unread.is_empty() { @readable.push_unique(connection) }
   @loans.push(Loan { connection, bytes })
   chains.push(take chain)
 }
@@ -125,7 +120,6 @@ fn World.reconnect(edit self, who: Who) {
   connection = @plain[who].connection
   @receiver.close(connection)
   @exact.close(@plain[who].peer)
-  @readable.retain(other => other != connection)
   @closed.push(connection)
   @plain[who] = Plain { connection: @receiver.open(), peer: @exact.open() }
 }
@@ -148,6 +142,16 @@ fn World.resume_one(edit self) -> Bool {
   expect @plain[who].is_paused and @held_bytes(connection) < @config.max_held_bytes
   @plain[who].is_paused = false
   true
+}
+
+// A connection is only worth reporting while it has bytes unread, or is paused and holds some.
+fn World.drop_stale_reports(edit self) {
+  worth_it = @plain
+    .filter(
+      plain => plain.unread.size > 0 or (plain.is_paused and @held_bytes(plain.connection) > 0)
+    )
+    .map(plain => plain.connection)
+  @readable.retain(connection => worth_it.has(connection))
 }
 
 fn World.compare(self, chains: [Chain]) {
@@ -191,6 +195,7 @@ fn run(config: Config, steps: [Step]) {
       }
     }
 
+    world.drop_stale_reports()
     world.compare(chains)
   }
 
