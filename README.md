@@ -80,7 +80,7 @@ bench/main.stet times 100,000 connections, in batches of 256 arrivals, from `arr
 - **An idle connection holds no buffer.** When all are idle, `free_buffers` gives the whole of each ring.
 - **A connection stays within both limits,** by the bytes that it really has and the buffers that they really lie in.
 - **A connection is only paused at a limit, or when every ring is full,** and is never forgotten. It joins the queue for room at once if the rings were full, and otherwise as soon as it's down to half of both limits. `next_resumed` returns the one that has waited longest whenever any ring has room.
-- A connection that gets new bytes, is read in part, or is paused while it holds any, is queued for `next_readable`. Only that call takes it out while it has something to read, or is still paused and holding bytes.
+- A connection that gets new bytes, is read in part, or is paused while it holds any, is queued for `next_readable`. It keeps its turn, and stays queued until that call returns it, as long as it has something to read or is still paused and holding bytes.
 - A closed connection stays closed, and the one that takes its slot starts with nothing.
 - Given the rings that suit an arrival and the last four reads, the largest is preferred.
 
@@ -92,7 +92,6 @@ bench/main.stet times 100,000 connections, in batches of 256 arrivals, from `arr
 **Only tested,** by tests/model.tests, whose models predict every answer:
 - Matching a size to a ring, which ring an arrival really goes to, and where one slice ends and the next begins.
 - When a buffer counts as full for having too many slices.
-- The order in which `next_readable` reports connections.
 
 Other tests check that slots and slice records are reused, and that a reader that follows the advice on pausing gets every message, and a script checks every byte of 2 GB over 100,000 connections.
 

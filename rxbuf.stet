@@ -142,6 +142,8 @@ pub unique type Receiver {
       if (old self).has_lent(chain) { @has_lent(chain) }
     }
   }
+  // Only a read makes a chain, so a connection can't keep a buffer by one that nobody has.
+  claim every method except [read, release] { @loans == old @loans }
   // No connection is ever over its limit of bytes.
   claim every slot in @slots { slot.bytes_in_all() <= @config.max_held_bytes }
   // No paused connection is forgotten. It's in the queue for room, unless it still holds too much.
@@ -159,6 +161,12 @@ pub unique type Receiver {
   claim every method except [next_readable] {
     every at in old @readable.order {
       @readable.order.has(at) or (@slots.get(at) is some(slot) and not slot.has_news())
+    }
+  }
+  // Nobody overtakes it. Others join at the back, or leave.
+  claim every method except [next_readable] {
+    (old @readable.order).is_prefix_of(@readable.order) or any gone: u32 {
+      @readable.order == (old @readable.order).filter(other => other != gone)
     }
   }
   // No reader is left waiting for bytes that won't come until it gives back those that it holds.
@@ -375,7 +383,9 @@ pub fn Receiver.next_resumed(edit self) -> Connection? {
 // first. A paused one may have all its bytes in your chains, and none to read. If you read nothing,
 // it isn't returned again until more arrive or it's paused again.
 pub fn Receiver.next_readable(edit self) -> Connection? {
-  claim result?.slot == (old @readable.order).first() and @slots == old @slots
+  spec queue = old @readable.order
+  claim result?.slot == queue.first() and @slots == old @slots
+  claim @readable.order == if result is none { queue } else { queue[1..] }
   claim if result is some(connection) { @state_of(connection).has_news() }
 
   @connection_in(try @readable.pop())
