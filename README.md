@@ -59,7 +59,7 @@ A connection is paused when an arrival can't be taken whole, and takes nothing m
 |-|-|-|
 | `small`, `medium`, `large` | 4096 × 2 KiB, 512 × 16 KiB, 256 × 64 KiB | Each is a `RingShape { buffer_size, buffer_count }`. The sizes can't go down. |
 | `max_held_bytes` | 256 KiB | For each connection, in unread bytes and unreleased chains. |
-| `max_held_buffers` | 32 | The same, in buffers. One counts again for each chain that's in it. |
+| `max_held_buffers` | 32 | The same, in buffers. One counts again for each chain that's in it, and each time that the bytes go on in another ring and then come back to it. |
 
 ## Speed
 bench/main.stet times 100,000 connections, in batches of 256 arrivals, from `arrive` to `release`. These are from one core of a Xeon with a 300 MiB cache.
@@ -79,7 +79,7 @@ bench/main.stet times 100,000 connections, in batches of 256 arrivals, from `arr
 - **A buffer is back in its ring exactly when no unread bytes and no unreleased chain lie in it.**
 - **An idle connection holds no buffer.** When all are idle, `free_buffers` gives the whole of each ring.
 - **A connection stays within both limits,** by the bytes that it really has and the buffers that they really lie in.
-- **A connection is only paused at a limit, or when every ring is full,** and is never forgotten. It joins the queue for room at once if the rings were full, and otherwise as soon as it's down to half of both limits. `next_resumed` returns the one that has waited longest whenever any ring has room.
+- **A connection is only paused at a limit, or when every ring is full,** and is never forgotten. It joins the queue for room at once if the rings were full, and otherwise as soon as it's down to half of both limits. `next_resumed` returns the one that has waited longest whenever any ring has room. Here buffers are counted as `max_held_buffers` says, so it can be paused while its bytes lie in far fewer.
 - A connection that gets new bytes, is read in part, or is paused while it holds any, is queued for `next_readable`. It keeps its turn, and stays queued until that call returns it, as long as it has something to read or is still paused and holding bytes.
 - A closed connection stays closed, and the one that takes its slot starts with nothing.
 - Given the rings that suit an arrival and the last four reads, the largest is preferred.

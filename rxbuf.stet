@@ -32,7 +32,8 @@ pub data Config {
   // A connection's unread bytes and unreleased chains count toward these two limits. An arrival
   // that would pass either one pauses it, until it holds no more than half of each.
   max_held_bytes: Positive = 256 << 10,
-  // A buffer counts in full however little of it is used, and once for each chain that's in it.
+  // A buffer counts in full however little of it is used. It counts again for each chain that's in
+  // it, and each time that the bytes go on in another ring and then come back to it.
   max_held_buffers: Positive = 32,
 } where small.buffer_size <= medium.buffer_size <= large.buffer_size
 

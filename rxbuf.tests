@@ -271,6 +271,34 @@ test "a connection is paused at its limit of buffers, and resumed at half of it"
   expect receiver.next_resumed() == ann
 }
 
+test "a buffer counts toward the limit each time that a connection's bytes come back to it" {
+  var receiver = Receiver.new()
+  ann = receiver.open()
+  for _ in 0..15 {
+    expect receiver.arrive(ann, "a header") == :complete
+    expect receiver.arrive(ann, "x".repeat(3000)) == :complete
+  }
+
+  expect receiver.arrive(ann, "a header") == :paused(0)
+  expect receiver.free_counts() == [4096 - 1, 512 - 3, 256]
+}
+
+test "connections that each keep one byte in a different buffer can fill the rings" {
+  var receiver = Receiver.new(tiny)
+  busy = receiver.open()
+  quiet = List.filled_by(4, _ => receiver.open())
+  for at, buffer_size in [4, 4, 8, 16] {
+    expect receiver.arrive(quiet[at], "q") == :complete
+    for _ in 1..buffer_size {
+      expect receiver.arrive(busy, "b") == :complete and receiver.drain(busy) == ["b"]
+    }
+  }
+
+  expect receiver.arrive(busy, "b") == :paused(0) and receiver.next_resumed() is none
+  receiver.close(quiet[0])
+  expect receiver.next_resumed() == busy
+}
+
 test "a connection is resumed when the only room is in a buffer that's partly filled" {
   var receiver = Receiver.new(tiny)
   all = List.filled_by(3, _ => receiver.open())
