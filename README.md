@@ -86,13 +86,13 @@ bench/main.stet times 100,000 connections, in batches of 256 arrivals, from `arr
 
 **Where the proofs stop:**
 - They're about calls that return. That a correct call never panics or loops forever is only tested.
-- They suppose that a chain is only given to the receiver that it came from. That's checked on every call but `prefetch`, for connections too. The check misses only if two receivers drew the same id, which is one chance in 2^63.
+- They suppose that a chain is only given to the receiver that it came from. Every call that's given a chain or a connection checks that, apart from `prefetch`. The check misses only if two receivers drew the same id, which is one chance in 2^63.
 - Your code has to call `next_resumed`, and offer the bytes that weren't taken.
 
 **Only tested,** by tests/model.tests, whose models predict every answer:
 - Matching a size to a ring, which ring an arrival really goes to, and where one slice ends and the next begins.
 - When a buffer counts as full for having too many slices.
 
-Other tests check that slots and slice records are reused, and that a reader that follows the advice on pausing gets every message, and a script checks every byte of 2 GB over 100,000 connections.
+Other tests check that slots and slice records are reused, and that a reader that follows the advice on pausing gets every message. A script checks every byte of 2 GB over 100,000 connections.
 
 **Checked at run time:** indexes and arithmetic, the config, and which receiver a connection or a chain is from.
