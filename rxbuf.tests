@@ -30,6 +30,23 @@ test "a connection holds a buffer only from an arrival until its release" {
   expect receiver.drain(ann) == []
 }
 
+fn config_with_counts(counts: [u32; 3]) -> Config {
+  Config { small: shape(1, counts[0]), medium: shape(1, counts[1]), large: shape(1, counts[2]) }
+}
+
+test "a config with no buffers is refused" {
+  sim.allow_panics(1)
+  expect tasks.isolated(() => config_with_counts([0, 0, 0])) fails tasks.StopReport { .. }
+}
+
+test "one buffer of one byte is enough, in any ring" {
+  var receiver = Receiver.new(config_with_counts(each([1, 0, 0], [0, 1, 0], [0, 0, 1])))
+  ann = receiver.open()
+  expect receiver.arrive(ann, "ab") == :paused(1) and receiver.drain(ann) == ["a"]
+  expect receiver.next_resumed() == ann
+  expect receiver.arrive(ann, "b") == :complete and receiver.drain(ann) == ["b"]
+}
+
 test "connections that share a buffer each get their own bytes" {
   var receiver = Receiver.new(tiny)
   ann = receiver.open()
