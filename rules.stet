@@ -54,6 +54,18 @@ pub proof fn all_buffers_come_back(receiver: Receiver, tier: Tier) {
   }
 }
 
+// No config leaves connections without room when nobody holds anything.
+pub proof fn idle_receiver_has_room(receiver: Receiver) {
+  require receiver.is_sound, every connection: Connection { receiver.is_idle(connection) }
+  claim receiver.pool.has_room()
+
+  prove every tier: Tier {
+    receiver.free_buffers(tier) == receiver.config.buffer_count(tier)
+  } by {
+    all_buffers_come_back(receiver, tier)
+  }
+}
+
 // A connection's unread bytes and unreleased chains together are within both of its limits. These
 // are the bytes and the buffers themselves, and not the receiver's counts of them.
 pub proof fn connection_stays_within_limits(receiver: Receiver, connection: Connection) {

@@ -1,7 +1,7 @@
 // A reader that only acts when `next_readable` tells it to, and then does as README.md says, gets
 // every message in the end. It doesn't matter how it holds a part of one, or how the parts arrive.
 import random
-import rxbuf { Chain, Connection, Receiver, Tier }
+import rxbuf { Chain, Connection, Receiver }
 import ./model { Setup }
 
 type Who = Int where 0 <= it < 3
@@ -59,7 +59,6 @@ test "a reader that waits to be told gets every message" (
   steps: List<Step>,
 ) {
   var receiver = Receiver.new(setup.config()), noise = random.new(1), kept = List<Chain>()
-  has_buffers = Tier.all.any(tier => receiver.free_buffers(tier) > 0)
   peers = plans.map(((habit, length)) => Peer {
     connection: receiver.open(),
     habit,
@@ -76,9 +75,7 @@ test "a reader that waits to be told gets every message" (
 
   for who in 0..3 { server.send(who, server.peers[who].message.size) }
   server.serve(edit kept)
-  for peer in server.peers {
-    expect peer.copied == if has_buffers { peer.message } else { [] }
-  }
+  for peer in server.peers { expect peer.copied == peer.message }
 
   kept.drop_empty()
 }
