@@ -57,7 +57,7 @@ A connection is paused when an arrival can't be taken whole, and takes nothing m
 
 | `Config` field | Default | |
 |-|-|-|
-| `small`, `medium`, `large` | 4096 × 2 KiB, 512 × 16 KiB, 256 × 64 KiB | Each is a `RingShape { buffer_size, buffer_count }`. The sizes can't go down. |
+| `small`, `medium`, `large` | 4096 × 2 KiB, 512 × 16 KiB, 256 × 64 KiB | Each is a `RingShape { buffer_size, buffer_count }`. The sizes can't go down, and at least one ring has to have a buffer. |
 | `max_held_bytes` | 256 KiB | For each connection, in unread bytes and unreleased chains. |
 | `max_held_buffers` | 32 | The same, in buffers. One counts again for each chain that's in it, and each time that the bytes go on in another ring and then come back to it. |
 

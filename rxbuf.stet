@@ -35,7 +35,9 @@ pub data Config {
   // A buffer counts in full however little of it is used. It counts again for each chain that's in
   // it, and each time that the bytes go on in another ring and then come back to it.
   max_held_buffers: Positive = 32,
-} where small.buffer_size <= medium.buffer_size <= large.buffer_size
+}
+  where small.buffer_size <= medium.buffer_size <= large.buffer_size
+    and (small.buffer_count > 0 or medium.buffer_count > 0 or large.buffer_count > 0)
 
 fn Config.tier_that_fits(self, size: Size) -> Tier {
   sizing.tier_that_fits(size, @small.buffer_size, @medium.buffer_size)

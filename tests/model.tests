@@ -21,7 +21,9 @@ type Shape { buffer_size: Int, buffer_count: Int }
   where 1 <= buffer_size <= 12 and 0 <= buffer_count <= 4
 
 pub type Setup { shapes: [Shape; 3], max_bytes: Int, max_buffers: Int }
-  where 1 <= max_bytes <= 120 and 1 <= max_buffers <= 12
+  where 1 <= max_bytes <= 120
+    and 1 <= max_buffers <= 12
+    and shapes.any(shape => shape.buffer_count > 0)
 
 pub fn Setup.config(self) -> Config {
   rings = @shapes.sorted_by(shape => shape.buffer_size).map(shape => RingShape {
