@@ -1,7 +1,7 @@
 // A reader that only acts when `next_readable` tells it to, and then does as README.md says, gets
 // every message in the end. It doesn't matter how it holds a part of one, or how the parts arrive.
 import random
-import rxbuf { Chain, Connection, Receiver }
+import rxbuf { Chain, Config, Connection, Receiver, RingShape }
 import ./model { Setup }
 
 type Who = Int where 0 <= it < 3
@@ -20,6 +20,18 @@ type Peer {
 }
 
 type Server { receiver: Receiver, peers: List<Peer> }
+
+// Opens a connection for each plan, which gives its reader's habit and the length of its message.
+fn Server.new(config: Config, plans: [(Habit, Length)]) -> Server {
+  var receiver = Receiver.new(config), noise = random.new(1)
+  peers = plans.map(((habit, length)) => Peer {
+    connection: receiver.open(),
+    habit,
+    message: noise.bytes(length),
+  })
+
+  Server { receiver: take receiver, peers }
+}
 
 fn Server.send(edit self, who: Int, length: Int) {
   edit peer = @peers[who]
@@ -58,14 +70,7 @@ test "a reader that waits to be told gets every message" (
   plans: [(Habit, Length); 3],
   steps: List<Step>,
 ) {
-  var receiver = Receiver.new(setup.config()), noise = random.new(1), kept = List<Chain>()
-  peers = plans.map(((habit, length)) => Peer {
-    connection: receiver.open(),
-    habit,
-    message: noise.bytes(length),
-  })
-
-  var server = Server { receiver: take receiver, peers }
+  var server = Server.new(setup.config(), plans), kept = List<Chain>()
   for step in steps {
     match step {
       :send(who, length) => server.send(who, length)
@@ -78,4 +83,18 @@ test "a reader that waits to be told gets every message" (
   for peer in server.peers { expect peer.copied == peer.message }
 
   kept.drop_empty()
+}
+
+test "three connections that go quiet with a buffer each don't keep a fourth from being heard" {
+  ring = RingShape { buffer_size: 8, buffer_count: 1 }
+  plans: List<(Habit, Length)> = List.filled(4, (each(Habit.all), 9))
+  var server = Server.new(Config { small: ring, medium: ring, large: ring }, plans)
+  var kept = List<Chain>()
+  for who in 0..3 { server.send(who, 8) }
+  server.serve(edit kept)
+
+  server.send(3, 9)
+  server.serve(edit kept)
+  expect server.peers[3].copied == server.peers[3].message
+  for chain in take kept { server.receiver.release(take chain) }
 }
