@@ -66,6 +66,22 @@ pub proof fn idle_receiver_has_room(receiver: Receiver) {
   }
 }
 
+// However many connections go quiet, one that's waiting for room is never at a dead end. Either
+// there's room, so `next_resumed` returns somebody, or else `next_holder` does.
+pub proof fn waiting_is_never_a_dead_end(receiver: Receiver) {
+  require receiver.is_sound
+
+  // The application has released all that's held by those that it was told of, or has closed.
+  require every connection: Connection {
+    not receiver.holds_out_of_line(connection)
+      and (receiver.has_open(connection) or receiver.is_idle(connection))
+  }
+
+  claim receiver.pool.has_room() or not receiver.holders.order.is_empty()
+
+  if receiver.holders.order.is_empty() { idle_receiver_has_room(receiver) }
+}
+
 // A connection's unread bytes and unreleased chains together are within both of its limits. These
 // are the bytes and the buffers themselves, and not the receiver's counts of them.
 pub proof fn connection_stays_within_limits(receiver: Receiver, connection: Connection) {

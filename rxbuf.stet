@@ -122,6 +122,7 @@ pub unique type Receiver {
   vacant_slots: List<u32> = [],
   readable: SlotQueue = SlotQueue.new(),
   waiting: SlotQueue = SlotQueue.new(),
+  holders: SlotQueue = SlotQueue.new(),
   // Each chain that's been read, or none once it's been released.
   loans: ProofOnly<List<Loan?>> = proof_only([]),
   // For each connection, some buffers that include all those that it keeps.
@@ -134,6 +135,8 @@ pub unique type Receiver {
   // Every slice belongs to one connection's unread bytes or to one chain, and is counted there.
   claim if @is_sound { @owns_all_slices() and @counts_all_loans() }
   claim if @is_sound { @keeps_to_allowances() }
+  // No chain is empty, so a connection that holds no bytes has none out.
+  claim every entry in @loans { entry?.slices.size != 0 }
   claim @slots.size <= 1 << 32
   claim every tier: Tier { @pool.store.buffer_count(tier) == @config.buffer_count(tier) }
   claim every method except [release] { @is_sound == old @is_sound }
@@ -178,6 +181,16 @@ pub unique type Receiver {
       if @state_of(connection).is_paused_with_bytes()
           and not (old self).state_of(connection).is_paused_with_bytes() {
         @readable.order.has(connection.slot)
+      }
+    }
+  }
+  // Nobody keeps a buffer unnoticed. A connection that holds bytes is in the line of holders,
+  // unless `next_holder` has returned it since it last took any in.
+  claim every method except [next_holder] {
+    every connection: Connection {
+      if @holds_out_of_line(connection) {
+        (old self).holds_out_of_line(connection)
+          and @state_of(connection).bytes_in_all() <= (old self).state_of(connection).bytes_in_all()
       }
     }
   }
@@ -231,6 +244,7 @@ pub fn Receiver.open(edit self) -> Connection {
   @slots.push(Slot {})
   @readable.add_slot()
   @waiting.add_slot()
+  @holders.add_slot()
   @connection_in(u32(@slots.size) - 1)
 }
 
@@ -392,6 +406,22 @@ pub fn Receiver.next_readable(edit self) -> Connection? {
   claim if result is some(connection) { @state_of(connection).has_news() }
 
   @connection_in(try @readable.pop())
+}
+
+// Returns a connection that's in the way, if another is waiting for room and no ring has any. Copy
+// out and release all that it holds, or close it and release its chains. It isn't returned again
+// until it takes in more.
+pub fn Receiver.next_holder(edit self) -> Connection? {
+  spec line = old @holders.order
+  claim result?.slot == if (old self).is_short_of_room() { line.first() } else { none }
+  claim @holders.order == if result is none { line } else { line[1..] }
+  claim if result is some(connection) {
+    @has_open(connection) and if @is_sound { not @is_idle(connection) }
+  }
+
+  claim identical(self, Receiver { ..old self, holders: @holders })
+
+  none
 }
 
 // Returns the number of bytes that have arrived and haven't been read.

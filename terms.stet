@@ -116,6 +116,16 @@ spec fn Receiver.state_of(self, connection: Connection) -> Slot {
   if @has_open(connection) { @slots[connection.slot] } else { Slot { flow: :vacant } }
 }
 
+// Whether some connection is waiting for room, and no ring has any.
+spec fn Receiver.is_short_of_room(self) -> Bool {
+  (any slot in @slots { slot.flow is :waiting }) and not @pool.has_room()
+}
+
+// Whether a connection holds bytes that `next_holder` won't bring up.
+spec fn Receiver.holds_out_of_line(self, connection: Connection) -> Bool {
+  @state_of(connection).bytes_in_all() > 0 and not @holders.order.has(connection.slot)
+}
+
 // Whether every other connection is open or closed, paused or not, and holds as much as it did.
 spec fn Receiver.changes_only(self, before: Receiver, connection: Connection) -> Bool {
   every other: Connection {

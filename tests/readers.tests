@@ -1,5 +1,6 @@
-// A reader that only acts when `next_readable` tells it to, and then does as README.md says, gets
-// every message in the end. It doesn't matter how it holds a part of one, or how the parts arrive.
+// A reader that only acts when the receiver tells it to, and then does as README.md says, gets
+// every message in the end. It doesn't matter how it holds a part of one, how the parts arrive, or
+// how many other messages are never finished.
 import random
 import rxbuf { Chain, Config, Connection, Receiver, RingShape }
 import ./model { Setup }
@@ -46,19 +47,30 @@ fn Server.offer(edit self, who: Int) {
 }
 
 fn Server.serve(edit self, edit kept: List<Chain>) {
-  while @receiver.next_readable() is some(connection) {
-    peer = @peers[connection.slot]
-    is_done_waiting = peer.taken == peer.message.size or @receiver.is_paused(connection)
-    if peer.habit is :keeps_chains or is_done_waiting {
-      if take @receiver.read(connection) is some(chain) { kept.push(take chain) }
+  loop {
+    if @receiver.next_resumed() is some(connection) {
+      @offer(connection.slot)
+    } else if @receiver.next_readable() is some(connection) {
+      peer = @peers[connection.slot]
+      if peer.taken == peer.message.size or @receiver.is_paused(connection) {
+        @copy_out(connection, edit kept)
+      } else if peer.habit is :keeps_chains {
+        @read(connection, edit kept)
+      }
+    } else if @receiver.next_holder() is some(connection) {
+      @copy_out(connection, edit kept)
+    } else {
+      break
     }
-
-    if is_done_waiting { @copy_out(connection, edit kept) }
-    while @receiver.next_resumed() is some(resumed) { @offer(resumed.slot) }
   }
 }
 
+fn Server.read(edit self, connection: Connection, edit kept: List<Chain>) {
+  if take @receiver.read(connection) is some(chain) { kept.push(take chain) }
+}
+
 fn Server.copy_out(edit self, connection: Connection, edit kept: List<Chain>) {
+  @read(connection, edit kept)
   while kept.find_where(chain => chain.connection == connection) is some(at) {
     @peers[connection.slot].copied.extend(@receiver.copy_bytes(kept[at]))
     @receiver.release(kept.remove(at))
@@ -97,4 +109,38 @@ test "three connections that go quiet with a buffer each don't keep a fourth fro
   server.serve(edit kept)
   expect server.peers[3].copied == server.peers[3].message
   for chain in take kept { server.receiver.release(take chain) }
+}
+
+// A step picks its connection by a remainder. Nothing makes a connection finish its message.
+type Crowd = List<(Habit, Length)> where 1 <= it.size <= 20
+type CrowdStep = send(u8, Length) | close(u8) | serve
+
+test "however many connections go quiet, none is left waiting" (
+  setup: Setup,
+  crowd: Crowd,
+  steps: List<CrowdStep>,
+) {
+  var server = Server.new(setup.config(), crowd), kept = List<Chain>()
+  for step in steps + [CrowdStep.serve] {
+    match step {
+      :send(pick, length) => server.send(pick % crowd.size, length)
+      :close(pick) => {
+        connection = server.peers[pick % crowd.size].connection
+        server.receiver.close(connection)
+        server.copy_out(connection, edit kept)
+      }
+      :serve => {
+        server.serve(edit kept)
+        expect server.peers.all(peer => not server.receiver.is_paused(peer.connection))
+      }
+    }
+  }
+
+  for who in 0..crowd.size {
+    server.copy_out(server.peers[who].connection, edit kept)
+    peer = server.peers[who]
+    if server.receiver.is_open(peer.connection) { expect peer.copied == peer.message[..peer.sent] }
+  }
+
+  kept.drop_empty()
 }
