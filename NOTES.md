@@ -1,7 +1,6 @@
 # Notes
 
 ## Open questions about the spec
-- **Should a few quiet connections be able to stall all the others?** They can. One unread byte keeps a whole buffer, so with the default rings 4,864 connections that each leave one can stop every arrival. They're within their limits, so the application has to notice them, and copy their bytes out or close them. The alternative is to move such bytes together, or to report their connections when the rings fill.
 - **Should a buffer count more than once toward a connection's limit?** It does, since that's cheap to track and never too low. So by default a connection is paused with 32 one-byte chains in one buffer, or with 15 unread pairs of a short header and a 3,000-byte body in four. The alternative is to count distinct buffers, which takes more memory for each connection.
 - **What is "too much" to hold?** The spec gives no measure. One byte can keep a whole shared buffer out of its ring, so there are two limits for each connection, on bytes and on buffers, and the application can set both.
 - **What happens to bytes that can't be taken?** They stay with the sender, as they would behind a closed TCP window, and are offered again when the connection is resumed. Nothing is dropped.
@@ -17,6 +16,8 @@
 5. No connection takes in more than its limits allow, so one slow reader keeps only so many buffers from the others.
 6. A paused connection is resumed once there's room for it, and is never forgotten.
 7. If my connection is paused while I hold any of its bytes, I'm told, so I never wait for bytes that can't come.
+8. However many connections go quiet, none waits for room for good, if I copy out and release all that each connection I'm told of holds, release closed connections' chains, and offer resumed connections their bytes.
+9. `next_holder` only names an open connection that holds bytes, and only while somebody is waiting for room and there's none.
 
 ## Other rules
 - A ring hands out the buffer that came back last, and not the oldest, since that's faster.

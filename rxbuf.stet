@@ -122,6 +122,8 @@ pub unique type Receiver {
   vacant_slots: List<u32> = [],
   readable: SlotQueue = SlotQueue.new(),
   waiting: SlotQueue = SlotQueue.new(),
+  // The connections that hold bytes, apart from those that `next_holder` has returned since they
+  // last took any in.
   holders: SlotQueue = SlotQueue.new(),
   // Each chain that's been read, or none once it's been released.
   loans: ProofOnly<List<Loan?>> = proof_only([]),
@@ -163,6 +165,7 @@ pub unique type Receiver {
   // The queues have only connections that belong there.
   claim every at in @waiting.order { @slots.get(at) is some(slot) and slot.flow is :waiting }
   claim every at in @readable.order { @slots.get(at) is some(slot) and slot.has_news() }
+  claim every at in @holders.order { @slots.get(at) is some(slot) and slot.bytes_in_all() > 0 }
   // One that's to be reported as readable stays so, until it is or there's nothing left to report.
   claim every method except [next_readable] {
     every at in old @readable.order {
@@ -265,6 +268,7 @@ pub fn Receiver.close(edit self, connection: Connection) {
   @pool.release(proof_only(:slot(connection.slot)), slot.unread)
   @readable.remove(connection.slot)
   @waiting.remove(connection.slot)
+  @holders.remove(connection.slot)
   slot = Slot { generation: slot.generation + 1, flow: :vacant }
   if slot.generation < last_generation { @vacant_slots.push(connection.slot) }
 }
@@ -349,6 +353,8 @@ pub fn Receiver.arrive(edit self, connection: Connection, bytes: [u8]) -> Delive
     prove @keeps_to_allowances()
   }
 
+  if taken > 0 { @holders.push(connection.slot) }
+
   // A reader that's waiting for more has to learn of a pause, even if nothing was taken and all
   // that it holds is in chains.
   if slot.held_bytes() > 0 { @readable.push(connection.slot) }
@@ -364,6 +370,7 @@ pub fn Receiver.arrive(edit self, connection: Connection, bytes: [u8]) -> Delive
 pub fn Receiver.prefetch(self, connection: Connection) {
   @slots.prefetch(connection.slot)
   @readable.prefetch(connection.slot)
+  @holders.prefetch(connection.slot)
 }
 
 // A paused connection takes no bytes, because it holds too much or because the rings were full.
@@ -421,7 +428,8 @@ pub fn Receiver.next_holder(edit self) -> Connection? {
 
   claim identical(self, Receiver { ..old self, holders: @holders })
 
-  none
+  if @waiting.is_empty() or @pool.has_room() { return none }
+  @connection_in(try @holders.pop())
 }
 
 // Returns the number of bytes that have arrived and haven't been read.
@@ -550,7 +558,11 @@ pub fn Receiver.release(edit self, take chain: Chain) {
   edit slot = @slots[connection.slot]
   slot.lent_bytes -= slices.size
   slot.lent_buffers -= slices.buffers
-  if slot.flow is not :flowing and slot.held_bytes() == 0 { @readable.remove(connection.slot) }
+  if slot.held_bytes() == 0 {
+    @holders.remove(connection.slot)
+    if slot.flow is not :flowing { @readable.remove(connection.slot) }
+  }
+
   if slot.flow is :over_limit and slot.may_resume(@config) {
     slot.flow = :waiting
     @waiting.push(connection.slot)

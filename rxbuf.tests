@@ -409,3 +409,81 @@ test "a read can stop in the middle of a slice, and the buffer waits for both pa
   _ = receiver.arrive(ann, "d")
   expect receiver.drain(ann) == ["cd"] and receiver.free_buffers(:small) == 2
 }
+
+const three_buffers = Config { small: shape(8, 3), medium: shape(8, 0), large: shape(8, 0) }
+
+fn Receiver.send(edit self, connection: Connection, size: Size) -> Delivery {
+  @arrive(connection, List.filled(size, u8('x')))
+}
+
+// Calls `next_holder` until it gives none.
+fn Receiver.all_holders(edit self) -> List<Connection> {
+  var holders = List<Connection>()
+  while @next_holder() is some(holder) { holders.push(holder) }
+  holders
+}
+
+test "when 4,864 quiet connections pin the default rings, the first is named" {
+  var receiver = Receiver.new()
+  all = List.filled_by(100_000, _ => receiver.open())
+  sizes = List.filled(4096, 2 << 10) + List.filled(512, 16 << 10) + List.filled(256, 64 << 10)
+  for at, size in sizes {
+    expect receiver.send(all[at], size) == :complete
+    receiver.release(try receiver.read(all[at], size - 1))
+  }
+
+  while receiver.next_readable() is not none {}
+  z = all[99_999]
+  expect receiver.arrive(z, "hello") == :paused(0) and receiver.next_resumed() is none
+  expect receiver.next_holder() == all[0] and receiver.drain(all[0]) == ["x"]
+  expect receiver.next_holder() is none and receiver.next_resumed() == z
+  expect receiver.arrive(z, "hello") == :complete
+}
+
+test "holders are named once somebody waits, oldest first, and are left as they were" {
+  var receiver = Receiver.new(three_buffers)
+  [a, b, c, d] = List.filled_by(4, _ => receiver.open()) else panic("there are four")
+  for (connection, size) in [(a, 4), (b, 4), (c, 8), (a, 8)] {
+    expect receiver.send(connection, size) == :complete
+  }
+
+  chain = try receiver.read(b)
+  expect receiver.free_counts() == [0, 0, 0] and receiver.next_holder() is none
+  expect receiver.send(d, 1) == :paused(0) and receiver.all_holders() == [a, b, c]
+  expect receiver.unread_size(a) == 12 and not receiver.is_paused(a)
+  receiver.release(take chain)
+}
+
+test "a holder that was named joins the back of the line when it takes in more" {
+  var receiver = Receiver.new(three_buffers)
+  [a, b, c, d, e] = List.filled_by(5, _ => receiver.open()) else panic("there are five")
+  for connection in [a, b, c] { expect receiver.send(connection, 8) == :complete }
+  expect receiver.send(d, 1) == :paused(0) and receiver.next_holder() == a
+  _ = receiver.drain(b)
+  expect receiver.next_holder() is none and receiver.next_resumed() == d
+  expect receiver.send(d, 1) == :complete and receiver.send(a, 7) == :complete
+  expect receiver.send(e, 1) == :paused(0) and receiver.all_holders() == [c, d, a]
+}
+
+test "a connection leaves the line of holders when it holds nothing or is closed" {
+  var receiver = Receiver.new(three_buffers)
+  [a, b, c] = List.filled_by(3, _ => receiver.open()) else panic("there are three")
+  for connection in [a, b] { expect receiver.send(connection, 8) == :complete }
+  _ = receiver.drain(a)
+  for connection in [c, a] { expect receiver.send(connection, 8) == :complete }
+  chain = try receiver.read(c)
+  receiver.close(c)
+  f = receiver.open()
+  expect f.slot == c.slot and receiver.send(f, 1) == :paused(0)
+  expect receiver.all_holders() == [b, a]
+  receiver.release(take chain)
+  expect receiver.next_resumed() == f
+}
+
+test "one that's paused at its own limit isn't waiting for room, but can be named" {
+  var receiver = Receiver.new(Config { ..three_buffers, max_held_bytes: 24 })
+  a = receiver.open()
+  b = receiver.open()
+  expect receiver.send(a, 25) == :paused(24) and receiver.next_holder() is none
+  expect receiver.send(b, 1) == :paused(0) and receiver.all_holders() == [a]
+}

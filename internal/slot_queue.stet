@@ -47,6 +47,12 @@ pub fn SlotQueue.add_slot(edit self) {
 
 pub fn SlotQueue.prefetch(self, slot: u32) { @nodes.prefetch(Int(slot) + 1) }
 
+pub fn SlotQueue.is_empty(self) -> Bool {
+  claim result == @order.is_empty()
+
+  @nodes[0].next == 0
+}
+
 // Puts a slot at the back. If it's in the queue already, it keeps its place.
 pub fn SlotQueue.push(edit self, slot: u32) {
   claim @order == if (old @order).has(slot) { old @order } else { old @order + [slot] }

@@ -16,6 +16,8 @@ test "it behaves like a list without duplicates" (steps: List<Step>) {
       }
       :pop => expect queue.pop() == if model.is_empty() { none } else { model.remove(0) }
     }
+
+    expect queue.is_empty() == model.is_empty()
   }
 
   for slot in model { expect queue.pop() == slot }
