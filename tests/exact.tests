@@ -18,6 +18,7 @@ pub type ExactModel {
   peers: List<Peer> = [],
   loans: List<Loan> = [],
   waiting: List<Int> = [],
+  holders: List<Int> = [],
   // The last byte that went in each ring, if its buffer wasn't full then.
   newest: Map<Tier, Cell> = Map(),
   numbers_used: Int = 0,
@@ -33,6 +34,7 @@ pub fn ExactModel.open(edit self) -> Int {
 pub fn ExactModel.close(edit self, peer: Int) {
   @peers[peer] = Peer {}
   @waiting.retain(other => other != peer)
+  @holders.retain(other => other != peer)
 }
 
 pub fn ExactModel.arrive(edit self, peer: Int, bytes: [u8]) -> Delivery {
@@ -46,6 +48,7 @@ pub fn ExactModel.arrive(edit self, peer: Int, bytes: [u8]) -> Delivery {
     taken += @store(peer, bytes[taken..allowed], preferred) else break
   }
 
+  if taken > 0 { @holders.push_unique(peer) }
   if taken == bytes.size { return :complete }
 
   if @held_bytes(peer) >= @config.max_held_bytes
@@ -68,6 +71,7 @@ pub fn ExactModel.read(edit self, peer: Int, at_most: Int) {
 
 pub fn ExactModel.release(edit self, loan: Int) {
   peer = @loans.remove(loan).peer
+  @holders = @holders.filter(holder => @held_bytes(holder) > 0)
   if @peers[peer].is_over_limit
       and 2 * @held_bytes(peer) <= @config.max_held_bytes
       and 2 * @held_buffers(peer) <= @config.max_held_buffers {
@@ -79,6 +83,11 @@ pub fn ExactModel.release(edit self, loan: Int) {
 pub fn ExactModel.next_resumed(edit self) -> Int? {
   if @waiting.is_empty() or not Tier.all.any(tier => @has_room(tier)) { return none }
   @waiting.remove(0)
+}
+
+pub fn ExactModel.next_holder(edit self) -> Int? {
+  if @waiting.is_empty() or Tier.all.any(tier => @has_room(tier)) { return none }
+  if @holders.is_empty() { none } else { @holders.remove(0) }
 }
 
 fn ExactModel.is_paused(self, peer: Int) -> Bool {

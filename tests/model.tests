@@ -16,6 +16,7 @@ type Step =
   | reconnect(Who)
   | next_readable
   | next_resumed
+  | next_holder
 
 type Shape { buffer_size: Int, buffer_count: Int }
   where 1 <= buffer_size <= 12 and 0 <= buffer_count <= 4
@@ -146,6 +147,21 @@ fn World.resume_one(edit self) -> Bool {
   true
 }
 
+fn World.name_holder(edit self) {
+  expected = @exact.next_holder()
+  connection = @receiver.next_holder() else {
+    expect expected is none
+    return
+  }
+
+  who = @plain.find_where(plain => plain.connection == connection) else panic("it's closed")
+  expect expected == @plain[who].peer
+
+  // Nobody is named without a reason.
+  expect @held_bytes(connection) > 0 and @free_buffers() == 0
+  expect @plain.any(plain => plain.is_paused)
+}
+
 // A connection is only worth reporting while it has bytes unread, or is paused and holds some.
 fn World.drop_stale_reports(edit self) {
   worth_it = @plain
@@ -191,6 +207,7 @@ fn run(config: Config, steps: [Step]) {
       :release(pick) => world.release(pick, edit chains)
       :reconnect(who) => world.reconnect(who)
       :next_resumed => _ = world.resume_one()
+      :next_holder => world.name_holder()
       :next_readable => {
         expected = if world.readable.is_empty() { none } else { some(world.readable.remove(0)) }
         expect world.receiver.next_readable() == expected
@@ -212,9 +229,9 @@ fn run(config: Config, steps: [Step]) {
 
 fn busy_steps(seed: u32) -> List<Step> {
   var rng = random.new(seed)
-  List.filled_by(300, _ => {
+  List.filled_by(330, _ => {
     who = rng.below(4)
-    match rng.below(20) {
+    match rng.below(22) {
       0..=5 => Step.arrive(who, rng.below(4))
       6 => :arrive(who, rng.below(51))
       7..=8 => :read(who, none)
@@ -222,6 +239,7 @@ fn busy_steps(seed: u32) -> List<Step> {
       11..=14 => :release(u8(rng.below(256)))
       15 => :reconnect(who)
       16 => :next_readable
+      17..=18 => :next_holder
       else => :next_resumed
     }
   })
@@ -239,6 +257,6 @@ test "it still does after a long, busy run" (setup: Setup, seed: u32) {
 test "it still does when buffers fill up with slices before bytes" (seed: u32) {
   shape = RingShape { buffer_size: 300, buffer_count: 1 }
   steps = busy_steps(seed)
-  hoarding = steps[..120].filter(step => step is not :release(_))
-  run(Config { small: shape, medium: shape, large: shape }, hoarding + steps[120..200])
+  hoarding = steps[..132].filter(step => step is not :release(_))
+  run(Config { small: shape, medium: shape, large: shape }, hoarding + steps[132..220])
 }
