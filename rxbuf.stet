@@ -197,6 +197,9 @@ pub unique type Receiver {
       }
     }
   }
+  claim every method except [arrive, release, close, next_holder] {
+    @holders.order == old @holders.order
+  }
   // A slot is blank when it's given to a new connection.
   claim every slot in @slots {
     if slot.flow is :vacant { slot == Slot { generation: slot.generation, flow: :vacant } }
@@ -259,6 +262,7 @@ pub fn Receiver.close(edit self, connection: Connection) {
   claim if (old self).has_open(connection) {
     @has_closed(connection)
       and @waiting.order == (old @waiting.order).filter(other => other != connection.slot)
+      and @holders.order == (old @holders.order).filter(other => other != connection.slot)
   } else {
     identical(self, old self)
   }
@@ -318,6 +322,16 @@ pub fn Receiver.arrive(edit self, connection: Connection, bytes: [u8]) -> Delive
   claim if was.flow is :flowing and bytes.size > 0 and @state_of(connection).bytes_in_all() > 0 {
     @readable.order.has(connection.slot)
   }
+
+  // Taking in a byte puts it at the back of the line of holders, unless it's there already.
+  spec line = old @holders.order
+  claim @holders.order
+    == if @state_of(connection).bytes_in_all() > was.bytes_in_all()
+        and not line.has(connection.slot) {
+          line + [connection.slot]
+        } else {
+          line
+        }
 
   if not @is_open(connection) { return :closed }
   edit slot = @slots[connection.slot]
@@ -545,6 +559,14 @@ pub fn Receiver.release(edit self, take chain: Chain) {
       :waiting
     } else {
       flow
+    }
+
+  // It keeps its place in the line of holders until it holds nothing.
+  claim @holders.order
+    == if @has_open(chain.connection) and @state_of(chain.connection).bytes_in_all() == 0 {
+      (old @holders.order).filter(other => other != chain.connection.slot)
+    } else {
+      old @holders.order
     }
 
   spec is_ours = @has_lent(chain)
