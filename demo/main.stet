@@ -1,7 +1,7 @@
 // A server with 100,000 connections, of which three say something. It counts each one's lines, in
 // the buffers where they arrived. The upload is more than a connection may hold, so it's paused and
-// resumed along the way.
-import rxbuf { Connection, Receiver, Tier }
+// resumed along the way. Then a crowd goes quiet in the middle of a line, and pins every buffer.
+import rxbuf { Chain, Connection, Receiver, Tier }
 
 // Stands in for the network, which keeps a connection's bytes until the receiver takes them.
 type Network { backlogs: Map<Connection, List<u8>> = Map(), pauses: Int = 0 }
@@ -21,6 +21,52 @@ fn Network.offer(edit self, edit receiver: Receiver, connection: Connection) {
   }
 }
 
+// The chains of a line are kept until its end comes, or until their buffers are needed.
+type Reader {
+  kept: List<List<Chain>> = [],  // For each slot.
+  line_counts: Map<u32, Int> = Map(),
+  holders_named: Int = 0,
+}
+
+fn Reader.serve(edit self, edit receiver: Receiver, edit network: Network) {
+  loop {
+    if receiver.next_resumed() is some(connection) {
+      network.offer(edit receiver, connection)
+    } else if receiver.next_readable() is some(connection) {
+      is_whole = @read(edit receiver, connection)
+      if is_whole or receiver.is_paused(connection) {
+        @count_and_release(edit receiver, connection)
+      }
+    } else if receiver.next_holder() is some(connection) {
+      // It has nothing unread, since all that was readable has been read.
+      @count_and_release(edit receiver, connection)
+      @holders_named += 1
+    } else {
+      break
+    }
+  }
+}
+
+// Keeps a connection's new bytes, and returns whether they end with a whole line.
+fn Reader.read(edit self, edit receiver: Receiver, connection: Connection) -> Bool {
+  chain = receiver.read(connection) else return false
+  is_whole = receiver.slices(chain).last()?.last() == '\n'
+  @kept[connection.slot].push(take chain)
+  is_whole
+}
+
+fn Reader.count_and_release(edit self, edit receiver: Receiver, connection: Connection) {
+  chains = replace(edit @kept[connection.slot], [])
+  for chain in take chains {
+    for bytes in receiver.slices(chain) {
+      count = bytes.count(byte => byte == '\n')
+      if count > 0 { @line_counts.get_or_insert(connection.slot, 0) += count }
+    }
+
+    receiver.release(take chain)
+  }
+}
+
 fn print_free_buffers(receiver: Receiver, when: Str) {
   counts = Tier.all.map(tier => "{receiver.free_buffers(tier)} {tier.name}")
   Console.print("free buffers {when}: {counts.join(", ")}")
@@ -37,21 +83,34 @@ fn main() {
   network.send(edit receiver, connections[99_999], "a line of a big file\n".repeat(50_000))
   print_free_buffers(receiver, "after the arrivals")
 
-  var line_counts = Map<u32, Int>()
-  while receiver.next_readable() is some(connection) {
-    chain = receiver.read(connection) else continue
-    for bytes in receiver.slices(chain) {
-      line_counts.get_or_insert(connection.slot, 0) += bytes.count(byte => byte == '\n')
-    }
+  var reader = Reader {}
+  for _ in connections { reader.kept.push([]) }
+  reader.serve(edit receiver, edit network)
+  Console.print("the upload was paused {network.pauses} times")
 
-    receiver.release(take chain)
-    while receiver.next_resumed() is some(resumed) { network.offer(edit receiver, resumed) }
+  crowd = connections[1000..1512]
+  for connection in crowd {
+    network.send(edit receiver, connection, "x".repeat(64 << 10))
   }
 
+  reader.serve(edit receiver, edit network)
+  print_free_buffers(receiver, "once the crowd is quiet")
+
+  network.send(edit receiver, connections[5], "is there room for me?\n")
+  reader.serve(edit receiver, edit network)
+  Console.print("{reader.holders_named} of the crowd had to make room")
+
+  // Closing a connection doesn't release its chains.
+  for connection in crowd {
+    receiver.close(connection)
+    reader.count_and_release(edit receiver, connection)
+  }
+
+  Reader { kept, line_counts, .. } = take reader
+  for chains in take kept { chains.drop_empty() }
   for slot, count in line_counts {
     Console.print("connection {slot} sent {count.with_noun("line", "lines")}")
   }
 
-  Console.print("the upload was paused {network.pauses} times")
   print_free_buffers(receiver, "at the end")
 }
