@@ -1,7 +1,6 @@
 # Notes
 
 ## Open questions about the spec
-- **Should a buffer count more than once toward a connection's limit?** It does, since that's cheap to track and never too low. So by default a connection is paused with 32 one-byte chains in one buffer, or with 15 unread pairs of a short header and a 3,000-byte body in four. The alternative is to count distinct buffers, which takes more memory for each connection.
 - **What is "too much" to hold?** The spec gives no measure. One byte can keep a whole shared buffer out of its ring, so there are two limits for each connection, on bytes and on buffers, and the application can set both.
 - **What happens to bytes that can't be taken?** They stay with the sender, as they would behind a closed TCP window, and are offered again when the connection is resumed. Nothing is dropped.
 - **What is a "read"?** It's taken to be one chain that the application gets, which may span several arrivals. A partial read counts as the bytes that it took.

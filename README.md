@@ -1,13 +1,26 @@
 # rxbuf
-Receive buffers on demand. A hundred thousand mostly idle connections share three rings of small, medium and large buffers, and a buffer is chosen only when bytes arrive. An idle connection costs 48 bytes, and the default rings take 32 MiB in all.
+Receive buffers on demand. A hundred thousand mostly idle connections share three rings of small, medium and large buffers, and a buffer is chosen only when bytes arrive. An idle connection costs 56 bytes, and the default rings take 32 MiB in all.
 
 The package does no input or output. Whatever plays the network calls `arrive`, and the application reads chains of slices and releases them. Add it with `stet add DIR local/rxbuf`, and put `may use Random` below its entry in your package.stet. Each receiver draws a random id, so that giving it another's connection or chain panics.
 
 ```stet
-import local/rxbuf { Receiver }
+import local/rxbuf { Connection, Receiver }
+
+const request_size = 5
+
+// Moves a connection's unread bytes to a list of your own, and handles each whole request.
+fn copy_out(edit receiver: Receiver, connection: Connection, edit copied: List<u8>) {
+  chain = receiver.read(connection) else return
+  for bytes in receiver.slices(chain) { copied.extend(bytes) }
+  receiver.release(take chain)
+  while copied.size >= request_size {
+    Console.print(copied[..request_size].utf8_lossy())
+    copied.remove_range(0, request_size)
+  }
+}
 
 fn main() {
-  var receiver = Receiver.new()
+  var receiver = Receiver.new(), copies = Map<Connection, List<u8>>()
   ann = receiver.open()
 
   // The network's side.
@@ -16,32 +29,41 @@ fn main() {
     :paused(taken) => Console.print("keep the bytes from {taken} on, until it's resumed")
   }
 
-  // The application's side.
-  while receiver.next_readable() is some(connection) {
-    chain = receiver.read(connection) else continue
-    for bytes in receiver.slices(chain) { Console.print(bytes.utf8_lossy()) }
-    receiver.release(take chain)
-
-    while receiver.next_resumed() is some(resumed) {
-      Console.print("offer connection {resumed.slot} the bytes that were kept")
+  // The application's side, after each batch of arrivals.
+  loop {
+    if receiver.next_resumed() is some(connection) {
+      Console.print("offer connection {connection.slot} the bytes that were kept")
+    } else if receiver.next_readable() is some(connection) {
+      // The start of a request stays unread, unless the rest can't come.
+      edit copied = copies.get_or_insert(connection, [])
+      is_whole = copied.size + receiver.unread_size(connection) >= request_size
+      if is_whole or receiver.is_paused(connection) {
+        copy_out(edit receiver, connection, edit copied)
+      }
+    } else if receiver.next_holder() is some(connection) {
+      // Another connection needs the room.
+      copy_out(edit receiver, connection, edit copies.get_or_insert(connection, []))
+    } else {
+      break
     }
   }
 }
 ```
-demo/main.stet is the same loop with a network that keeps and offers those bytes. Build it with `stet build demo/main.stet -o tmp/demo`, and run `tmp/demo`.
+demo/main.stet is the same loop with a reader that keeps its chains, and a network that keeps and offers the bytes that weren't taken. Build it with `stet build demo/main.stet -o tmp/demo`, and run `tmp/demo`.
 
 ## Calls
 | Call | What it does |
 |-|-|
 | `Receiver.new(config)` | Allocates the rings. The config may be left out. |
 | `open()` | Adds a connection. Its `slot` is a small number that can index your own state. |
-| `close(connection)` | Discards its unread bytes. Its chains stay valid until they're released. |
+| `close(connection)` | Discards its unread bytes. Its chains stay valid, and are still yours to release. |
 | `arrive(connection, bytes)` | Copies bytes in, and answers `:complete`, `:paused(taken)` or `:closed`. |
 | `next_readable()` | Returns a connection that has new bytes, or was paused while it holds some. |
 | `read(connection, at_most)` | Returns its unread bytes as a chain, or none. `at_most` may be left out. |
 | `slices(chain)`, `copy_bytes(chain)` | Lend a chain's bytes where they lie, or copy them into one list. |
 | `release(take chain)` | Gives a chain back, in any order. |
 | `next_resumed()` | Resumes one paused connection that can go on, and returns it. |
+| `next_holder()` | Returns a connection that holds bytes, if one is waiting for room and no ring has any. |
 | `unread_size`, `is_paused`, `is_open`, `free_buffers` | Report on a connection or a ring. |
 | `prefetch(connection)` | Warms the cache for an arrival that's coming. |
 
@@ -53,13 +75,25 @@ An arrival goes to the smallest ring whose buffers would hold it and each of the
 ## Pausing
 A connection is paused when an arrival can't be taken whole, and takes nothing more until `next_resumed` returns it. If it had reached one of its limits, it first has to get down to half of both. If the rings were full, it only waits for its turn.
 
-**Don't wait for more bytes on a paused connection.** If you leave part of a message unread, or keep its chain, the rest may never fit. `next_readable` reports a connection that's paused while it holds any bytes, even if they're all in your chains and `read` gives none. So check `is_paused`, and then copy out and release what you have. Enough connections that are each within their limits can still fill the rings, so do the same for those that stall, or close them.
+**Don't wait for more bytes on a paused connection.** If you leave part of a message unread, or keep its chain, the rest may never fit. `next_readable` reports a connection that's paused while it holds any bytes, even if they're all in your chains and `read` gives none. So check `is_paused`, and then copy out and release what you have.
 
 | `Config` field | Default | |
 |-|-|-|
 | `small`, `medium`, `large` | 4096 × 2 KiB, 512 × 16 KiB, 256 × 64 KiB | Each is a `RingShape { buffer_size, buffer_count }`. The sizes can't go down, and at least one ring has to have a buffer. |
 | `max_held_bytes` | 256 KiB | For each connection, in unread bytes and unreleased chains. |
 | `max_held_buffers` | 32 | The same, in buffers. One counts again for each chain that's in it, and each time that the bytes go on in another ring and then come back to it. |
+
+## Connections that are in the way
+One byte keeps a whole buffer, so quiet connections that are each within their limits can fill the rings. `next_holder` tells you who they are. It gives none unless some connection is waiting for room and no ring has any. One that's paused at its own limit isn't waiting for room until it's down to half of both.
+
+**Copy out and release all that such a connection holds:** first the chains that you've kept, and then its unread bytes. Or close it, as you should if your copy grows too large, since the receiver's limits don't cover that. **A closed connection's chains are still yours to release.** They keep their buffers until you do, and `next_holder` never names it.
+
+Then call `next_resumed` before any other arrival can take the room. One connection may not free a buffer, so go on until neither call gives anything. Ask `next_readable` before `next_holder`, as the example does, since bytes that you've copied out aren't reported as readable.
+
+`next_holder` takes the first from a line of holders, and changes nothing else.
+- A connection joins the back when it takes in at least one byte, unless it's in the line already. So **one that was returned isn't returned again until it takes in more,** even if you left it alone.
+- It also leaves when it's closed, or holds nothing, either unread or in chains.
+- Reading, releasing a part, pausing and resuming don't move it. A paused one can be returned too.
 
 ## Speed
 bench/main.stet times 100,000 connections, in batches of 256 arrivals, from `arrive` to `release`. These are from one core of a Xeon with a 300 MiB cache.
@@ -81,18 +115,21 @@ bench/main.stet times 100,000 connections, in batches of 256 arrivals, from `arr
 - **A connection stays within both limits,** by the bytes that it really has and the buffers that they really lie in.
 - **A connection is only paused at a limit, or when every ring is full,** and is never forgotten. It joins the queue for room at once if the rings were full, and otherwise as soon as it's down to half of both limits. `next_resumed` returns the one that has waited longest whenever any ring has room. Here buffers are counted as `max_held_buffers` says, so it can be paused while its bytes lie in far fewer.
 - A connection that gets new bytes, is read in part, or is paused while it holds any, is queued for `next_readable`. It keeps its turn, and stays queued until that call returns it, as long as it has something to read or is still paused and holding bytes.
+- **A connection that's waiting for room is never at a dead end.** If you've released all that's held by the connections that you've closed or `next_holder` has returned, then `next_resumed` or `next_holder` has another for you.
+- **`next_holder` only names an open connection that holds bytes, and only while somebody is waiting for room and there's none.** The line keeps the order that's given above, and the call changes nothing but the line.
+- When no connection holds anything, there's room.
 - A closed connection stays closed, and the one that takes its slot starts with nothing.
 - Given the rings that suit an arrival and the last four reads, the largest is preferred.
 
 **Where the proofs stop:**
 - They're about calls that return. That a correct call never panics or loops forever is only tested.
 - They suppose that a chain is only given to the receiver that it came from. Every call that's given a chain or a connection checks that, apart from `prefetch`. The check misses only if two receivers drew the same id, which is one chance in 2^63.
-- Your code has to call `next_resumed`, and offer the bytes that weren't taken.
+- Your code has to call `next_resumed` and `next_holder`, and offer the bytes that weren't taken. That a whole loop of those calls ends with nobody waiting is only tested.
 
 **Only tested,** by tests/model.tests, whose models predict every answer:
 - Matching a size to a ring, which ring an arrival really goes to, and where one slice ends and the next begins.
 - When a buffer counts as full for having too many slices.
 
-Other tests check that slots and slice records are reused, and that a reader that follows the advice on pausing gets every message. A script checks every byte of 2 GB over 100,000 connections.
+Other tests check that slots and slice records are reused, and that a reader that follows the advice above gets every message, however many connections go quiet. One script checks every byte of 2 GB over 100,000 connections, and another of a million arrivals while 10,000 connections go quiet.
 
 **Checked at run time:** indexes and arithmetic, the config, and which receiver a connection or a chain is from.

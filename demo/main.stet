@@ -1,5 +1,5 @@
-// A server with 100,000 connections, of which three say something. It counts each one's lines, in
-// the buffers where they arrived. The upload is more than a connection may hold, so it's paused and
+// A server with 100,000 connections, of which few say anything. It counts each one's lines, in the
+// buffers where they arrived. The upload is more than a connection may hold, so it's paused and
 // resumed along the way. Then a crowd goes quiet in the middle of a line, and pins every buffer.
 import rxbuf { Chain, Connection, Receiver, Tier }
 
