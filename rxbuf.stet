@@ -64,12 +64,12 @@ pub unique type Chain {
 // Returns the number of bytes in the chain, which is never 0.
 pub fn Chain.size(self) -> Size { @slices.size }
 
-// What became of an arrival. It isn't a failure, since passing one up would strand a caller's
-// chains.
+// What became of an arrival, or of the end of a stream. It isn't a failure, since passing one up
+// would strand a caller's chains.
 pub type Delivery =
   | complete
   | paused(taken: Size)  // Offer the bytes after these when `next_resumed` returns the connection.
-  | closed
+  | closed               // The connection is closed, or its stream has ended.
 
 // More than a connection can hold.
 const everything = 1 << 32
@@ -81,6 +81,7 @@ type Flow =
   | flowing
   | over_limit  // Paused until the application releases enough of what it holds.
   | waiting     // Paused until its turn comes in the queue for buffers.
+  | ended       // No more bytes will come, and it's open until the application closes it.
   | vacant      // The slot has no connection.
 
 // A connection's state. The generation counts the times that the slot was closed.
@@ -97,6 +98,8 @@ type Slot {
 fn Slot.held_bytes(self) -> Size { Int(@unread.size) + @lent_bytes }
 
 fn Slot.held_buffers(self) -> Size { Int(@unread.buffers) + @lent_buffers }
+
+fn Slot.is_paused(self) -> Bool { @flow is :over_limit | :waiting }
 
 fn Slot.is_at_limit(self, config: Config) -> Bool {
   @held_bytes() >= config.max_held_bytes or @held_buffers() >= config.max_held_buffers
@@ -159,7 +162,7 @@ pub unique type Receiver {
     match slot.flow {
       :waiting => @waiting.order.has(at)
       :over_limit => not slot.is_down_to_half(@config)
-      :flowing | :vacant => true
+      :flowing | :ended | :vacant => true
     }
   }
   // The queues have only connections that belong there.
@@ -185,6 +188,12 @@ pub unique type Receiver {
           and not (old self).state_of(connection).is_paused_with_bytes() {
         @readable.order.has(connection.slot)
       }
+    }
+  }
+  // Only the network ends a stream, and it stays ended until its connection is closed.
+  claim every method except [end_stream, close] {
+    every connection: Connection {
+      (@state_of(connection).flow is :ended) == ((old self).state_of(connection).flow is :ended)
     }
   }
   // Nobody keeps a buffer unnoticed. A connection that holds bytes is in the line of holders,
@@ -289,7 +298,7 @@ pub fn Receiver.is_open(self, connection: Connection) -> Bool {
 pub fn Receiver.arrive(edit self, connection: Connection, bytes: [u8]) -> Delivery {
   spec was = (old self).state_of(connection)
   claim @changes_only(old self, connection)
-  claim (result is :closed) == not (old self).has_open(connection)
+  claim (result is :closed) == (was.flow is :vacant | :ended)
   claim (result is :paused(_)) == @is_paused(connection)
   claim if was.flow is not :flowing { identical(self, old self) }
   claim @state_of(connection).buffers_in_all()
@@ -333,11 +342,10 @@ pub fn Receiver.arrive(edit self, connection: Connection, bytes: [u8]) -> Delive
           line
         }
 
-  if not @is_open(connection) { return :closed }
-  edit slot = @slots[connection.slot]
-  if slot.flow is not :flowing { return :paused(0) }
+  if @refusal(connection) is some(delivery) { return delivery }
   if bytes.is_empty() { return :complete }
 
+  edit slot = @slots[connection.slot]
   allowed = bytes.first_items(@config.max_held_bytes - slot.held_bytes())
   tier = slot.recent_reads.choose(@config.tier_that_fits(allowed.size))
   max_buffers = Int(@config.max_held_buffers) - slot.lent_buffers
@@ -379,6 +387,39 @@ pub fn Receiver.arrive(edit self, connection: Connection, bytes: [u8]) -> Delive
   :paused(taken)
 }
 
+// Offers the end of a connection's stream, which needs no buffer. If the answer is `:paused(0)`,
+// offer it again after the bytes that were kept. The connection stays open, and can still be read.
+pub fn Receiver.end_stream(edit self, connection: Connection) -> Delivery {
+  spec was = (old self).state_of(connection)
+  claim result == match was.flow {
+    :flowing => Delivery.complete
+    :over_limit | :waiting => :paused(0)
+    :ended | :vacant => :closed
+  }
+
+  // The reader hears of the end, even if nothing is unread.
+  claim if result is :complete {
+    @state_of(connection) == Slot { ..was, flow: :ended }
+      and @readable.order.has(connection.slot)
+      and @changes_only(old self, connection)
+      and identical(@pool, old @pool)
+  } else {
+    identical(self, old self)
+  }
+
+  if @refusal(connection) is some(delivery) { return delivery }
+  @slots[connection.slot].flow = :ended
+  @readable.push(connection.slot)
+  :complete
+}
+
+// Whether the end of a connection's stream has been taken. Some bytes may still be unread.
+pub fn Receiver.has_ended(self, connection: Connection) -> Bool {
+  claim result == (@state_of(connection).flow is :ended)
+
+  @is_open(connection) and @slots[connection.slot].flow is :ended
+}
+
 // A hint that bytes will soon arrive for a connection. An idle one's state is seldom in the cache,
 // so if you have a batch of arrivals, call this for each of them first.
 pub fn Receiver.prefetch(self, connection: Connection) {
@@ -391,7 +432,7 @@ pub fn Receiver.prefetch(self, connection: Connection) {
 pub fn Receiver.is_paused(self, connection: Connection) -> Bool {
   claim result == (@state_of(connection).flow is :over_limit | :waiting)
 
-  @is_open(connection) and @slots[connection.slot].flow is not :flowing
+  @is_open(connection) and @slots[connection.slot].is_paused()
 }
 
 // Resumes the connection that has waited longest for buffers, if there's room now, and returns it.
@@ -417,9 +458,9 @@ pub fn Receiver.next_resumed(edit self) -> Connection? {
   @connection_in(slot)
 }
 
-// Returns the next connection that has new bytes to read, or was paused while it holds some, oldest
-// first. A paused one may have all its bytes in your chains, and none to read. If you read nothing,
-// it isn't returned again until more arrive or it's paused again.
+// Returns the next connection that has new bytes to read, has ended, or was paused while it holds
+// some, oldest first. One that has ended or is paused may have none to read. If you read nothing,
+// it isn't returned again until one of those happens again.
 pub fn Receiver.next_readable(edit self) -> Connection? {
   spec queue = old @readable.order
   claim result?.slot == queue.first() and @slots == old @slots
@@ -582,7 +623,7 @@ pub fn Receiver.release(edit self, take chain: Chain) {
   slot.lent_buffers -= slices.buffers
   if slot.held_bytes() == 0 {
     @holders.remove(connection.slot)
-    if slot.flow is not :flowing { @readable.remove(connection.slot) }
+    if slot.is_paused() { @readable.remove(connection.slot) }
   }
 
   if slot.flow is :over_limit and slot.may_resume(@config) {
@@ -597,6 +638,16 @@ pub fn Receiver.free_buffers(self, tier: Tier) -> Size {
     == range_list(0, @config.buffer_count(tier)).count(buffer => @pool.store.is_free(tier, buffer))
 
   @pool.free_buffers(tier)
+}
+
+// Returns the answer for a connection that can take nothing from the network now.
+fn Receiver.refusal(self, connection: Connection) -> Delivery? {
+  if not @is_open(connection) { return :closed }
+  match @slots[connection.slot].flow {
+    :flowing => none
+    :over_limit | :waiting => :paused(0)
+    :ended | :vacant => :closed
+  }
 }
 
 fn Receiver.owns(self, connection: Connection) -> Bool { connection.receiver_id == @id }

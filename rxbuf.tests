@@ -93,10 +93,12 @@ test "a slot is retired before its generation can wrap around" {
 
 type Call =
   | arrive
+  | end_stream
   | read
   | close
   | is_open
   | is_paused
+  | has_ended
   | unread_size
   | slices
   | copy_bytes
@@ -123,10 +125,12 @@ fn call_on_twin(call: Call, past: Past, is_mixed_up: Bool) {
   if is_mixed_up { swap(edit chain, edit twins_chain) }
   match call {
     :arrive => _ = receiver.arrive(chain.connection, "x")
+    :end_stream => _ = receiver.end_stream(chain.connection)
     :read => _ = receiver.drain(chain.connection)
     :close => receiver.close(chain.connection)
     :is_open => _ = receiver.is_open(chain.connection)
     :is_paused => _ = receiver.is_paused(chain.connection)
+    :has_ended => _ = receiver.has_ended(chain.connection)
     :unread_size => _ = receiver.unread_size(chain.connection)
     :slices => _ = receiver.slices(chain).count()
     :copy_bytes => _ = receiver.copy_bytes(chain)
@@ -486,4 +490,28 @@ test "one that's paused at its own limit isn't waiting for room, but can be name
   b = receiver.open()
   expect receiver.send(a, 25) == :paused(24) and receiver.next_holder() is none
   expect receiver.send(b, 1) == :paused(0) and receiver.all_holders() == [a]
+}
+
+test "a connection that has ended takes no more, and its bytes can still be read" {
+  var receiver = Receiver.new(three_buffers)
+  a = receiver.open()
+  expect receiver.send(a, 24) == :complete and receiver.next_readable() == a
+  expect not receiver.has_ended(a) and receiver.end_stream(a) == :complete
+  expect receiver.has_ended(a) and receiver.is_open(a) and not receiver.is_paused(a)
+  expect receiver.end_stream(a) == :closed and receiver.send(a, each(0, 1)) == :closed
+  expect receiver.drain(a).join("").size == 24
+
+  // The end is still reported, though everything has been read and released.
+  expect receiver.next_readable() == a and receiver.next_readable() is none
+  receiver.close(a)
+  expect not receiver.has_ended(a) and receiver.end_stream(a) == :closed
+}
+
+test "the end can't overtake the bytes that a paused connection hasn't taken" {
+  var receiver = Receiver.new(Config { ..three_buffers, max_held_bytes: each(24, 99) })
+  a = receiver.open()
+  expect receiver.send(a, 25) == :paused(24) and receiver.end_stream(a) == :paused(0)
+  _ = receiver.drain(a)
+  expect receiver.next_resumed() == a and not receiver.has_ended(a)
+  expect receiver.send(a, 1) == :complete and receiver.end_stream(a) == :complete
 }

@@ -24,7 +24,9 @@ spec fn Slot.is_paused_with_bytes(self) -> Bool {
 }
 
 // Whether there's anything for `next_readable` to report.
-spec fn Slot.has_news(self) -> Bool { @unread.size > 0 or @is_paused_with_bytes() }
+spec fn Slot.has_news(self) -> Bool {
+  @unread.size > 0 or @flow is :ended or @is_paused_with_bytes()
+}
 
 // What a proof remembers of a chain: how many were read before it, and what it had then.
 spec data Loan {

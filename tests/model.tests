@@ -11,6 +11,7 @@ type Length = Int where 0 <= it <= 50
 
 type Step =
   | arrive(Who, Length)
+  | end_stream(Who)
   | read(Who, Length?)
   | release(u8)
   | reconnect(Who)
@@ -42,7 +43,14 @@ pub fn Setup.config(self) -> Config {
 }
 
 // `peer` is the connection's number in the exact model.
-type Plain { connection: Connection, peer: Int, unread: List<u8> = [], is_paused: Bool = false }
+type Plain {
+  connection: Connection,
+  peer: Int,
+  unread: List<u8> = [],
+  is_paused: Bool = false,
+  has_ended: Bool = false,
+}
+
 type Loan { connection: Connection, bytes: List<u8> }
 
 type World {
@@ -72,6 +80,11 @@ fn World.arrive(edit self, who: Who, length: Length) {
   connection = @plain[who].connection
   bytes = @noise.bytes(length)
   delivery = @receiver.arrive(connection, bytes)
+  if @plain[who].has_ended {
+    expect delivery == :closed
+    return
+  }
+
   expect delivery == @exact.arrive(@plain[who].peer, bytes)
   if @plain[who].is_paused {
     expect delivery == :paused(0)
@@ -91,6 +104,20 @@ fn World.arrive(edit self, who: Who, length: Length) {
       or @free_buffers() == 0
 
     @plain[who].is_paused = true
+  }
+}
+
+fn World.end_stream(edit self, who: Who) {
+  edit plain = @plain[who]
+  delivery = @receiver.end_stream(plain.connection)
+  if plain.has_ended {
+    expect delivery == :closed
+  } else if plain.is_paused {
+    expect delivery == :paused(0)
+  } else {
+    expect delivery == :complete
+    plain.has_ended = true
+    @readable.push_unique(plain.connection)
   }
 }
 
@@ -162,11 +189,14 @@ fn World.name_holder(edit self) {
   expect @plain.any(plain => plain.is_paused)
 }
 
-// A connection is only worth reporting while it has bytes unread, or is paused and holds some.
+// A connection is only worth reporting while it has bytes unread, has ended, or is paused and holds
+// some.
 fn World.drop_stale_reports(edit self) {
   worth_it = @plain
     .filter(
-      plain => plain.unread.size > 0 or (plain.is_paused and @held_bytes(plain.connection) > 0)
+      plain => plain.unread.size > 0
+        or plain.has_ended
+        or (plain.is_paused and @held_bytes(plain.connection) > 0)
     )
     .map(plain => plain.connection)
   @readable.retain(connection => worth_it.has(connection))
@@ -182,6 +212,7 @@ fn World.compare(self, chains: [Chain]) {
   for plain in @plain {
     expect @receiver.unread_size(plain.connection) == plain.unread.size
     expect @receiver.is_paused(plain.connection) == plain.is_paused
+    expect @receiver.has_ended(plain.connection) == plain.has_ended
     expect @held_bytes(plain.connection) <= @config.max_held_bytes
     expect @exact.kept_buffers(plain.peer) <= @config.max_held_buffers
   }
@@ -193,7 +224,9 @@ fn World.compare(self, chains: [Chain]) {
   // Only those who hold bytes keep buffers out of the rings, and none keeps more than its limit.
   everyone = @plain.map(plain => plain.connection) + @closed.filter(c => @held_bytes(c) > 0)
   expect @used_buffers() <= everyone.sum(c => min(@held_bytes(c), Int(@config.max_held_buffers)))
-  expect @closed.all(connection => not @receiver.is_open(connection))
+  for connection in @closed {
+    expect not @receiver.is_open(connection) and not @receiver.has_ended(connection)
+  }
 }
 
 fn run(config: Config, steps: [Step]) {
@@ -203,6 +236,7 @@ fn run(config: Config, steps: [Step]) {
   for step in steps {
     match step {
       :arrive(who, length) => world.arrive(who, length)
+      :end_stream(who) => world.end_stream(who)
       :read(who, at_most) => world.read(who, at_most, edit chains)
       :release(pick) => world.release(pick, edit chains)
       :reconnect(who) => world.reconnect(who)
@@ -245,12 +279,32 @@ fn busy_steps(seed: u32) -> List<Step> {
   })
 }
 
+// A busy run with more steps among its own. Ends are rare, since no bytes can follow one.
+fn eventful_steps(seed: u32) -> List<Step> {
+  var rng = random.new(~seed), steps = List<Step>()
+  for step in busy_steps(seed) {
+    steps.push(step)
+    who = rng.below(4)
+    match rng.below(40) {
+      0 => steps.push(:end_stream(who))
+      1..=8 => steps.push(:next_readable)
+      else => {}
+    }
+  }
+
+  steps
+}
+
 test "a receiver agrees with a list for each connection" (setup: Setup, steps: List<Step>) {
   run(setup.config(), steps)
 }
 
 test "it still does after a long, busy run" (setup: Setup, seed: u32) {
   run(setup.config(), busy_steps(seed))
+}
+
+test "it still does when streams end along the way" (setup: Setup, seed: u32) {
+  run(setup.config(), eventful_steps(seed))
 }
 
 // A Setup's buffers are too small to reach the limit on slices.
