@@ -8,6 +8,7 @@ pub module
 part rules, terms
 
 import clock
+import ./internal/framing { Message }
 import ./internal/pieces { Place, buffers_of, bytes_of, lies_in, place_of }
 import ./internal/pool { Holder, Pool, SliceList }
 import ./internal/ring { Ring }
@@ -20,6 +21,10 @@ pub type Tier = slice_store.Tier
 
 // Yields the bytes of each slice of a chain. No slice is empty.
 pub type Slices = pool.Slices
+
+// Says where a connection's messages end. Make one with `Framing.count(size)` or
+// `Framing.delimiter(bytes)`, which return none for what they refuse, or with `Framing.unframed()`.
+pub type Framing = framing.Framing
 
 pub type Positive = u32 where it >= 1
 
@@ -57,6 +62,8 @@ pub Connection is Equal
 // Bytes that one connection received. It can't be copied or dropped, so it's released exactly once.
 pub unique type Chain {
   pub readonly connection: Connection,
+  // Whether its last byte is the last of a message.
+  pub readonly ends_message: Bool,
   slices: SliceList,
   loan: ProofOnly<Loan>,
 } must finish
@@ -93,6 +100,7 @@ type Slot {
   lent_buffers: u32 = 0,
   recent_reads: RecentReads = RecentReads.new(),
   flow: Flow = :flowing,
+  message: Message = Message.new(Framing.unframed()),
 }
 
 fn Slot.held_bytes(self) -> Size { Int(@unread.size) + @lent_bytes }
@@ -100,6 +108,35 @@ fn Slot.held_bytes(self) -> Size { Int(@unread.size) + @lent_bytes }
 fn Slot.held_buffers(self) -> Size { Int(@unread.buffers) + @lent_buffers }
 
 fn Slot.is_paused(self) -> Bool { @flow is :over_limit | :waiting }
+
+// Whether there are bytes to read, and no reason to wait for more first.
+fn Slot.is_due(self) -> Bool {
+  @message.is_whole() or (@unread.size > 0 and (@flow is not :flowing or not @message.is_framed()))
+}
+
+fn Slot.is_worth_reporting(self) -> Bool {
+  @is_due() or @flow is :ended or (@is_paused() and @held_bytes() > 0)
+}
+
+// Puts the slot in the queue for `next_readable`, leaves it as it is, or takes it out.
+fn Slot.update_report(self, at: u32, edit readable: SlotQueue) {
+  if @is_due() { readable.push(at) } else if not @is_worth_reporting() { readable.remove(at) }
+}
+
+// The most that one read can take.
+fn Slot.readable_size(self) -> Size {
+  if @message.is_framed() { @message.unread_size } else { @unread.size }
+}
+
+// Starts a message at the first unread byte, and looks through those that follow for its end.
+fn Slot.start_message(edit self, framing: Framing, pool: Pool, holder: ProofOnly<Holder>) {
+  @message = Message.new(framing)
+  if not @message.is_framed() { return }
+  for bytes in pool.slices_of(holder, @unread) {
+    @message.add(bytes)
+    if @message.is_whole() { break }
+  }
+}
 
 fn Slot.is_at_limit(self, config: Config) -> Bool {
   @held_bytes() >= config.max_held_bytes or @held_buffers() >= config.max_held_buffers
@@ -327,8 +364,8 @@ pub fn Receiver.arrive(edit self, connection: Connection, bytes: [u8]) -> Delive
           }
   }
 
-  // The reader hears of new bytes, and of a pause.
-  claim if was.flow is :flowing and bytes.size > 0 and @state_of(connection).bytes_in_all() > 0 {
+  // The reader hears of new bytes if it's then due, and of a pause.
+  claim if was.flow is :flowing and bytes.size > 0 and @state_of(connection).has_news() {
     @readable.order.has(connection.slot)
   }
 
@@ -375,13 +412,16 @@ pub fn Receiver.arrive(edit self, connection: Connection, bytes: [u8]) -> Delive
     prove @keeps_to_allowances()
   }
 
+  slot.message.add(bytes[..taken])
   if taken > 0 { @holders.push(connection.slot) }
+  if taken == bytes.size {
+    if slot.is_due() { @readable.push(connection.slot) }
+    return :complete
+  }
 
   // A reader that's waiting for more has to learn of a pause, even if nothing was taken and all
   // that it holds is in chains.
   if slot.held_bytes() > 0 { @readable.push(connection.slot) }
-  if taken == bytes.size { return :complete }
-
   slot.flow = if slot.is_at_limit(@config) { :over_limit } else { :waiting }
   if slot.flow is :waiting { @waiting.push(connection.slot) }
   :paused(taken)
@@ -454,13 +494,14 @@ pub fn Receiver.next_resumed(edit self) -> Connection? {
   if not @pool.has_room() { return none }
   slot = try @waiting.pop()
   @slots[slot].flow = :flowing
-  if @slots[slot].unread.size == 0 { @readable.remove(slot) }
+  if not @slots[slot].is_worth_reporting() { @readable.remove(slot) }
   @connection_in(slot)
 }
 
-// Returns the next connection that has new bytes to read, has ended, or was paused while it holds
-// some, oldest first. One that has ended or is paused may have none to read. If you read nothing,
-// it isn't returned again until one of those happens again.
+// Returns the next connection that's due, has ended, or was paused while it holds bytes, oldest
+// first. It's due with a whole message, or with unread bytes if it's paused, ended or unframed.
+// One that isn't due may have nothing to read. If you read nothing, it isn't returned again until
+// it takes in more, is paused again, ends or has its framing set.
 pub fn Receiver.next_readable(edit self) -> Connection? {
   spec queue = old @readable.order
   claim result?.slot == queue.first() and @slots == old @slots
@@ -494,8 +535,22 @@ pub fn Receiver.unread_size(self, connection: Connection) -> Size {
   if @is_open(connection) { @slots[connection.slot].unread.size } else { 0 }
 }
 
-// Takes a connection's oldest unread bytes, or returns none if that would be no bytes. If it leaves
-// some, `next_readable` returns the connection again.
+// Says where a connection's messages end from now on, and starts one at its first unread byte, even
+// if the framing is the one that it had. On a closed connection it does nothing.
+pub fn Receiver.set_framing(edit self, connection: Connection, framing: Framing) {
+  if not @is_open(connection) { return }
+  edit slot = @slots[connection.slot]
+  slot.start_message(framing, @pool, proof_only(:slot(connection.slot)))
+  slot.update_report(connection.slot, edit @readable)
+}
+
+// Whether the last byte of the message that the next read is from has been taken in.
+pub fn Receiver.has_whole_message(self, connection: Connection) -> Bool {
+  @is_open(connection) and @slots[connection.slot].message.is_whole()
+}
+
+// Takes a connection's oldest unread bytes, up to the end of its current message, or returns none
+// if that would be no bytes. If the connection is still due, `next_readable` returns it again.
 pub fn Receiver.read(edit self, connection: Connection, at_most: Size = everything) -> Chain? {
   spec was = (old self).state_of(connection)
   claim @changes_only(old self, connection) and @state_of(connection).flow == was.flow
@@ -504,7 +559,7 @@ pub fn Receiver.read(edit self, connection: Connection, at_most: Size = everythi
       == was.recent_reads.with_read(@config.tier_that_fits(chain.size()))
   }
 
-  claim if result is not none and @state_of(connection).unread.size > 0 {
+  claim if result is not none and @state_of(connection).needs_reading() {
     @readable.order.has(connection.slot)
   }
 
@@ -512,7 +567,7 @@ pub fn Receiver.read(edit self, connection: Connection, at_most: Size = everythi
   claim @keeps_unread_of(old self, connection)
   claim if @is_sound {
     unread = (old self).unread(connection)
-    wanted = min(unread.size, at_most)
+    wanted = min(was.readable_size(), at_most)
     @unread(connection) == unread[wanted..]
       and if result is some(chain) {
         wanted > 0
@@ -532,10 +587,11 @@ pub fn Receiver.read(edit self, connection: Connection, at_most: Size = everythi
     @loans == old @loans
   }
 
-  size = min(@unread_size(connection), at_most)
+  if not @is_open(connection) { return none }
+  edit slot = @slots[connection.slot]
+  size = min(slot.readable_size(), at_most)
   if size == 0 { return none }
 
-  edit slot = @slots[connection.slot]
   slices = @pool.split_front(
     proof_only(:slot(connection.slot)),
     edit slot.unread,
@@ -545,11 +601,14 @@ pub fn Receiver.read(edit self, connection: Connection, at_most: Size = everythi
   slot.lent_bytes += slices.size
   slot.lent_buffers += slices.buffers
   slot.recent_reads = slot.recent_reads.with_read(@config.tier_that_fits(slices.size))
-  if slot.unread.size > 0 {
-    @readable.push(connection.slot)
-  } else if slot.flow is :flowing {
-    @readable.remove(connection.slot)
+  ends_message = slot.message.is_whole() and size == slot.message.unread_size
+  if ends_message {
+    slot.start_message(slot.message.framing, @pool, proof_only(:slot(connection.slot)))
+  } else if slot.message.is_framed() {
+    slot.message.mark_read(slices.size)
   }
+
+  slot.update_report(connection.slot, edit @readable)
 
   spec pieces = @pool.pieces(:chain(@loans.size))
   loan: ProofOnly<Loan> = proof_only(
@@ -562,7 +621,7 @@ pub fn Receiver.read(edit self, connection: Connection, at_most: Size = everythi
     }
   )
   @loans = proof_only(@loans + [some(loan)])
-  Chain { connection, slices, loan }
+  Chain { connection, ends_message, slices, loan }
 }
 
 // Lends a chain's bytes where they lie, as in "for bytes in receiver.slices(chain)".
@@ -611,7 +670,7 @@ pub fn Receiver.release(edit self, take chain: Chain) {
     }
 
   spec is_ours = @has_lent(chain)
-  Chain { connection, slices, loan } = take chain
+  Chain { connection, slices, loan, .. } = take chain
   is_open = @is_open(connection)
   @pool.release(proof_only(:chain(loan.number)), slices)
   @is_sound = proof_only(@is_sound and is_ours)

@@ -94,11 +94,13 @@ test "a slot is retired before its generation can wrap around" {
 type Call =
   | arrive
   | end_stream
+  | set_framing
   | read
   | close
   | is_open
   | is_paused
   | has_ended
+  | has_whole_message
   | unread_size
   | slices
   | copy_bytes
@@ -126,11 +128,13 @@ fn call_on_twin(call: Call, past: Past, is_mixed_up: Bool) {
   match call {
     :arrive => _ = receiver.arrive(chain.connection, "x")
     :end_stream => _ = receiver.end_stream(chain.connection)
+    :set_framing => receiver.set_framing(chain.connection, Framing.unframed())
     :read => _ = receiver.drain(chain.connection)
     :close => receiver.close(chain.connection)
     :is_open => _ = receiver.is_open(chain.connection)
     :is_paused => _ = receiver.is_paused(chain.connection)
     :has_ended => _ = receiver.has_ended(chain.connection)
+    :has_whole_message => _ = receiver.has_whole_message(chain.connection)
     :unread_size => _ = receiver.unread_size(chain.connection)
     :slices => _ = receiver.slices(chain).count()
     :copy_bytes => _ = receiver.copy_bytes(chain)

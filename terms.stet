@@ -23,9 +23,15 @@ spec fn Slot.is_paused_with_bytes(self) -> Bool {
   @flow is :over_limit | :waiting and @bytes_in_all() > 0
 }
 
+// Whether a connection is due, which means that its reader has no reason to wait for more.
+spec fn Slot.needs_reading(self) -> Bool {
+  @message.is_whole()
+    or (@unread.size > 0 and (@flow is :over_limit | :waiting | :ended or not @message.is_framed()))
+}
+
 // Whether there's anything for `next_readable` to report.
 spec fn Slot.has_news(self) -> Bool {
-  @unread.size > 0 or @flow is :ended or @is_paused_with_bytes()
+  @needs_reading() or @flow is :ended or @is_paused_with_bytes()
 }
 
 // What a proof remembers of a chain: how many were read before it, and what it had then.
