@@ -384,7 +384,10 @@ pub fn Receiver.arrive(edit self, connection: Connection, bytes: [u8]) -> Delive
 
   edit slot = @slots[connection.slot]
   allowed = bytes.first_items(@config.max_held_bytes - slot.held_bytes())
-  tier = slot.recent_reads.choose(@config.tier_that_fits(allowed.size))
+
+  // A count is the size of a read that's to come, so it has the same say as a recent one.
+  expected_size = max(allowed.size, slot.message.framing.known_size() else 0)
+  tier = slot.recent_reads.choose(@config.tier_that_fits(expected_size))
   max_buffers = Int(@config.max_held_buffers) - slot.lent_buffers
   taken =
     @pool.append(proof_only(:slot(connection.slot)), edit slot.unread, allowed, tier, max_buffers)

@@ -229,6 +229,26 @@ test "the ring is chosen by the bytes that the limit allows, and not those that 
   expect receiver.arrive(ann, "x".repeat(16)) == :paused(4) and receiver.free_counts() == [1, 0, 1]
 }
 
+test "a count guides the choice of ring for as long as it's the framing" {
+  var receiver = Receiver.new(tiny)
+  ann = receiver.open()
+  (count, tier) = each((4, Tier.small), (5, Tier.medium), (9, Tier.large), (1000, Tier.large))
+  receiver.set_framing(ann, try Framing.count(count))
+  for _ in 0..12 { expect receiver.ring_for_one_byte(ann) == tier }
+  receiver.set_framing(ann, each(Framing.unframed(), try Framing.delimiter("12345678")))
+  expect receiver.ring_for_one_byte(ann) == :small
+}
+
+test "a small count doesn't push out a large read" {
+  var receiver = Receiver.new(tiny)
+  ann = receiver.open()
+  _ = receiver.arrive(ann, "nine long")
+  _ = receiver.drain(ann)
+  receiver.set_framing(ann, try Framing.count(1))
+  for _ in 0..4 { expect receiver.ring_for_one_byte(ann) == :large }
+  expect receiver.ring_for_one_byte(ann) == :small
+}
+
 test "a new connection doesn't inherit its slot's reads" {
   var receiver = Receiver.new(tiny)
   busy = receiver.open()

@@ -27,6 +27,11 @@ pub fn Framing.delimiter(bytes: [u8]) -> Framing? {
   Framing { rule: :delimiter(Delimiter { padded, size: u8(bytes.size) }) }
 }
 
+// The size of each message, if that's known before it comes.
+pub fn Framing.known_size(self) -> Size? {
+  if @rule is :count(count) { count } else { none }
+}
+
 // The message that a connection's next read is from.
 pub type Message {
   pub readonly framing: Framing,

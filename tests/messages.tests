@@ -1,4 +1,5 @@
 // Examples of framing and of the end of a stream, as the package's users see them.
+import random
 import rxbuf { Config, Connection, Framing, Receiver, RingShape }
 
 const no_ring = RingShape { buffer_size: 8, buffer_count: 0 }
@@ -162,4 +163,24 @@ test "a closed connection has no message, and can't set the framing of the one i
   receiver.set_framing(a, count(1))
   expect receiver.arrive(b, "yz") == :complete and not receiver.has_whole_message(a)
   expect receiver.all_parts(b) == [:ending("yz")]
+}
+
+test "a body of 200,000 bytes waits in four large buffers, among other traffic" {
+  var receiver = Receiver.new(), noise = random.new(1)
+  a = receiver.open_with(count(200_000))
+  others = List.filled_by(10, _ => receiver.open())
+  body = noise.bytes(200_000)
+  for packet in body.chunks(1460) {
+    expect receiver.arrive(a, packet) == :complete
+    for other in others { expect receiver.arrive(other, body[..1460]) == :complete }
+
+    is_last = packet.size < 1460
+    expect receiver.all_readable() == if is_last { [a] + others } else { others }
+    for other in others { expect receiver.next_part(other) is not none }
+  }
+
+  chain = try receiver.read(a)
+  expect chain.ends_message and receiver.copy_bytes(chain) == body
+  expect receiver.slices(chain).count() == 4 and receiver.free_buffers(:large) == 252
+  receiver.release(take chain)
 }
