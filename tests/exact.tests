@@ -8,7 +8,12 @@ data Buffer { tier: Tier, number: Int }
 // A byte that's held, and where it lies. Each slice has its own number too.
 data Cell { byte: u8, buffer: Buffer, offset: Int, slice: Int }
 
-type Peer { unread: List<Cell> = [], reads: List<Int> = [], is_over_limit: Bool = false }
+type Peer {
+  unread: List<Cell> = [],
+  reads: List<Int> = [],
+  count: Int? = none,
+  is_over_limit: Bool = false,
+}
 
 data Loan { peer: Int, cells: List<Cell> }
 
@@ -37,12 +42,16 @@ pub fn ExactModel.close(edit self, peer: Int) {
   @holders.retain(other => other != peer)
 }
 
+pub fn ExactModel.set_count(edit self, peer: Int, count: Int?) { @peers[peer].count = count }
+
 pub fn ExactModel.arrive(edit self, peer: Int, bytes: [u8]) -> Delivery {
   if @is_paused(peer) { return :paused(0) }
   if bytes.is_empty() { return :complete }
 
   allowed = min(bytes.size, @config.max_held_bytes - @held_bytes(peer))
-  preferred = @tier_for(@peers[peer].reads.last_items(4).list() + [allowed])
+  var sizes = @peers[peer].reads.last_items(4).list() + [allowed]
+  if @peers[peer].count is some(count) { sizes.push(count) }
+  preferred = @tier_for(sizes)
   var taken = 0
   while taken < allowed {
     taken += @store(peer, bytes[taken..allowed], preferred) else break

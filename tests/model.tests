@@ -5,6 +5,7 @@
 import random
 import rxbuf { Chain, Config, Connection, Receiver, RingShape, Tier }
 import ./exact { ExactModel }
+import ./plain_framing { Letter, Rule }
 
 type Who = Int where 0 <= it < 4
 type Length = Int where 0 <= it <= 50
@@ -12,6 +13,7 @@ type Length = Int where 0 <= it <= 50
 type Step =
   | arrive(Who, Length)
   | end_stream(Who)
+  | set_framing(Who, Rule)
   | read(Who, Length?)
   | release(u8)
   | reconnect(Who)
@@ -49,9 +51,21 @@ type Plain {
   unread: List<u8> = [],
   is_paused: Bool = false,
   has_ended: Bool = false,
+  rule: Rule = :unframed,
+  read_so_far: List<u8> = [],  // Of the current message.
 }
 
-type Loan { connection: Connection, bytes: List<u8> }
+// How many of the unread bytes are in the current message, if that's whole.
+fn Plain.rest_of_message(self) -> Int? {
+  (try @rule.message_size(@read_so_far + @unread)) - @read_so_far.size
+}
+
+fn Plain.is_due(self) -> Bool {
+  @rest_of_message() is not none
+    or (@unread.size > 0 and (@is_paused or @has_ended or @rule is :unframed))
+}
+
+type Loan { connection: Connection, bytes: List<u8>, ends_message: Bool }
 
 type World {
   config: Config,
@@ -62,6 +76,7 @@ type World {
   loans: List<Loan> = [],  // What each of the chains that are out should hold.
   readable: List<Connection> = [],
   noise: random.Rng = random.new(1),
+  alphabet_size: Int,
 }
 
 fn World.held_bytes(self, connection: Connection) -> Int {
@@ -78,7 +93,7 @@ fn World.used_buffers(self) -> Int {
 
 fn World.arrive(edit self, who: Who, length: Length) {
   connection = @plain[who].connection
-  bytes = @noise.bytes(length)
+  bytes = @noise.bytes(length).map(byte => u8(Int(byte) % @alphabet_size))
   delivery = @receiver.arrive(connection, bytes)
   if @plain[who].has_ended {
     expect delivery == :closed
@@ -94,7 +109,7 @@ fn World.arrive(edit self, who: Who, length: Length) {
   expect delivery != :closed
   taken = if delivery is :paused(size) { size } else { length }
   @plain[who].unread.extend(bytes[..taken])
-  if length > 0 and @held_bytes(connection) > 0 { @readable.push_unique(connection) }
+  if taken > 0 { @report_if_due(who) }
   if delivery is :paused(_) {
     // A pause needs a reason. Each buffer that's held has at least one byte in it.
     held = @held_bytes(connection)
@@ -104,6 +119,7 @@ fn World.arrive(edit self, who: Who, length: Length) {
       or @free_buffers() == 0
 
     @plain[who].is_paused = true
+    if held > 0 { @readable.push_unique(connection) }
   }
 }
 
@@ -121,20 +137,35 @@ fn World.end_stream(edit self, who: Who) {
   }
 }
 
+fn World.set_framing(edit self, who: Who, rule: Rule) {
+  @receiver.set_framing(@plain[who].connection, rule.framing())
+  @exact.set_count(@plain[who].peer, if rule is :count(count) { count } else { none })
+  @plain[who].rule = rule
+  @plain[who].read_so_far.clear()
+  @report_if_due(who)
+}
+
+fn World.report_if_due(edit self, who: Who) {
+  if @plain[who].is_due() { @readable.push_unique(@plain[who].connection) }
+}
+
 fn World.read(edit self, who: Who, at_most: Length?, edit chains: List<Chain>) {
   connection = @plain[who].connection
   limit = at_most else @plain[who].unread.size
-  bytes = @plain[who].unread.first_items(limit).list()
+  rest = @plain[who].rest_of_message()
+  bytes = @plain[who].unread.first_items(min(limit, rest else limit)).list()
   @plain[who].unread.remove_range(0, bytes.size)
-  @exact.read(@plain[who].peer, limit)
+  @exact.read(@plain[who].peer, bytes.size)
   chain = @receiver.read(connection, limit) else {
     expect bytes.is_empty()
     return
   }
 
   expect not bytes.is_empty()
-  if not @plain[who].unread.is_empty() { @readable.push_unique(connection) }
-  @loans.push(Loan { connection, bytes })
+  ends_message = rest == bytes.size
+  if ends_message { @plain[who].read_so_far.clear() } else { @plain[who].read_so_far.extend(bytes) }
+  @report_if_due(who)
+  @loans.push(Loan { connection, bytes, ends_message })
   chains.push(take chain)
 }
 
@@ -189,12 +220,11 @@ fn World.name_holder(edit self) {
   expect @plain.any(plain => plain.is_paused)
 }
 
-// A connection is only worth reporting while it has bytes unread, has ended, or is paused and holds
-// some.
+// A connection is only worth reporting while it's due, has ended, or is paused and holds bytes.
 fn World.drop_stale_reports(edit self) {
   worth_it = @plain
     .filter(
-      plain => plain.unread.size > 0
+      plain => plain.is_due()
         or plain.has_ended
         or (plain.is_paused and @held_bytes(plain.connection) > 0)
     )
@@ -206,6 +236,7 @@ fn World.compare(self, chains: [Chain]) {
   for at, loan in @loans {
     expect chains[at].connection == loan.connection and chains[at].size() == loan.bytes.size
     expect @receiver.copy_bytes(chains[at]) == loan.bytes
+    expect chains[at].ends_message == loan.ends_message
     expect @receiver.slices(chains[at]).map(bytes => bytes.list()) == @exact.slices(at)
   }
 
@@ -213,6 +244,7 @@ fn World.compare(self, chains: [Chain]) {
     expect @receiver.unread_size(plain.connection) == plain.unread.size
     expect @receiver.is_paused(plain.connection) == plain.is_paused
     expect @receiver.has_ended(plain.connection) == plain.has_ended
+    expect @receiver.has_whole_message(plain.connection) == (plain.rest_of_message() is not none)
     expect @held_bytes(plain.connection) <= @config.max_held_bytes
     expect @exact.kept_buffers(plain.peer) <= @config.max_held_buffers
   }
@@ -226,17 +258,20 @@ fn World.compare(self, chains: [Chain]) {
   expect @used_buffers() <= everyone.sum(c => min(@held_bytes(c), Int(@config.max_held_buffers)))
   for connection in @closed {
     expect not @receiver.is_open(connection) and not @receiver.has_ended(connection)
+    expect not @receiver.has_whole_message(connection)
   }
 }
 
-fn run(config: Config, steps: [Step]) {
+// A small alphabet makes delimiters common, and a large one makes it plain whose bytes are whose.
+fn run(config: Config, steps: [Step], alphabet_size: Int = 256) {
   var receiver = Receiver.new(config), exact = ExactModel.new(config), chains = List<Chain>()
   plain = List.filled_by(4, _ => Plain { connection: receiver.open(), peer: exact.open() })
-  var world = World { config, receiver: take receiver, exact, plain }
+  var world = World { config, receiver: take receiver, exact, plain, alphabet_size }
   for step in steps {
     match step {
       :arrive(who, length) => world.arrive(who, length)
       :end_stream(who) => world.end_stream(who)
+      :set_framing(who, rule) => world.set_framing(who, rule)
       :read(who, at_most) => world.read(who, at_most, edit chains)
       :release(pick) => world.release(pick, edit chains)
       :reconnect(who) => world.reconnect(who)
@@ -253,7 +288,10 @@ fn run(config: Config, steps: [Step]) {
   }
 
   // Once everything is read and released, every buffer is back and everyone is resumed.
-  for who in 0..4 { world.read(who, none, edit chains) }
+  for who in 0..4 {
+    while not world.plain[who].unread.is_empty() { world.read(who, none, edit chains) }
+  }
+
   world.compare(chains)
   while not chains.is_empty() { world.release(0, edit chains) }
   chains.drop_empty()
@@ -287,7 +325,13 @@ fn eventful_steps(seed: u32) -> List<Step> {
     who = rng.below(4)
     match rng.below(40) {
       0 => steps.push(:end_stream(who))
-      1..=8 => steps.push(:next_readable)
+      1 => steps.push(:set_framing(who, :unframed))
+      2..=3 => steps.push(:set_framing(who, :count(1 + rng.below(1 + rng.below(20)))))
+      4..=7 => {
+        spelling = List.filled_by(1 + rng.below(1 + rng.below(8)), _ => Letter(rng.below(2)))
+        steps.push(:set_framing(who, :delimiter(spelling)))
+      }
+      8..=15 => steps.push(:next_readable)
       else => {}
     }
   }
@@ -303,8 +347,8 @@ test "it still does after a long, busy run" (setup: Setup, seed: u32) {
   run(setup.config(), busy_steps(seed))
 }
 
-test "it still does when streams end along the way" (setup: Setup, seed: u32) {
-  run(setup.config(), eventful_steps(seed))
+test "it still does when framings are set and streams end along the way" (setup: Setup, seed: u32) {
+  run(setup.config(), eventful_steps(seed), each(2, 256))
 }
 
 // A Setup's buffers are too small to reach the limit on slices.
