@@ -8,7 +8,7 @@ pub module
 part rules, terms
 
 import clock
-import ./internal/framing { Message }
+import ./internal/framing { Message, Stage }
 import ./internal/pieces { Place, buffers_of, bytes_of, lies_in, place_of }
 import ./internal/pool { Holder, Pool, SliceList }
 import ./internal/ring { Ring }
@@ -100,7 +100,7 @@ type Slot {
   lent_buffers: u32 = 0,
   recent_reads: RecentReads = RecentReads.new(),
   flow: Flow = :flowing,
-  message: Message = Message.new(Framing.unframed()),
+  stage: Stage = :unframed,  // That of its current message.
 }
 
 fn Slot.held_bytes(self) -> Size { Int(@unread.size) + @lent_bytes }
@@ -109,9 +109,14 @@ fn Slot.held_buffers(self) -> Size { Int(@unread.buffers) + @lent_buffers }
 
 fn Slot.is_paused(self) -> Bool { @flow is :over_limit | :waiting }
 
+// What the network is told when it offers anything to a connection that isn't flowing.
+fn Slot.refusal(self) -> Delivery {
+  if @is_paused() { :paused(0) } else { :closed }
+}
+
 // Whether there are bytes to read, and no reason to wait for more first.
 fn Slot.is_due(self) -> Bool {
-  @message.is_whole() or (@unread.size > 0 and (@flow is not :flowing or not @message.is_framed()))
+  @unread.size > 0 and (@stage is not :unfinished or @flow is not :flowing)
 }
 
 fn Slot.is_worth_reporting(self) -> Bool {
@@ -121,21 +126,6 @@ fn Slot.is_worth_reporting(self) -> Bool {
 // Puts the slot in the queue for `next_readable`, leaves it as it is, or takes it out.
 fn Slot.update_report(self, at: u32, edit readable: SlotQueue) {
   if @is_due() { readable.push(at) } else if not @is_worth_reporting() { readable.remove(at) }
-}
-
-// The most that one read can take.
-fn Slot.readable_size(self) -> Size {
-  if @message.is_framed() { @message.unread_size } else { @unread.size }
-}
-
-// Starts a message at the first unread byte, and looks through those that follow for its end.
-fn Slot.start_message(edit self, framing: Framing, pool: Pool, holder: ProofOnly<Holder>) {
-  @message = Message.new(framing)
-  if not @message.is_framed() { return }
-  for bytes in pool.slices_of(holder, @unread) {
-    @message.add(bytes)
-    if @message.is_whole() { break }
-  }
 }
 
 fn Slot.is_at_limit(self, config: Config) -> Bool {
@@ -159,6 +149,9 @@ pub unique type Receiver {
   config: Config,
   pool: Pool,
   slots: List<Slot> = [],
+  // The current message of each slot that has a framing. They're kept apart from the slots, and
+  // added when they're needed, so that connections without a framing are no slower for them.
+  messages: List<Message> = [],
   vacant_slots: List<u32> = [],
   readable: SlotQueue = SlotQueue.new(),
   waiting: SlotQueue = SlotQueue.new(),
@@ -379,15 +372,21 @@ pub fn Receiver.arrive(edit self, connection: Connection, bytes: [u8]) -> Delive
           line
         }
 
-  if @refusal(connection) is some(delivery) { return delivery }
+  if not @is_open(connection) { return :closed }
+  edit slot = @slots[connection.slot]
+  if slot.flow is not :flowing { return slot.refusal() }
   if bytes.is_empty() { return :complete }
 
-  edit slot = @slots[connection.slot]
   allowed = bytes.first_items(@config.max_held_bytes - slot.held_bytes())
 
   // A count is the size of a read that's to come, so it has the same say as a recent one.
-  expected_size = max(allowed.size, slot.message.framing.known_size() else 0)
-  tier = slot.recent_reads.choose(@config.tier_that_fits(expected_size))
+  count = if slot.stage is :unframed {
+    none
+  } else {
+    @messages[connection.slot].framing.known_size()
+  }
+
+  tier = slot.recent_reads.choose(@config.tier_that_fits(max(allowed.size, count else 0)))
   max_buffers = Int(@config.max_held_buffers) - slot.lent_buffers
   taken =
     @pool.append(proof_only(:slot(connection.slot)), edit slot.unread, allowed, tier, max_buffers)
@@ -415,10 +414,14 @@ pub fn Receiver.arrive(edit self, connection: Connection, bytes: [u8]) -> Delive
     prove @keeps_to_allowances()
   }
 
-  slot.message.add(bytes[..taken])
+  if slot.stage is :unfinished {
+    @messages[connection.slot].add(bytes[..taken])
+    slot.stage = @messages[connection.slot].stage()
+  }
+
   if taken > 0 { @holders.push(connection.slot) }
   if taken == bytes.size {
-    if slot.is_due() { @readable.push(connection.slot) }
+    if slot.stage is not :unfinished { @readable.push(connection.slot) }
     return :complete
   }
 
@@ -450,8 +453,10 @@ pub fn Receiver.end_stream(edit self, connection: Connection) -> Delivery {
     identical(self, old self)
   }
 
-  if @refusal(connection) is some(delivery) { return delivery }
-  @slots[connection.slot].flow = :ended
+  if not @is_open(connection) { return :closed }
+  edit slot = @slots[connection.slot]
+  if slot.flow is not :flowing { return slot.refusal() }
+  slot.flow = :ended
   @readable.push(connection.slot)
   :complete
 }
@@ -469,6 +474,7 @@ pub fn Receiver.prefetch(self, connection: Connection) {
   @slots.prefetch(connection.slot)
   @readable.prefetch(connection.slot)
   @holders.prefetch(connection.slot)
+  if connection.slot < @messages.size { @messages.prefetch(connection.slot) }
 }
 
 // A paused connection takes no bytes, because it holds too much or because the rings were full.
@@ -543,13 +549,16 @@ pub fn Receiver.unread_size(self, connection: Connection) -> Size {
 pub fn Receiver.set_framing(edit self, connection: Connection, framing: Framing) {
   if not @is_open(connection) { return }
   edit slot = @slots[connection.slot]
-  slot.start_message(framing, @pool, proof_only(:slot(connection.slot)))
+  @messages.grow_to(@slots.size, Message.new(Framing.unframed()))
+  unread = @pool.slices_of(proof_only(:slot(connection.slot)), slot.unread)
+  @messages[connection.slot] = first_message(framing, unread)
+  slot.stage = @messages[connection.slot].stage()
   slot.update_report(connection.slot, edit @readable)
 }
 
 // Whether the last byte of the message that the next read is from has been taken in.
 pub fn Receiver.has_whole_message(self, connection: Connection) -> Bool {
-  @is_open(connection) and @slots[connection.slot].message.is_whole()
+  @is_open(connection) and @slots[connection.slot].stage is :whole
 }
 
 // Takes a connection's oldest unread bytes, up to the end of its current message, or returns none
@@ -570,7 +579,7 @@ pub fn Receiver.read(edit self, connection: Connection, at_most: Size = everythi
   claim @keeps_unread_of(old self, connection)
   claim if @is_sound {
     unread = (old self).unread(connection)
-    wanted = min(was.readable_size(), at_most)
+    wanted = min(unread.size, at_most)
     @unread(connection) == unread[wanted..]
       and if result is some(chain) {
         wanted > 0
@@ -592,7 +601,13 @@ pub fn Receiver.read(edit self, connection: Connection, at_most: Size = everythi
 
   if not @is_open(connection) { return none }
   edit slot = @slots[connection.slot]
-  size = min(slot.readable_size(), at_most)
+  available = if slot.stage is :unframed {
+    slot.unread.size
+  } else {
+    @messages[connection.slot].unread_size
+  }
+
+  size = min(Int(available), at_most)
   if size == 0 { return none }
 
   slices = @pool.split_front(
@@ -604,11 +619,13 @@ pub fn Receiver.read(edit self, connection: Connection, at_most: Size = everythi
   slot.lent_bytes += slices.size
   slot.lent_buffers += slices.buffers
   slot.recent_reads = slot.recent_reads.with_read(@config.tier_that_fits(slices.size))
-  ends_message = slot.message.is_whole() and size == slot.message.unread_size
+  ends_message = slot.stage is :whole and size == available
   if ends_message {
-    slot.start_message(slot.message.framing, @pool, proof_only(:slot(connection.slot)))
-  } else if slot.message.is_framed() {
-    slot.message.mark_read(slices.size)
+    rest = @pool.slices_of(proof_only(:slot(connection.slot)), slot.unread)
+    @messages[connection.slot] = first_message(@messages[connection.slot].framing, rest)
+    slot.stage = @messages[connection.slot].stage()
+  } else if slot.stage is not :unframed {
+    @messages[connection.slot].mark_read(slices.size)
   }
 
   slot.update_report(connection.slot, edit @readable)
@@ -625,6 +642,14 @@ pub fn Receiver.read(edit self, connection: Connection, at_most: Size = everythi
   )
   @loans = proof_only(@loans + [some(loan)])
   Chain { connection, ends_message, slices, loan }
+}
+
+// Starts a message at the first of some unread bytes, and looks through them as far as its end.
+fn first_message(framing: Framing, take unread: Slices) -> Message {
+  var message = Message.new(framing)
+  while message.stage() is :unfinished { message.add(unread.next() else break) }
+
+  message
 }
 
 // Lends a chain's bytes where they lie, as in "for bytes in receiver.slices(chain)".
@@ -700,16 +725,6 @@ pub fn Receiver.free_buffers(self, tier: Tier) -> Size {
     == range_list(0, @config.buffer_count(tier)).count(buffer => @pool.store.is_free(tier, buffer))
 
   @pool.free_buffers(tier)
-}
-
-// Returns the answer for a connection that can take nothing from the network now.
-fn Receiver.refusal(self, connection: Connection) -> Delivery? {
-  if not @is_open(connection) { return :closed }
-  match @slots[connection.slot].flow {
-    :flowing => none
-    :over_limit | :waiting => :paused(0)
-    :ended | :vacant => :closed
-  }
 }
 
 fn Receiver.owns(self, connection: Connection) -> Bool { connection.receiver_id == @id }

@@ -25,8 +25,8 @@ spec fn Slot.is_paused_with_bytes(self) -> Bool {
 
 // Whether a connection is due, which means that its reader has no reason to wait for more.
 spec fn Slot.needs_reading(self) -> Bool {
-  @message.is_whole()
-    or (@unread.size > 0 and (@flow is :over_limit | :waiting | :ended or not @message.is_framed()))
+  @stage is :whole
+    or (@unread.size > 0 and (@flow is :over_limit | :waiting | :ended or @stage is :unframed))
 }
 
 // Whether there's anything for `next_readable` to report.

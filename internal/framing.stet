@@ -44,15 +44,17 @@ pub type Message {
 
 pub fn Message.new(framing: Framing) -> Message { Message { framing } }
 
-pub fn Message.is_framed(self) -> Bool { @framing.rule is not :unframed }
+// A message is whole once it has had its last byte.
+pub type Stage = unframed | unfinished | whole
 
-// Whether it has had its last byte.
-pub fn Message.is_whole(self) -> Bool {
-  match @framing.rule {
-    :unframed => false
-    :count(count) => @progress == count
-    :delimiter(delimiter) => @progress == delimiter.size
+pub fn Message.stage(self) -> Stage {
+  goal = match @framing.rule {
+    :unframed => return :unframed
+    :count(count) => Int(count)
+    :delimiter(delimiter) => Int(delimiter.size)
   }
+
+  if @progress == goal { :whole } else { :unfinished }
 }
 
 // Takes the next bytes of the stream, up to its own end, and doesn't look at any after that.

@@ -14,7 +14,7 @@ test "a delimiter has to have from 1 to 8 bytes" {
 fn first_size(framing: Framing, stream: [u8], part_size: Int) -> Int? {
   var message = Message.new(framing)
   for part in stream.chunks(part_size) { message.add(part) }
-  if message.is_whole() { message.unread_size } else { none }
+  if message.stage() is :whole { message.unread_size } else { none }
 }
 
 test "a count ends a message at that byte, and no framing ends none" {
