@@ -1,5 +1,5 @@
-// SPEC.md's rules about buffers, which follow from the Receiver's claims. Each holds between any
-// two calls, as long as the receiver hasn't been given another's chain to release.
+// The rules about buffers and messages that follow from the Receiver's claims. Each holds between
+// any two calls, as long as the receiver hasn't been given another's chain to release.
 part of rxbuf
 
 // Whether a connection has nothing unread, and all its chains have been released.
@@ -103,4 +103,29 @@ pub proof fn connection_stays_within_limits(receiver: Receiver, connection: Conn
 
 spec fn bytes_lent_to(connection: Connection, entry: Loan?) -> Int {
   if entry is some(loan) and loan.connection == connection { loan.bytes.size } else { 0 }
+}
+
+// A connection's stage and its message's size are those that its bytes call for.
+proof fn stage_is_right(receiver: Receiver, connection: Connection) {
+  require receiver.is_sound
+  claim receiver.rest_of_message(connection)
+    == if receiver.state_of(connection).stage is :whole {
+      some(Int(receiver.messages[connection.slot].unread_size))
+    } else {
+      none
+    }
+
+  if receiver.state_of(connection).stage is not :unframed {
+    ends_with_stream(receiver.messages[connection.slot], receiver.unread(connection))
+  }
+}
+
+// A whole message makes its connection due, so it's reported, and a read has some of it to give.
+pub proof fn whole_message_is_due(receiver: Receiver, connection: Connection) {
+  require receiver.is_sound, receiver.rest_of_message(connection) is not none
+  claim receiver.state_of(connection).needs_reading()
+  claim receiver.rest_of_message(connection) is some(size)
+    and 0 < size <= receiver.unread(connection).size
+
+  stage_is_right(receiver, connection)
 }

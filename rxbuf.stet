@@ -8,7 +8,7 @@ pub module
 part rules, terms
 
 import clock
-import ./internal/framing { Message, Stage }
+import ./internal/framing { Message, Stage, ends_with_stream }
 import ./internal/pieces { Place, buffers_of, bytes_of, lies_in, place_of }
 import ./internal/pool { Holder, Pool, SliceList }
 import ./internal/ring { Ring }
@@ -116,7 +116,7 @@ fn Slot.refusal(self) -> Delivery {
 
 // Whether there are bytes to read, and no reason to wait for more first.
 fn Slot.is_due(self) -> Bool {
-  @unread.size > 0 and (@stage is not :unfinished or @flow is not :flowing)
+  @unread.size > 0 and (@stage is not :unfinished or @is_paused() or @flow is :ended)
 }
 
 fn Slot.is_worth_reporting(self) -> Bool {
@@ -125,6 +125,25 @@ fn Slot.is_worth_reporting(self) -> Bool {
 
 // Puts the slot in the queue for `next_readable`, leaves it as it is, or takes it out.
 fn Slot.update_report(self, at: u32, edit readable: SlotQueue) {
+  spec queue = old readable.order
+  claim readable.order
+    == if @needs_reading() and not queue.has(at) {
+      queue + [at]
+    } else if @has_news() {
+      queue
+    } else {
+      queue.filter(other => other != at)
+    }
+
+  claim every other: u32 {
+    readable.order.has(other)
+      == if other == at {
+        @needs_reading() or (@has_news() and queue.has(at))
+      } else {
+        queue.has(other)
+      }
+  }
+
   if @is_due() { readable.push(at) } else if not @is_worth_reporting() { readable.remove(at) }
 }
 
@@ -170,6 +189,7 @@ pub unique type Receiver {
   // Every slice belongs to one connection's unread bytes or to one chain, and is counted there.
   claim if @is_sound { @owns_all_slices() and @counts_all_loans() }
   claim if @is_sound { @keeps_to_allowances() }
+  claim if @is_sound { @tracks_all_messages() }
   // No chain is empty, so a connection that holds no bytes has none out.
   claim every entry in @loans { entry?.slices.size != 0 }
   claim @slots.size <= 1 << 32
@@ -177,6 +197,8 @@ pub unique type Receiver {
   claim every method except [release] { @is_sound == old @is_sound }
   // Only an arrival, a read or a close changes any connection's unread bytes.
   claim every method except [arrive, read, close] { @keeps_unread_of(old self, none) }
+  // Only the application moves the start of a message, or changes a framing.
+  claim every method except [read, set_framing, close] { @keeps_positions_of(old self, none) }
   // A chain stays valid, with the same bytes, until it's released.
   claim every method except [release] {
     every chain: Chain {
@@ -217,6 +239,16 @@ pub unique type Receiver {
       if @state_of(connection).is_paused_with_bytes()
           and not (old self).state_of(connection).is_paused_with_bytes() {
         @readable.order.has(connection.slot)
+      }
+    }
+  }
+  // Nor for bytes that have come. One that's due is to be reported as readable, unless it has been,
+  // and no bytes have been taken in or read since.
+  claim every method except [next_readable] {
+    every connection: Connection {
+      if @is_due_out_of_line(connection) {
+        (old self).is_due_out_of_line(connection)
+          and @state_of(connection).unread.size == (old self).state_of(connection).unread.size
       }
     }
   }
@@ -297,7 +329,7 @@ pub fn Receiver.open(edit self) -> Connection {
 // released. Closing it again does nothing.
 pub fn Receiver.close(edit self, connection: Connection) {
   claim not @has_open(connection) and @changes_only(old self, connection)
-  claim @keeps_unread_of(old self, connection)
+  claim @keeps_unread_of(old self, connection) and @keeps_positions_of(old self, connection)
   claim if (old self).has_open(connection) {
     @has_closed(connection)
       and @waiting.order == (old @waiting.order).filter(other => other != connection.slot)
@@ -547,6 +579,16 @@ pub fn Receiver.unread_size(self, connection: Connection) -> Size {
 // Says where a connection's messages end from now on, and starts one at its first unread byte, even
 // if the framing is the one that it had. On a closed connection it does nothing.
 pub fn Receiver.set_framing(edit self, connection: Connection, framing: Framing) {
+  spec was = (old self).state_of(connection)
+  claim @changes_only(old self, connection) and @keeps_positions_of(old self, connection)
+  claim if (old self).has_open(connection) {
+    @position(connection) == Position { framing, already_read: [] }
+      and @state_of(connection) == Slot { ..was, stage: @state_of(connection).stage }
+      and not @is_due_out_of_line(connection)
+  } else {
+    identical(self, old self)
+  }
+
   if not @is_open(connection) { return }
   edit slot = @slots[connection.slot]
   @messages.grow_to(@slots.size, Message.new(Framing.unframed()))
@@ -558,6 +600,9 @@ pub fn Receiver.set_framing(edit self, connection: Connection, framing: Framing)
 
 // Whether the last byte of the message that the next read is from has been taken in.
 pub fn Receiver.has_whole_message(self, connection: Connection) -> Bool {
+  claim if @is_sound { result == (@rest_of_message(connection) is not none) }
+
+  proof if @is_sound { stage_is_right(self, connection) }
   @is_open(connection) and @slots[connection.slot].stage is :whole
 }
 
@@ -565,6 +610,7 @@ pub fn Receiver.has_whole_message(self, connection: Connection) -> Bool {
 // if that would be no bytes. If the connection is still due, `next_readable` returns it again.
 pub fn Receiver.read(edit self, connection: Connection, at_most: Size = everything) -> Chain? {
   spec was = (old self).state_of(connection)
+  spec rest = (old self).rest_of_message(connection)
   claim @changes_only(old self, connection) and @state_of(connection).flow == was.flow
   claim if result is some(chain) {
     @state_of(connection).recent_reads
@@ -575,19 +621,40 @@ pub fn Receiver.read(edit self, connection: Connection, at_most: Size = everythi
     @readable.order.has(connection.slot)
   }
 
-  // The chain has this connection's oldest unread bytes, as many as were asked for.
+  // The chain has this connection's oldest unread bytes, as many as were asked for and are in its
+  // current message.
   claim @keeps_unread_of(old self, connection)
   claim if @is_sound {
     unread = (old self).unread(connection)
-    wanted = min(unread.size, at_most)
+    wanted = min(rest else unread.size, at_most)
     @unread(connection) == unread[wanted..]
       and if result is some(chain) {
         wanted > 0
           and chain.connection == connection
           and chain.size() == wanted
           and chain.loan.bytes == unread[..wanted]
+          and chain.ends_message == (rest == wanted)
       } else {
         wanted == 0
+      }
+  }
+
+  // The next read goes on with that message, or else starts another with the same framing.
+  claim @keeps_positions_of(old self, connection)
+  claim if @is_sound {
+    before = (old self).position(connection)
+    @position(connection)
+      == if result is some(chain) and was.stage is not :unframed {
+        Position {
+          ..before,
+          already_read: if chain.ends_message {
+            []
+          } else {
+            before.already_read + chain.loan.bytes
+          },
+        }
+      } else {
+        before
       }
   }
 
@@ -599,6 +666,7 @@ pub fn Receiver.read(edit self, connection: Connection, at_most: Size = everythi
     @loans == old @loans
   }
 
+  proof if @is_sound { stage_is_right(self, connection) }
   if not @is_open(connection) { return none }
   edit slot = @slots[connection.slot]
   available = if slot.stage is :unframed {
@@ -621,8 +689,8 @@ pub fn Receiver.read(edit self, connection: Connection, at_most: Size = everythi
   slot.recent_reads = slot.recent_reads.with_read(@config.tier_that_fits(slices.size))
   ends_message = slot.stage is :whole and size == available
   if ends_message {
-    rest = @pool.slices_of(proof_only(:slot(connection.slot)), slot.unread)
-    @messages[connection.slot] = first_message(@messages[connection.slot].framing, rest)
+    following = @pool.slices_of(proof_only(:slot(connection.slot)), slot.unread)
+    @messages[connection.slot] = first_message(@messages[connection.slot].framing, following)
     slot.stage = @messages[connection.slot].stage()
   } else if slot.stage is not :unframed {
     @messages[connection.slot].mark_read(slices.size)
@@ -646,8 +714,27 @@ pub fn Receiver.read(edit self, connection: Connection, at_most: Size = everythi
 
 // Starts a message at the first of some unread bytes, and looks through them as far as its end.
 fn first_message(framing: Framing, take unread: Slices) -> Message {
+  claim result.framing == framing and result.already_read.is_empty()
+  claim if (old unread).is_valid() and result.stage() is not :unframed {
+    result.is_start_of((old unread).unseen())
+  }
+
+  spec was_valid = unread.is_valid()
+  spec all = unread.unseen()
   var message = Message.new(framing)
-  while message.stage() is :unfinished { message.add(unread.next() else break) }
+  while message.stage() is :unfinished {
+    invariant message.framing == framing and message.already_read.is_empty()
+    invariant if was_valid {
+      unread.is_valid()
+        and if message.stage() is :whole {
+          message.is_start_of(all)
+        } else {
+          message.unread + unread.unseen() == all
+        }
+    }
+
+    message.add(unread.next() else break)
+  }
 
   message
 }

@@ -25,8 +25,7 @@ spec fn Slot.is_paused_with_bytes(self) -> Bool {
 
 // Whether a connection is due, which means that its reader has no reason to wait for more.
 spec fn Slot.needs_reading(self) -> Bool {
-  @stage is :whole
-    or (@unread.size > 0 and (@flow is :over_limit | :waiting | :ended or @stage is :unframed))
+  @unread.size > 0 and (@stage is :whole | :unframed or @flow is :over_limit | :waiting | :ended)
 }
 
 // Whether there's anything for `next_readable` to report.
@@ -99,6 +98,44 @@ spec fn Receiver.keeps_unread_of(self, before: Receiver, changed: Connection?) -
   }
 }
 
+// Whether each framed connection's message has had its unread bytes, as far as the message's end.
+spec fn Receiver.tracks_all_messages(self) -> Bool {
+  every at, slot in @slots {
+    slot.stage is :unframed
+      or (@messages.get(at) is some(message)
+        and message.stage() == slot.stage
+        and message.is_start_of(bytes_of(@pool.pieces(:slot(at)))))
+  }
+}
+
+// A connection's framing, and the bytes of its current message that have been read.
+spec data Position { framing: Framing, already_read: List<u8> }
+
+spec fn Receiver.position(self, connection: Connection) -> Position {
+  if @state_of(connection).stage is not :unframed
+      and @messages.get(connection.slot) is some(message) {
+    Position { framing: message.framing, already_read: message.already_read }
+  } else {
+    Position { framing: Framing.unframed(), already_read: [] }
+  }
+}
+
+// Whether every connection but this one has the position that it had.
+spec fn Receiver.keeps_positions_of(self, before: Receiver, changed: Connection?) -> Bool {
+  if @is_sound {
+    every other: Connection {
+      changed == other or @position(other) == before.position(other)
+    }
+  }
+}
+
+// How many unread bytes are in a connection's current message, or none if that isn't whole. It goes
+// by the framing and the message's bytes alone.
+spec fn Receiver.rest_of_message(self, connection: Connection) -> Int? {
+  Position { framing, already_read } = @position(connection)
+  (try framing.message_size(already_read + @unread(connection))) - already_read.size
+}
+
 // Whether a chain came from this receiver, and hasn't been released.
 spec fn Receiver.has_lent(self, chain: Chain) -> Bool {
   0 <= chain.loan.number < @loans.size
@@ -132,6 +169,11 @@ spec fn Receiver.is_short_of_room(self) -> Bool {
 // Whether a connection holds bytes that `next_holder` won't bring up.
 spec fn Receiver.holds_out_of_line(self, connection: Connection) -> Bool {
   @state_of(connection).bytes_in_all() > 0 and not @holders.order.has(connection.slot)
+}
+
+// Whether a connection is due, and `next_readable` won't bring it up.
+spec fn Receiver.is_due_out_of_line(self, connection: Connection) -> Bool {
+  @state_of(connection).needs_reading() and not @readable.order.has(connection.slot)
 }
 
 // Whether every other connection is open or closed, paused or not, and holds as much as it did.
