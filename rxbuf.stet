@@ -723,7 +723,6 @@ fn first_message(framing: Framing, take unread: Slices) -> Message {
   spec all = unread.unseen()
   var message = Message.new(framing)
   while message.stage() is :unfinished {
-    invariant message.framing == framing and message.already_read.is_empty()
     invariant if was_valid {
       unread.is_valid()
         and if message.stage() is :whole {

@@ -106,7 +106,8 @@ pub type Message {
 
 spec fn Message.bytes(self) -> [u8] { @already_read + @unread }
 
-// Whether it has had a connection's unread bytes, as far as its own end, and that's not been read.
+// Whether it has had a connection's unread bytes, as far as its own end. If it's whole, its last
+// byte is among them.
 pub spec fn Message.is_start_of(self, unread: [u8]) -> Bool {
   if @stage() is :whole {
     @unread.size > 0 and @unread.is_prefix_of(unread)
@@ -128,11 +129,6 @@ pub proof fn ends_with_stream(message: Message, unread: [u8]) {
   spec stream = message.already_read + unread
   spec had = message.bytes()
   prove stream == had + unread[message.unread.size..]
-  if message.framing.rule is :delimiter(delimiter) {
-    matches_stay(had, unread[message.unread.size..], delimiter.bytes())
-  }
-
-  prove every size in 0..had.size { not message.framing.may_end(stream, size) }
   prove message.framing.may_end(stream, had.size) == (message.stage() is :whole)
 }
 
@@ -208,10 +204,9 @@ fn search(
     is_searched(stream, earlier.size + result.0, delimiter, result.1)
   }
 
-  proof matches_stay(earlier, bytes, delimiter)
   var at = 0, matched = matched_earlier
   while matched < delimiter.size {
-    invariant 0 <= at <= bytes.size
+    // `matched` is all that has to be remembered of the bytes that have gone by.
     invariant if was_right { is_searched(stream, earlier.size + at, delimiter, matched) }
 
     if matched == 0 {

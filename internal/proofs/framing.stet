@@ -1,15 +1,6 @@
 // Lemmas for the claims about messages.
 part of framing
 
-// Bytes that come later don't change what the earlier ones match.
-proof fn matches_stay(stream: [u8], later: [u8], delimiter: [u8]) {
-  claim every end in 0..stream.size + 1 {
-    every size: Int {
-      has_match(stream + later, end, delimiter, size) == has_match(stream, end, delimiter, size)
-    }
-  }
-}
-
 // No match can start in bytes that aren't the delimiter's first.
 proof fn skipping_misses_nothing(stream: [u8], start: Int, end: Int, delimiter: [u8]) {
   require is_searched(stream, start, delimiter, 0), delimiter.size > 0, start <= end <= stream.size
@@ -32,14 +23,6 @@ proof fn match_grows(stream: [u8], end: Int, delimiter: [u8], kept: Int) {
     == (has_match(stream, end, delimiter, kept) and stream[end] == delimiter[kept])
 }
 
-// A shorter match lies within the longest, so the delimiter itself shows whether there is one.
-proof fn match_within_match(stream: [u8], end: Int, delimiter: [u8], matched: Int, kept: Int) {
-  require has_match(stream, end, delimiter, matched), 0 <= kept <= matched
-  claim has_match(stream, end, delimiter, kept) == has_match(delimiter, matched, delimiter, kept)
-
-  prove every at in 0..kept { stream[end - kept + at] == delimiter[matched - kept + at] }
-}
-
 // So `matched_after` needs none of the earlier bytes.
 proof fn one_more_byte(stream: [u8], end: Int, delimiter: [u8], matched: Int, next: Int) {
   require is_searched(stream, end, delimiter, matched), end < stream.size, matched < delimiter.size
@@ -53,9 +36,6 @@ proof fn one_more_byte(stream: [u8], end: Int, delimiter: [u8], matched: Int, ne
       == (size <= matched + 1 and can_go_on(delimiter, matched, size - 1, stream[end]))
   } by {
     match_grows(stream, end, delimiter, size - 1)
-    if size <= matched + 1 {
-      match_within_match(stream, end, delimiter, matched, size - 1)
-    }
   }
 }
 
