@@ -1,55 +1,69 @@
 # rxbuf
-Receive buffers on demand. A hundred thousand mostly idle connections share three rings of small, medium and large buffers, and a buffer is chosen only when bytes arrive. An idle connection costs 56 bytes, and the default rings take 32 MiB in all.
+Receive buffers on demand. A hundred thousand mostly idle connections share three rings of small, medium and large buffers, and a buffer is chosen only when bytes arrive. An idle connection costs 76 bytes, or 56 if you never set a framing, and the default rings take 32 MiB in all.
 
-The package does no input or output. Whatever plays the network calls `arrive`, and the application reads chains of slices and releases them. Add it with `stet add DIR local/rxbuf`, and put `may use Random` below its entry in your package.stet. Each receiver draws a random id, so that giving it another's connection or chain panics.
+The package does no input or output. Whatever plays the network calls `arrive` and `end_stream`, and the application reads its messages as chains of slices, and releases them. Add it with `stet add DIR local/rxbuf`, and put `may use Random` below its entry in your package.stet. Each receiver draws a random id, so that giving it another's connection or chain panics.
 
 ```stet
-import local/rxbuf { Connection, Receiver }
+import local/rxbuf { Connection, Framing, Receiver }
 
-const request_size = 5
+const lines = Framing.delimiter("\r\n") else panic("two bytes are a delimiter")
+const max_line_size = 8000
 
-// Moves a connection's unread bytes to a list of your own, and handles each whole request.
-fn copy_out(edit receiver: Receiver, connection: Connection, edit copied: List<u8>) {
+// Moves a line, or as much of one as has come, to a list of your own, and handles it if it's whole.
+fn read_line(edit receiver: Receiver, connection: Connection, edit line: List<u8>) {
   chain = receiver.read(connection) else return
-  for bytes in receiver.slices(chain) { copied.extend(bytes) }
+  for bytes in receiver.slices(chain) { line.extend(bytes) }
+  is_whole = chain.ends_message
   receiver.release(take chain)
-  while copied.size >= request_size {
-    Console.print(copied[..request_size].utf8_lossy())
-    copied.remove_range(0, request_size)
+  if line.size > max_line_size {
+    receiver.close(connection)
+  } else if is_whole {
+    Console.print(line.trim_end().utf8_lossy())
+    line.clear()
   }
 }
 
 fn main() {
   var receiver = Receiver.new(), copies = Map<Connection, List<u8>>()
   ann = receiver.open()
+  receiver.set_framing(ann, lines)
 
   // The network's side.
-  match receiver.arrive(ann, "hello") {
+  match receiver.arrive(ann, "hello\r\ngoodb") {
     :complete | :closed => {}
     :paused(taken) => Console.print("keep the bytes from {taken} on, until it's resumed")
   }
 
+  if receiver.end_stream(ann) is :paused(_) { Console.print("keep the end, after those bytes") }
+
   // The application's side, after each batch of arrivals.
   loop {
     if receiver.next_resumed() is some(connection) {
-      Console.print("offer connection {connection.slot} the bytes that were kept")
+      Console.print("offer connection {connection.slot} what was kept")
     } else if receiver.next_readable() is some(connection) {
-      // The start of a request stays unread, unless the rest can't come.
-      edit copied = copies.get_or_insert(connection, [])
-      is_whole = copied.size + receiver.unread_size(connection) >= request_size
-      if is_whole or receiver.is_paused(connection) {
-        copy_out(edit receiver, connection, edit copied)
+      // It has a whole line, or else the rest of one can't come.
+      edit line = copies.get_or_insert(connection, [])
+      read_line(edit receiver, connection, edit line)
+      if receiver.has_ended(connection) and receiver.unread_size(connection) == 0 {
+        if not line.is_empty() { Console.print("the last line was cut short") }
+        receiver.close(connection)
       }
+
+      if not receiver.is_open(connection) { _ = copies.swap_remove(connection) }
     } else if receiver.next_holder() is some(connection) {
       // Another connection needs the room.
-      copy_out(edit receiver, connection, edit copies.get_or_insert(connection, []))
+      while receiver.unread_size(connection) > 0 {
+        read_line(edit receiver, connection, edit copies.get_or_insert(connection, []))
+      }
+
+      if not receiver.is_open(connection) { _ = copies.swap_remove(connection) }
     } else {
       break
     }
   }
 }
 ```
-demo/main.stet is the same loop with a reader that keeps its chains, and a network that keeps and offers the bytes that weren't taken. Build it with `stet build demo/main.stet -o tmp/demo`, and run `tmp/demo`.
+demo/main.stet is the same loop with a reader that goes from a line to a body that it doesn't copy, and a network that keeps and offers what wasn't taken. Build it with `stet build demo/main.stet -o tmp/demo`, and run `tmp/demo`.
 
 ## Calls
 | Call | What it does |
@@ -58,19 +72,41 @@ demo/main.stet is the same loop with a reader that keeps its chains, and a netwo
 | `open()` | Adds a connection. Its `slot` is a small number that can index your own state. |
 | `close(connection)` | Discards its unread bytes. Its chains stay valid, and are still yours to release. |
 | `arrive(connection, bytes)` | Copies bytes in, and answers `:complete`, `:paused(taken)` or `:closed`. |
-| `next_readable()` | Returns a connection that has new bytes, or was paused while it holds some. |
-| `read(connection, at_most)` | Returns its unread bytes as a chain, or none. `at_most` may be left out. |
+| `end_stream(connection)` | Says that no more bytes will come, and answers `:complete`, `:paused(0)` or `:closed`. |
+| `set_framing(connection, framing)` | Says where its messages end, and starts one at its first unread byte. |
+| `next_readable()` | Returns a connection that's due, has ended, or was paused while it holds bytes. |
+| `read(connection, at_most)` | Returns its unread bytes as a chain, up to the end of its current message, or none. `at_most` may be left out. |
 | `slices(chain)`, `copy_bytes(chain)` | Lend a chain's bytes where they lie, or copy them into one list. |
 | `release(take chain)` | Gives a chain back, in any order. |
 | `next_resumed()` | Resumes one paused connection that can go on, and returns it. |
 | `next_holder()` | Returns a connection that holds bytes, if one is waiting for room and no ring has any. |
-| `unread_size`, `is_paused`, `is_open`, `free_buffers` | Report on a connection or a ring. |
+| `unread_size`, `has_whole_message`, `has_ended`, `is_paused`, `is_open`, `free_buffers` | Report on a connection or a ring. |
 | `prefetch(connection)` | Warms the cache for an arrival that's coming. |
 
-No call looks through the connections or the buffers. The time that one takes depends on its own bytes and slices, apart from when a table grows.
+No call looks through the connections or the buffers. The time that one takes depends on its own bytes and slices, apart from when a table grows. Setting a framing, or reading to the end of a message, also looks through what has come of the next one.
+
+## Messages
+| Framing | A message is |
+|-|-|
+| `Framing.unframed()` | Nothing, since there are none. A connection starts like this. |
+| `Framing.count(size)` | That many bytes, from 1 to 2^32 - 1. It may be over `max_held_bytes`. |
+| `Framing.delimiter(bytes)` | Everything up to and including the first whole delimiter, which has from 1 to 8 bytes. |
+
+The last two return none for any other size. So handle a body of 0 bytes yourself, by staying with the header's framing.
+
+A framing lasts until you set another. Setting one, even the same one, starts a message at the first byte that you haven't read, so you can read a header and then set its body's count.
+
+A read never goes past the end of the current message, and `chain.ends_message` says whether it got there. You can read the start of a message early, and the next read goes on with it, even in the middle of a delimiter. `has_whole_message` says whether its last byte has been taken in.
+
+A connection is **due** when it has a whole message, or has unread bytes and is paused, ended or unframed. `next_readable` reports it, and does so again after each read that leaves it due. So one read for each report is enough.
+
+## The end of a stream
+`end_stream` needs no buffer. If the connection is paused it answers `:paused(0)`, and the network offers the end again after the bytes that it kept. Once the end is taken, that call and `arrive` answer `:closed`.
+
+An ended connection is reported even if nothing is unread. It stays open until you close it, and its bytes can still be read. **After each report and its read, check whether it `has_ended` with nothing unread,** since there's no further report after its last bytes. The end doesn't finish a message, so the last one was cut short if its last chain didn't end it.
 
 ## Choosing a buffer
-An arrival goes to the smallest ring whose buffers would hold it and each of the connection's last four reads. If the limit on bytes lets in only part of it, that part's size is what counts. It's copied to the next part of that ring's open buffer, which other connections share, and carries on in another buffer if it has to. If that ring is full, another one is used.
+An arrival goes to the smallest ring whose buffers would hold it and each of the connection's last four reads, and its count too if that's its framing. If the limit on bytes lets in only part of it, that part's size is what counts. It's copied to the next part of that ring's open buffer, which other connections share, and carries on in another buffer if it has to. If that ring is full, another one is used.
 
 ## Pausing
 A connection is paused when an arrival can't be taken whole, and takes nothing more until `next_resumed` returns it. If it had reached one of its limits, it first has to get down to half of both. If the rings were full, it only waits for its turn.
@@ -86,7 +122,7 @@ A connection is paused when an arrival can't be taken whole, and takes nothing m
 ## Connections that are in the way
 One byte keeps a whole buffer, so quiet connections that are each within their limits can fill the rings. `next_holder` tells you who they are. It gives none unless some connection is waiting for room and no ring has any. One that's paused at its own limit isn't waiting for room until it's down to half of both.
 
-**Copy out and release all that such a connection holds:** first the chains that you've kept, and then its unread bytes. Or close it, as you should if your copy grows too large, since the receiver's limits don't cover that. **A closed connection's chains are still yours to release.** They keep their buffers until you do, and `next_holder` never names it.
+**Copy out and release all that such a connection holds:** first the chains that you've kept, and then its unread bytes, which takes a read for each message. Or close it, as you should if your copy grows too large, since the receiver's limits don't cover that. **A closed connection's chains are still yours to release.** They keep their buffers until you do, and `next_holder` never names it.
 
 Then call `next_resumed` before any other arrival can take the room. One connection may not free a buffer, so go on until neither call gives anything. Ask `next_readable` before `next_holder`, as the example does, since bytes that you've copied out aren't reported as readable.
 
@@ -96,7 +132,7 @@ Then call `next_resumed` before any other arrival can take the room. One connect
 - Reading, releasing a part, pausing and resuming don't move it. A paused one can be returned too.
 
 ## Speed
-bench/main.stet times 100,000 connections, in batches of 256 arrivals, from `arrive` to `release`. These are from one core of a Xeon with a 300 MiB cache.
+bench/main.stet times 100,000 connections, in batches of 256 arrivals, from `arrive` to `release`, with no framing. These are from one core of a Xeon with a 300 MiB cache.
 
 | Load | rxbuf, in 37 MiB | A 16 KiB buffer each, in 1.5 GiB |
 |-|-|-|
@@ -107,14 +143,17 @@ bench/main.stet times 100,000 connections, in batches of 256 arrivals, from `arr
 ## What's proved, and what's tested
 **The compiler refuses** code that drops a chain, releases it twice, or uses its slices after releasing it. test/misuse.sh checks that it still does.
 
-**Proved,** for any config and any order of calls. The claims are in rxbuf.stet and rules.stet.
+**Proved,** for any config and any order of calls. The claims are in rxbuf.stet, rules.stet and internal/framing.stet.
 - **Each connection gets only its own bytes, complete and in order.** An arrival adds the bytes that it reports taking to the end of that connection's unread ones, and a read takes from the front. Nothing else changes them, apart from closing it.
 - **A chain's bytes don't change until it's released,** even if its connection is closed. `slices` and `copy_bytes` give exactly those bytes.
 - **A buffer is back in its ring exactly when no unread bytes and no unreleased chain lie in it.**
 - **An idle connection holds no buffer.** When all are idle, `free_buffers` gives the whole of each ring.
 - **A connection stays within both limits,** by the bytes that it really has and the buffers that they really lie in.
 - **A connection is only paused at a limit, or when every ring is full,** and is never forgotten. It joins the queue for room at once if the rings were full, and otherwise as soon as it's down to half of both limits. `next_resumed` returns the one that has waited longest whenever any ring has room. Here buffers are counted as `max_held_buffers` says, so it can be paused while its bytes lie in far fewer.
-- A connection that gets new bytes, is read in part, or is paused while it holds any, is queued for `next_readable`. It keeps its turn, and stays queued until that call returns it, as long as it has something to read or is still paused and holding bytes.
+- **Where a message ends depends only on its bytes and its framing.** A read stops, `ends_message` is true and `has_whole_message` answers just as a search from the message's first byte says, and later bytes can't move that end. Only setting a framing, or reading a message's last byte, starts another.
+- **No whole message or end goes unreported.** A connection is queued for `next_readable` if it's due after it takes in bytes, gives a chain or has its framing set, and when it ends or is paused while it holds bytes. It keeps its turn, and stays queued until that call returns it, as long as it's due, has ended, or is paused and holding bytes. No other is ever in that queue.
+- The end is only taken from a connection that's open and isn't paused, and no bytes are taken after it.
+- Just the counts and delimiters that are outside the limits above are refused.
 - **A connection that's waiting for room is never at a dead end.** If you've released all that's held by the connections that you've closed or `next_holder` has returned, then `next_resumed` or `next_holder` has another for you.
 - **`next_holder` only names an open connection that holds bytes, and only while somebody is waiting for room and there's none.** The line keeps the order that's given above, and the call changes nothing but the line.
 - When no connection holds anything, there's room.
@@ -124,12 +163,13 @@ bench/main.stet times 100,000 connections, in batches of 256 arrivals, from `arr
 **Where the proofs stop:**
 - They're about calls that return. That a correct call never panics or loops forever is only tested.
 - They suppose that a chain is only given to the receiver that it came from. Every call that's given a chain or a connection checks that, apart from `prefetch`. The check misses only if two receivers drew the same id, which is one chance in 2^63.
-- Your code has to call `next_resumed` and `next_holder`, and offer the bytes that weren't taken. That a whole loop of those calls ends with nobody waiting is only tested.
+- Your code has to call `next_resumed` and `next_holder`, and offer the bytes that weren't taken. That a whole loop of those calls ends with nobody waiting, and with every message read, is only tested.
 
 **Only tested,** by tests/model.tests, whose models predict every answer:
-- Matching a size to a ring, which ring an arrival really goes to, and where one slice ends and the next begins.
+- Matching a size or a count to a ring, which ring an arrival really goes to, and where one slice ends and the next begins.
 - When a buffer counts as full for having too many slices.
+- That a connection which has been reported is only queued again for the reasons above.
 
-Other tests check that slots and slice records are reused, and that a reader that follows the advice above gets every message, however many connections go quiet. One script checks every byte of 2 GB over 100,000 connections, and another of a million arrivals while 10,000 connections go quiet.
+Other tests check that slots and slice records are reused, and that a reader that follows the advice above gets every message, however many connections go quiet. One script checks every byte of 2 GB over 100,000 connections, and another of a million arrivals while 10,000 connections go quiet. A third times messages of 4 MB that arrive or are read a byte at a time, and one of 4 GB.
 
 **Checked at run time:** indexes and arithmetic, the config, and which receiver a connection or a chain is from.
