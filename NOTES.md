@@ -1,9 +1,8 @@
 # Notes
 
 ## Open questions about the spec
-- **For how long does a count guide the choice of ring?** For as long as it's the framing. The whole count stands beside the last four reads, so it pushes none of them out, and has no effect once another framing is set.
-- **How is a bad count or delimiter refused?** No `Framing` can be made from it, and the caller gets none. It isn't a panic, since a count often comes from the client.
-- **What is "too much" to hold?** The spec gives no measure. One byte can keep a whole shared buffer out of its ring, so there are two limits for each connection, on bytes and on buffers, and the application can set both.
+- **Does raising a paused connection's limits let it go on?** Yes, if it then holds no more than half of both: it joins the queue for room at once. The ticket says that setting limits "only changes the two numbers", but here that would break rule 6, which outranks it. The connection would have room and stay paused, until a release that a reader who's waiting for the whole message never makes. In every other case, only the two numbers change.
+- **What is "too much" to hold?** The spec gives no measure. One byte can keep a whole shared buffer out of its ring, so there are two limits for each connection, on bytes and on buffers, and the application can set both, in the config or for one connection.
 - **What happens to bytes that can't be taken?** They stay with the sender, as they would behind a closed TCP window, and are offered again when the connection is resumed. Nothing is dropped.
 - **What is a "read"?** It's taken to be one chain that the application gets, which may span several arrivals. A partial read counts as the bytes that it took.
 - **Which size picks the ring when only part of an arrival is allowed?** The part that the limit on bytes lets in, and not all that was offered, since the rest won't be stored yet.
@@ -21,20 +20,24 @@
 9. `next_holder` only names an open connection that holds bytes, and only while somebody is waiting for room and there's none.
 10. Where my messages end depends only on the bytes sent and the framings that I set, never on how the bytes arrived, were paused or were read in parts.
 11. If I read whenever I'm told to, I get every whole message and learn of the end, so I never wait for what has come or can't come.
+12. The limits that I set apply to that connection alone, and never to a later one in its slot.
+13. If I set no limits, every connection has the config's, and I pay nothing for being able to set them.
 
 ## Other rules
 - A ring hands out the buffer that came back last, and not the oldest, since that's faster.
+- A count guides the choice of ring for as long as it's the framing. It stands beside the last four reads, and pushes none of them out.
 - A full ring falls back on a larger one before a smaller one, and the large ring on the medium one first.
 - A buffer counts as full once it has one slice for each 16 of its bytes, or 16 slices if that's more. That's looked at when an arrival starts a slice in it, and it then stays full until it's back in its ring. That bounds the memory that tiny arrivals can use up in slice records.
 - Arrivals for one connection that end up next to each other are read as one slice.
 - Reaching a limit exactly doesn't pause a connection. The first byte that doesn't fit does.
 - Reads are never refused, so many partial reads can take a connection's count of buffers past its limit. They don't add to the buffers that it really keeps.
 - Connections are resumed in the order that they began to wait for room. One that isn't paused doesn't queue behind them.
-- A connection at its limit of buffers can still add to the buffer that its unread bytes end in, if that's where the arrival would go anyway.
-- A closed connection has nothing to read, isn't paused, hasn't ended and has no whole message. Closing it again or setting its framing does nothing.
+- A connection at or over its limit of buffers can still add to the buffer that its unread bytes end in, if that's where the arrival would go anyway.
+- A connection that's waiting for room keeps its turn if its limits are lowered. It's resumed as usual, and the first byte that doesn't fit pauses it again.
+- A closed connection has nothing to read, isn't paused, hasn't ended and has no whole message. Closing it again, or setting its framing or its limits, does nothing.
 - A delimiter only counts if all of it lies within the message. So "aa" cuts "aaaaa" into "aa", "aa" and an unfinished "a", and setting a framing forgets any part of a delimiter that's been read.
 - A connection joins the queue for `next_readable` when it takes in bytes, gives a chain or has its framing set, if it's then due. It also joins when it becomes paused while holding bytes, and when its end is taken.
 - It keeps its place in that queue. It leaves when it's reported or closed, or when it's neither due, nor ended, nor paused while holding bytes. So one that's resumed in the middle of a message leaves it.
 - Even an empty arrival is answered "closed" once its connection has ended.
 - Finding a message's end takes time in proportion to its length, however it arrives or is read.
-- An idle connection costs at most 80 bytes.
+- An idle connection costs at most 88 bytes.
