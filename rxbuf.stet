@@ -9,6 +9,7 @@ part rules, terms
 
 import clock
 import ./internal/framing { Message, Stage, ends_with_stream }
+import ./internal/limits { LimitTable }
 import ./internal/pieces { Place, buffers_of, bytes_of, lies_in, place_of }
 import ./internal/pool { Holder, Pool, SliceList }
 import ./internal/ring { Ring }
@@ -26,7 +27,12 @@ pub type Slices = pool.Slices
 // `Framing.delimiter(bytes)`, which return none for what they refuse, or with `Framing.unframed()`.
 pub type Framing = framing.Framing
 
-pub type Positive = u32 where it >= 1
+// A number from 1 to 2^32 - 1.
+pub type Positive = limits.Positive
+
+// How much one connection may hold, as in `Limits { bytes: 1 << 20, buffers: 64 }`. Each is a
+// `Positive`, and is counted as the config's `max_held_bytes` or `max_held_buffers` is.
+pub type Limits = limits.Limits
 
 pub data RingShape { buffer_size: Positive, buffer_count: u32 }
 
@@ -35,7 +41,8 @@ pub data Config {
   medium: RingShape = RingShape { buffer_size: 16 << 10, buffer_count: 512 },
   large: RingShape = RingShape { buffer_size: 64 << 10, buffer_count: 256 },
   // A connection's unread bytes and unreleased chains count toward these two limits. An arrival
-  // that would pass either one pauses it, until it holds no more than half of each.
+  // that would pass either one pauses it, until it holds no more than half of each. Every
+  // connection starts with them, and `set_limits` gives it others.
   max_held_bytes: Positive = 256 << 10,
   // A buffer counts in full however little of it is used. It counts again for each chain that's in
   // it, and each time that the bytes go on in another ring and then come back to it.
@@ -43,6 +50,10 @@ pub data Config {
 }
   where small.buffer_size <= medium.buffer_size <= large.buffer_size
     and (small.buffer_count > 0 or medium.buffer_count > 0 or large.buffer_count > 0)
+
+fn Config.limits(self) -> Limits {
+  Limits { bytes: @max_held_bytes, buffers: @max_held_buffers }
+}
 
 fn Config.tier_that_fits(self, size: Size) -> Tier {
   sizing.tier_that_fits(size, @small.buffer_size, @medium.buffer_size)
@@ -147,18 +158,18 @@ fn Slot.update_report(self, at: u32, edit readable: SlotQueue) {
   if @is_due() { readable.push(at) } else if not @is_worth_reporting() { readable.remove(at) }
 }
 
-fn Slot.is_at_limit(self, config: Config) -> Bool {
-  @held_bytes() >= config.max_held_bytes or @held_buffers() >= config.max_held_buffers
+fn Slot.is_at_limit(self, limits: Limits) -> Bool {
+  @held_bytes() >= limits.bytes or @held_buffers() >= limits.buffers
 }
 
 // Waiting for half keeps a busy connection from being paused again after every release.
-fn Slot.may_resume(self, config: Config) -> Bool {
+fn Slot.may_resume(self, limits: Limits) -> Bool {
   // One that has given everything back is never left paused.
   claim if @held_bytes() == 0 and @held_buffers() == 0 { result }
-  claim if result { not @is_at_limit(config) }
-  claim result == @is_down_to_half(config)
+  claim if result { not @is_at_limit(limits) }
+  claim result == @is_down_to_half(limits)
 
-  @held_bytes() <= config.max_held_bytes / 2 and @held_buffers() <= config.max_held_buffers / 2
+  @held_bytes() <= limits.bytes / 2 and @held_buffers() <= limits.buffers / 2
 }
 
 pub unique type Receiver {
@@ -171,6 +182,7 @@ pub unique type Receiver {
   // The current message of each slot that has a framing. They're kept apart from the slots, and
   // added when they're needed, so that connections without a framing are no slower for them.
   messages: List<Message> = [],
+  limits: LimitTable,
   vacant_slots: List<u32> = [],
   readable: SlotQueue = SlotQueue.new(),
   waiting: SlotQueue = SlotQueue.new(),
@@ -213,7 +225,7 @@ pub unique type Receiver {
   claim every at, slot in @slots {
     match slot.flow {
       :waiting => @waiting.order.has(at)
-      :over_limit => not slot.is_down_to_half(@config)
+      :over_limit => not slot.is_down_to_half(@limits.get(u32(at)))
       :flowing | :ended | :vacant => true
     }
   }
@@ -302,7 +314,8 @@ pub fn Receiver.new(config: Config = Config {}) -> Receiver uses Random.bytes {
   claim every connection: Connection { not result.has_open(connection) }
 
   pool = Pool.new(config.small.ring(), config.medium.ring(), config.large.ring())
-  Receiver { id: clock.random_id(Int.max_value()), config, pool }
+  limits = LimitTable.new(config.limits())
+  Receiver { id: clock.random_id(Int.max_value()), config, pool, limits }
 }
 
 fn RingShape.ring(self) -> Ring { Ring.new(@buffer_size, @buffer_count) }
@@ -344,6 +357,7 @@ pub fn Receiver.close(edit self, connection: Connection) {
   @readable.remove(connection.slot)
   @waiting.remove(connection.slot)
   @holders.remove(connection.slot)
+  @limits.reset(connection.slot)
   slot = Slot { generation: slot.generation + 1, flow: :vacant }
   if slot.generation < last_generation { @vacant_slots.push(connection.slot) }
 }
@@ -364,7 +378,7 @@ pub fn Receiver.arrive(edit self, connection: Connection, bytes: [u8]) -> Delive
   claim (result is :paused(_)) == @is_paused(connection)
   claim if was.flow is not :flowing { identical(self, old self) }
   claim @state_of(connection).buffers_in_all()
-    <= max(was.buffers_in_all(), @config.max_held_buffers)
+    <= max(was.buffers_in_all(), @limits_of(connection).buffers)
 
   // The bytes that it reports taking go at the end of this connection's, and nowhere else.
   claim @keeps_unread_of(old self, connection)
@@ -381,8 +395,8 @@ pub fn Receiver.arrive(edit self, connection: Connection, bytes: [u8]) -> Delive
   claim if was.flow is :flowing and result is :paused(taken) {
     now = @state_of(connection)
     taken < bytes.size
-      and if now.bytes_in_all() == @config.max_held_bytes
-          or now.buffers_in_all() >= @config.max_held_buffers {
+      and if now.bytes_in_all() == @limits_of(connection).bytes
+          or now.buffers_in_all() >= @limits_of(connection).buffers {
             now.flow is :over_limit
           } else {
             now.flow is :waiting and not @pool.has_room()
@@ -409,7 +423,8 @@ pub fn Receiver.arrive(edit self, connection: Connection, bytes: [u8]) -> Delive
   if slot.flow is not :flowing { return slot.refusal() }
   if bytes.is_empty() { return :complete }
 
-  allowed = bytes.first_items(@config.max_held_bytes - slot.held_bytes())
+  limits = @limits.get(connection.slot)
+  allowed = bytes.first_items(limits.bytes - slot.held_bytes())
 
   // A count is the size of a read that's to come, so it has the same say as a recent one.
   count = if slot.stage is :unframed {
@@ -419,7 +434,7 @@ pub fn Receiver.arrive(edit self, connection: Connection, bytes: [u8]) -> Delive
   }
 
   tier = slot.recent_reads.choose(@config.tier_that_fits(max(allowed.size, count else 0)))
-  max_buffers = Int(@config.max_held_buffers) - slot.lent_buffers
+  max_buffers = Int(limits.buffers) - slot.lent_buffers
   taken =
     @pool.append(proof_only(:slot(connection.slot)), edit slot.unread, allowed, tier, max_buffers)
 
@@ -460,7 +475,7 @@ pub fn Receiver.arrive(edit self, connection: Connection, bytes: [u8]) -> Delive
   // A reader that's waiting for more has to learn of a pause, even if nothing was taken and all
   // that it holds is in chains.
   if slot.held_bytes() > 0 { @readable.push(connection.slot) }
-  slot.flow = if slot.is_at_limit(@config) { :over_limit } else { :waiting }
+  slot.flow = if slot.is_at_limit(limits) { :over_limit } else { :waiting }
   if slot.flow is :waiting { @waiting.push(connection.slot) }
   :paused(taken)
 }
@@ -506,7 +521,15 @@ pub fn Receiver.prefetch(self, connection: Connection) {
   @slots.prefetch(connection.slot)
   @readable.prefetch(connection.slot)
   @holders.prefetch(connection.slot)
+  @limits.prefetch(connection.slot)
   if connection.slot < @messages.size { @messages.prefetch(connection.slot) }
+}
+
+// Gives a connection its own limits, in place of the config's, until it's given others or closed.
+// On a closed connection it does nothing.
+pub fn Receiver.set_limits(edit self, connection: Connection, limits: Limits) {
+  if not @is_open(connection) { return }
+  @limits.set(connection.slot, limits)
 }
 
 // A paused connection takes no bytes, because it holds too much or because the rings were full.
@@ -769,11 +792,12 @@ pub fn Receiver.release(edit self, take chain: Chain) {
   // One that reached a limit has to get down to half of both, before it joins the queue.
   spec flow = old @state_of(chain.connection).flow
   claim @state_of(chain.connection).flow
-    == if flow is :over_limit and @state_of(chain.connection).is_down_to_half(@config) {
-      :waiting
-    } else {
-      flow
-    }
+    == if flow is :over_limit
+        and @state_of(chain.connection).is_down_to_half(@limits_of(chain.connection)) {
+          :waiting
+        } else {
+          flow
+        }
 
   // It keeps its place in the line of holders until it holds nothing.
   claim @holders.order
@@ -799,7 +823,7 @@ pub fn Receiver.release(edit self, take chain: Chain) {
     if slot.is_paused() { @readable.remove(connection.slot) }
   }
 
-  if slot.flow is :over_limit and slot.may_resume(@config) {
+  if slot.flow is :over_limit and slot.may_resume(@limits.get(connection.slot)) {
     slot.flow = :waiting
     @waiting.push(connection.slot)
   }

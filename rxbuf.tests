@@ -95,6 +95,7 @@ type Call =
   | arrive
   | end_stream
   | set_framing
+  | set_limits
   | read
   | close
   | is_open
@@ -129,6 +130,7 @@ fn call_on_twin(call: Call, past: Past, is_mixed_up: Bool) {
     :arrive => _ = receiver.arrive(chain.connection, "x")
     :end_stream => _ = receiver.end_stream(chain.connection)
     :set_framing => receiver.set_framing(chain.connection, Framing.unframed())
+    :set_limits => receiver.set_limits(chain.connection, Limits { bytes: 9, buffers: 9 })
     :read => _ = receiver.drain(chain.connection)
     :close => receiver.close(chain.connection)
     :is_open => _ = receiver.is_open(chain.connection)

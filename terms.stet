@@ -14,8 +14,8 @@ spec fn Slot.bytes_in_all(self) -> Int { @unread.size + @lent_bytes }
 
 spec fn Slot.buffers_in_all(self) -> Int { @unread.buffers + @lent_buffers }
 
-spec fn Slot.is_down_to_half(self, config: Config) -> Bool {
-  2 * @bytes_in_all() <= config.max_held_bytes and 2 * @buffers_in_all() <= config.max_held_buffers
+spec fn Slot.is_down_to_half(self, limits: Limits) -> Bool {
+  2 * @bytes_in_all() <= limits.bytes and 2 * @buffers_in_all() <= limits.buffers
 }
 
 // Whether no more bytes can come for a connection, perhaps until its reader gives some back.
@@ -159,6 +159,11 @@ spec fn Receiver.has_closed(self, connection: Connection) -> Bool {
 // A connection's state, which is blank unless it's open.
 spec fn Receiver.state_of(self, connection: Connection) -> Slot {
   if @has_open(connection) { @slots[connection.slot] } else { Slot { flow: :vacant } }
+}
+
+// A connection's limits, which are the config's unless it's open.
+spec fn Receiver.limits_of(self, connection: Connection) -> Limits {
+  if @has_open(connection) { @limits.get(connection.slot) } else { @config.limits() }
 }
 
 // Whether some connection is waiting for room, and no ring has any.

@@ -1,0 +1,26 @@
+// How much the connection in each slot may hold.
+
+pub type Positive = u32 where it >= 1
+
+pub data Limits { bytes: Positive, buffers: Positive }
+
+// The list only goes as far as the last slot whose limits have been set, so it takes no memory in a
+// program that sets none.
+pub type LimitTable { pub readonly defaults: Limits, by_slot: List<Limits> = [] }
+
+pub fn LimitTable.new(defaults: Limits) -> LimitTable { LimitTable { defaults } }
+
+pub fn LimitTable.get(self, slot: u32) -> Limits { @by_slot.get(slot) else @defaults }
+
+pub fn LimitTable.set(edit self, slot: u32, limits: Limits) {
+  @by_slot.grow_to(Int(slot) + 1, @defaults)
+  @by_slot[slot] = limits
+}
+
+pub fn LimitTable.reset(edit self, slot: u32) {
+  if slot < @by_slot.size { @by_slot[slot] = @defaults }
+}
+
+pub fn LimitTable.prefetch(self, slot: u32) {
+  if slot < @by_slot.size { @by_slot.prefetch(slot) }
+}

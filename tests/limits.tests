@@ -1,0 +1,126 @@
+// Examples of one connection's own limits, as the package's users see them.
+import random
+import rxbuf { Config, Connection, Framing, Limits, Receiver, RingShape }
+import sim
+import tasks
+
+const no_ring = RingShape { buffer_size: 8, buffer_count: 0 }
+
+const eight_buffers = Config {
+  small: RingShape { buffer_size: 8, buffer_count: 8 },
+  medium: no_ring,
+  large: no_ring,
+  max_held_bytes: 16,
+  max_held_buffers: 2,
+}
+
+fn filler(size: Size) -> Text { "x".repeat(size) }
+
+fn Receiver.open_with(edit self, limits: Limits) -> Connection {
+  connection = @open()
+  @set_limits(connection, limits)
+  connection
+}
+
+// Reads this many bytes, and releases them.
+fn Receiver.skip(edit self, connection: Connection, size: Size) {
+  chain = @read(connection, size) else panic("there was nothing to read")
+  expect chain.size() == size
+  @release(take chain)
+}
+
+// Reads a chain that has to end a message, and releases it.
+fn Receiver.next_message(edit self, connection: Connection) -> List<u8> {
+  chain = @read(connection) else panic("there was nothing to read")
+  expect chain.ends_message
+  bytes = @copy_bytes(chain)
+  @release(take chain)
+  bytes
+}
+
+test "a connection is paused at its own limit of bytes, and resumed at half of it" {
+  var receiver = Receiver.new()
+  a = receiver.open_with(Limits { bytes: 10, buffers: 32 })
+  b = receiver.open()
+  expect receiver.arrive(a, filler(12)) == :paused(10)
+  expect receiver.arrive(b, filler(12)) == :complete
+  receiver.skip(a, 4)
+  expect receiver.next_resumed() is none
+  receiver.skip(a, 1)
+  expect receiver.next_resumed() == a and receiver.arrive(a, filler(2)) == :complete
+}
+
+test "raising one connection's limits lets it take in more, and nobody else" {
+  var receiver = Receiver.new(eight_buffers)
+  b = receiver.open()
+  a = receiver.open()
+  expect receiver.arrive(a, filler(16)) == :complete
+  receiver.set_limits(a, Limits { bytes: 40, buffers: 5 })
+  expect receiver.arrive(a, filler(30)) == :paused(24)
+  expect receiver.arrive(b, filler(20)) == :paused(16)
+  expect receiver.free_buffers(:small) == 1
+}
+
+test "a connection is paused at its own limit of buffers, and resumed at half of it" {
+  var receiver = Receiver.new(eight_buffers)
+  a = receiver.open_with(Limits { bytes: 100, buffers: 4 })
+  expect receiver.arrive(a, filler(40)) == :paused(32)
+  receiver.skip(a, 8)
+  expect receiver.next_resumed() is none
+  receiver.skip(a, 8)
+  expect receiver.next_resumed() == a and receiver.arrive(a, filler(8)) == :complete
+}
+
+test "a closed connection's limits never reach the one that takes its slot" {
+  var receiver = Receiver.new(eight_buffers)
+  a = receiver.open_with(Limits { bytes: 4, buffers: 1 })
+  receiver.close(a)
+  b = receiver.open()
+  receiver.set_limits(a, Limits { bytes: 1, buffers: 1 })
+  expect b.slot == a.slot and receiver.arrive(b, filler(20)) == :paused(16)
+}
+
+test "setting limits in the middle of a delimiter doesn't disturb the message" {
+  var receiver = Receiver.new(eight_buffers)
+  a = receiver.open_with(Limits { bytes: 40, buffers: 5 })
+  receiver.set_framing(a, try Framing.delimiter("\r\n"))
+  expect receiver.arrive(a, "ab\r") == :complete
+  receiver.set_limits(a, Limits { bytes: 6, buffers: 2 })
+  expect receiver.next_readable() is none
+  expect receiver.arrive(a, "\ncdef") == :paused(3)
+  expect receiver.next_readable() == a and receiver.next_message(a) == "ab\r\n".bytes
+}
+
+test "a connection with the largest limits can fill the rings, and is then in the way" {
+  var receiver = Receiver.new(eight_buffers)
+  a = receiver.open_with(Limits { bytes: 0xffff_ffff, buffers: 0xffff_ffff })
+  expect receiver.arrive(a, filler(70)) == :paused(64) and receiver.next_holder() == a
+  receiver.skip(a, 8)
+  expect receiver.next_resumed() == a and receiver.arrive(a, filler(6)) == :complete
+}
+
+test "twenty uploads at once each come whole, with no pause" {
+  size = 200_000
+  var receiver = Receiver.new(), noise = random.new(1)
+  uploads = List.filled_by(20, _ => {
+    (receiver.open_with(Limits { bytes: 256 << 10, buffers: 64 }), noise.bytes(size))
+  })
+
+  for (connection, _) in uploads { receiver.set_framing(connection, try Framing.count(size)) }
+  for at in 0..size by 1460 {
+    for (connection, body) in uploads {
+      expect receiver.arrive(connection, body[at..].first_items(1460)) == :complete
+    }
+  }
+
+  expect receiver.free_buffers(:large) == 194
+  for (connection, body) in uploads { expect receiver.next_message(connection) == body }
+}
+
+fn limits_from(sizes: [u32; 2]) -> Limits { Limits { bytes: sizes[0], buffers: sizes[1] } }
+
+test "a limit of 0 is refused, as it is in a config" {
+  sizes: [u32; 2] = each([0, 1], [1, 0])
+  sim.allow_panics(1)
+  expect tasks.isolated(() => limits_from(sizes)) fails tasks.StopReport { .. }
+}
