@@ -423,8 +423,9 @@ pub fn Receiver.arrive(edit self, connection: Connection, bytes: [u8]) -> Delive
   if slot.flow is not :flowing { return slot.refusal() }
   if bytes.is_empty() { return :complete }
 
+  // It may hold more than its limit, if that's been lowered.
   limits = @limits.get(connection.slot)
-  allowed = bytes.first_items(limits.bytes - slot.held_bytes())
+  allowed = bytes.first_items(max(limits.bytes - slot.held_bytes(), 0))
 
   // A count is the size of a read that's to come, so it has the same say as a recent one.
   count = if slot.stage is :unframed {
@@ -526,7 +527,7 @@ pub fn Receiver.prefetch(self, connection: Connection) {
 }
 
 // Gives a connection its own limits, in place of the config's, until it's given others or closed.
-// On a closed connection it does nothing.
+// It keeps what it holds, even if that's more. On a closed connection this does nothing.
 pub fn Receiver.set_limits(edit self, connection: Connection, limits: Limits) {
   if not @is_open(connection) { return }
   @limits.set(connection.slot, limits)

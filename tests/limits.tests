@@ -124,3 +124,39 @@ test "a limit of 0 is refused, as it is in a config" {
   sim.allow_panics(1)
   expect tasks.isolated(() => limits_from(sizes)) fails tasks.StopReport { .. }
 }
+
+test "a connection keeps what it holds when a limit is lowered below that, and takes no more" {
+  var receiver = Receiver.new(eight_buffers)
+  a = receiver.open()
+  receiver.set_framing(a, try Framing.count(13))
+  expect receiver.arrive(a, "abcdefghijkl") == :complete
+  receiver.set_limits(a, Limits { bytes: 4, buffers: 2 })
+  expect receiver.unread_size(a) == 12 and not receiver.is_paused(a)
+  expect receiver.arrive(a, "") == :complete and receiver.next_readable() is none
+
+  expect receiver.arrive(a, "m") == :paused(0) and receiver.next_readable() == a
+  receiver.skip(a, 9)
+  expect receiver.next_resumed() is none
+  receiver.skip(a, 1)
+  expect receiver.next_resumed() == a and receiver.arrive(a, "m") == :complete
+  expect receiver.next_message(a) == "klm".bytes
+}
+
+test "a connection that's over a lowered limit of buffers fills its last, and takes no other" {
+  var receiver = Receiver.new(eight_buffers)
+  a = receiver.open()
+  expect receiver.arrive(a, filler(12)) == :complete
+  receiver.set_limits(a, Limits { bytes: 100, buffers: 1 })
+  expect receiver.arrive(a, filler(10)) == :paused(4) and receiver.free_buffers(:small) == 6
+}
+
+test "a connection that's waiting for room keeps its turn when its limits are lowered" {
+  var receiver = Receiver.new(eight_buffers)
+  a = receiver.open_with(Limits { bytes: 100, buffers: 100 })
+  b = receiver.open()
+  expect receiver.arrive(a, filler(70)) == :paused(64) and receiver.arrive(b, "b") == :paused(0)
+  receiver.set_limits(a, Limits { bytes: 1, buffers: 1 })
+  receiver.skip(a, 8)
+  expect receiver.next_resumed() == a and receiver.arrive(a, filler(6)) == :paused(0)
+  expect receiver.next_resumed() == b and receiver.arrive(b, "b") == :complete
+}
