@@ -97,7 +97,7 @@ const last_generation: u32 = 0xffff_ffff
 
 type Flow =
   | flowing
-  | over_limit  // Paused until the application releases enough of what it holds.
+  | over_limit  // Paused until the application releases enough, or raises its limits enough.
   | waiting     // Paused until its turn comes in the queue for buffers.
   | ended       // No more bytes will come, and it's open until the application closes it.
   | vacant      // The slot has no connection.
@@ -527,10 +527,18 @@ pub fn Receiver.prefetch(self, connection: Connection) {
 }
 
 // Gives a connection its own limits, in place of the config's, until it's given others or closed.
-// It keeps what it holds, even if that's more. On a closed connection this does nothing.
+// It keeps what it holds, even if that's more. If it's paused, and holds no more than half of each,
+// `next_resumed` returns it in its turn. On a closed connection this does nothing.
 pub fn Receiver.set_limits(edit self, connection: Connection, limits: Limits) {
   if not @is_open(connection) { return }
   @limits.set(connection.slot, limits)
+
+  // This can't be left to the next release, since a reader that wants a whole message makes none.
+  edit slot = @slots[connection.slot]
+  if slot.flow is :over_limit and slot.may_resume(limits) {
+    slot.flow = :waiting
+    @waiting.push(connection.slot)
+  }
 }
 
 // A paused connection takes no bytes, because it holds too much or because the rings were full.

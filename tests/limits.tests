@@ -160,3 +160,24 @@ test "a connection that's waiting for room keeps its turn when its limits are lo
   expect receiver.next_resumed() == a and receiver.arrive(a, filler(6)) == :paused(0)
   expect receiver.next_resumed() == b and receiver.arrive(b, "b") == :complete
 }
+
+test "a reader that answers a pause by raising the limits gets its whole message" {
+  var receiver = Receiver.new(eight_buffers)
+  a = receiver.open()
+  receiver.set_framing(a, try Framing.count(30))
+  expect receiver.arrive(a, filler(30)) == :paused(16) and receiver.next_readable() == a
+  receiver.set_limits(a, Limits { bytes: 32, buffers: 4 })
+  expect receiver.is_paused(a) and receiver.next_readable() is none
+  expect receiver.next_resumed() == a and receiver.arrive(a, filler(14)) == :complete
+  expect receiver.next_readable() == a and receiver.next_message(a).size == 30
+}
+
+test "a paused connection that holds over half of either new limit still waits for a release" {
+  var receiver = Receiver.new(eight_buffers)
+  a = receiver.open()
+  expect receiver.arrive(a, filler(30)) == :paused(16)
+  receiver.set_limits(a, each(Limits { bytes: 31, buffers: 4 }, Limits { bytes: 32, buffers: 3 }))
+  expect receiver.next_resumed() is none and receiver.arrive(a, "x") == :paused(0)
+  receiver.skip(a, 8)
+  expect receiver.next_resumed() == a
+}
