@@ -1,6 +1,6 @@
 // The rules in README.md and NOTES.md, in a form that shares no code with the package. It notes
 // where each held byte lies, and works out every total and count from that.
-import rxbuf { Config, Delivery, RingShape, Tier }
+import rxbuf { Config, Delivery, Limits, RingShape, Tier }
 
 // Each time that a buffer leaves its ring, it gets a new number.
 data Buffer { tier: Tier, number: Int }
@@ -12,6 +12,7 @@ type Peer {
   unread: List<Cell> = [],
   reads: List<Int> = [],
   count: Int? = none,
+  limits: Limits? = none,
   is_over_limit: Bool = false,
 }
 
@@ -44,11 +45,21 @@ pub fn ExactModel.close(edit self, peer: Int) {
 
 pub fn ExactModel.set_count(edit self, peer: Int, count: Int?) { @peers[peer].count = count }
 
+pub fn ExactModel.set_limits(edit self, peer: Int, limits: Limits) {
+  @peers[peer].limits = limits
+  @queue_if_down_to_half(peer)
+}
+
+pub fn ExactModel.limits(self, peer: Int) -> Limits {
+  if @peers[peer].limits is some(limits) { return limits }
+  Limits { bytes: @config.max_held_bytes, buffers: @config.max_held_buffers }
+}
+
 pub fn ExactModel.arrive(edit self, peer: Int, bytes: [u8]) -> Delivery {
   if @is_paused(peer) { return :paused(0) }
   if bytes.is_empty() { return :complete }
 
-  allowed = min(bytes.size, @config.max_held_bytes - @held_bytes(peer))
+  allowed = min(bytes.size, @limits(peer).bytes - @held_bytes(peer))
   var sizes = @peers[peer].reads.last_items(4).list() + [allowed]
   if @peers[peer].count is some(count) { sizes.push(count) }
   preferred = @tier_for(sizes)
@@ -60,8 +71,7 @@ pub fn ExactModel.arrive(edit self, peer: Int, bytes: [u8]) -> Delivery {
   if taken > 0 { @holders.push_unique(peer) }
   if taken == bytes.size { return :complete }
 
-  if @held_bytes(peer) >= @config.max_held_bytes
-      or @held_buffers(peer) >= @config.max_held_buffers {
+  if @held_bytes(peer) >= @limits(peer).bytes or @held_buffers(peer) >= @limits(peer).buffers {
     @peers[peer].is_over_limit = true
   } else {
     @waiting.push(peer)
@@ -81,9 +91,13 @@ pub fn ExactModel.read(edit self, peer: Int, at_most: Int) {
 pub fn ExactModel.release(edit self, loan: Int) {
   peer = @loans.remove(loan).peer
   @holders = @holders.filter(holder => @held_bytes(holder) > 0)
+  @queue_if_down_to_half(peer)
+}
+
+fn ExactModel.queue_if_down_to_half(edit self, peer: Int) {
   if @peers[peer].is_over_limit
-      and 2 * @held_bytes(peer) <= @config.max_held_bytes
-      and 2 * @held_buffers(peer) <= @config.max_held_buffers {
+      and 2 * @held_bytes(peer) <= @limits(peer).bytes
+      and 2 * @held_buffers(peer) <= @limits(peer).buffers {
     @peers[peer].is_over_limit = false
     @waiting.push(peer)
   }
@@ -130,7 +144,7 @@ fn ExactModel.store(edit self, peer: Int, bytes: [u8], preferred: Tier) -> Int? 
   newest = @newest_in_open_buffer(tier)
   buffer = newest?.buffer else Buffer { tier, number: @numbers_used }
   last = @peers[peer].unread.last()
-  if last?.buffer != buffer and @held_buffers(peer) >= @config.max_held_buffers { return none }
+  if last?.buffer != buffer and @held_buffers(peer) >= @limits(peer).buffers { return none }
 
   slice = if last is some(cell) and newest == cell { cell.slice } else { @numbers_used }
   start = (newest?.offset else -1) + 1

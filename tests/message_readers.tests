@@ -1,14 +1,20 @@
 // A reader that reads once whenever it's told to gets each message as soon as it's been sent, and
 // learns of the end. Its messages are those that the whole stream would be cut into, however the
-// bytes arrive, are paused or are read in parts.
+// bytes arrive, are paused or are read in parts, and whatever limits it sets.
 import random
-import rxbuf { Config, Connection, Receiver }
+import rxbuf { Config, Connection, Limits, Receiver }
 import ./model { Setup }
 import ./plain_framing { Rule }
 
 type Who = Int where 0 <= it < 3
 type Length = Int where 1 <= it <= 40
-type Step = send(Who, Length) | end_stream(Who) | read_early(Who, Length) | serve
+
+type Step =
+  | send(Who, Length)
+  | end_stream(Who)
+  | read_early(Who, Length)
+  | set_limits(Who, Length, Length)
+  | serve
 
 // The framings that a reader goes through, one for each message, before it starts again.
 type Protocol = List<Rule> where 1 <= it.size <= 3
@@ -125,6 +131,10 @@ test "a reader that waits to be told gets every whole message, and learns of the
       :send(who, length) => server.send(who, length)
       :end_stream(who) => server.end_stream(who)
       :read_early(who, at_most) => server.read(who, at_most)
+      :set_limits(who, bytes, buffers) => {
+        limits = Limits { bytes: u32(bytes), buffers: u32(buffers) }
+        server.receiver.set_limits(server.peers[who].connection, limits)
+      }
       :serve => {
         server.serve()
         server.check()

@@ -3,7 +3,7 @@
 // chosen. An exact model runs beside both, and has to predict every answer. This uses only what the
 // package's users can.
 import random
-import rxbuf { Chain, Config, Connection, Receiver, RingShape, Tier }
+import rxbuf { Chain, Config, Connection, Limits, Receiver, RingShape, Tier }
 import ./exact { ExactModel }
 import ./plain_framing { Letter, Rule }
 
@@ -14,6 +14,8 @@ type Step =
   | arrive(Who, Length)
   | end_stream(Who)
   | set_framing(Who, Rule)
+  | set_limits(Who, Limits)
+  | limit_the_closed(Limits)
   | read(Who, Length?)
   | release(u8)
   | reconnect(Who)
@@ -50,6 +52,7 @@ type Plain {
   peer: Int,
   unread: List<u8> = [],
   is_paused: Bool = false,
+  was_limited_in_pause: Bool = false,
   has_ended: Bool = false,
   rule: Rule = :unframed,
   read_so_far: List<u8> = [],  // Of the current message.
@@ -75,6 +78,7 @@ type World {
   closed: List<Connection> = [],
   loans: List<Loan> = [],  // What each of the chains that are out should hold.
   readable: List<Connection> = [],
+  ceilings: Map<Connection, Limits> = Map(),
   noise: random.Rng = random.new(1),
   alphabet_size: Int,
 }
@@ -82,6 +86,12 @@ type World {
 fn World.held_bytes(self, connection: Connection) -> Int {
   @plain.sum(plain => if plain.connection == connection { plain.unread.size } else { 0 })
     + @loans.sum(loan => if loan.connection == connection { loan.bytes.size } else { 0 })
+}
+
+// The most that a connection may hold. It's only over a limit if that was set below what it held.
+fn World.ceiling(self, connection: Connection) -> Limits {
+  if @ceilings.get(connection) is some(ceiling) { return ceiling }
+  Limits { bytes: @config.max_held_bytes, buffers: @config.max_held_buffers }
 }
 
 fn World.free_buffers(self) -> Int { Tier.all.sum(tier => @receiver.free_buffers(tier)) }
@@ -109,14 +119,14 @@ fn World.arrive(edit self, who: Who, length: Length) {
   expect delivery != :closed
   taken = if delivery is :paused(size) { size } else { length }
   @plain[who].unread.extend(bytes[..taken])
+  limits = @exact.limits(@plain[who].peer)
+  expect taken == 0 or @held_bytes(connection) <= limits.bytes
   if taken > 0 { @report_if_due(who) }
   if delivery is :paused(_) {
     // A pause needs a reason. Each buffer that's held has at least one byte in it.
     held = @held_bytes(connection)
     expect taken < length
-    expect held == @config.max_held_bytes
-      or held >= @config.max_held_buffers
-      or @free_buffers() == 0
+    expect held == max(limits.bytes, held - taken) or held >= limits.buffers or @free_buffers() == 0
 
     @plain[who].is_paused = true
     if held > 0 { @readable.push_unique(connection) }
@@ -143,6 +153,18 @@ fn World.set_framing(edit self, who: Who, rule: Rule) {
   @plain[who].rule = rule
   @plain[who].read_so_far.clear()
   @report_if_due(who)
+}
+
+fn World.set_limits(edit self, who: Who, limits: Limits) {
+  Plain { connection, peer, .. } = @plain[who]
+  @receiver.set_limits(connection, limits)
+  @exact.set_limits(peer, limits)
+  @ceilings[connection] = Limits {
+    bytes: max(limits.bytes, u32(@held_bytes(connection))),
+    buffers: max(limits.buffers, u32(@exact.kept_buffers(peer))),
+  }
+
+  @plain[who].was_limited_in_pause = @plain[who].is_paused
 }
 
 fn World.report_if_due(edit self, who: Who) {
@@ -200,8 +222,14 @@ fn World.resume_one(edit self) -> Bool {
 
   who = @plain.find_where(plain => plain.connection == connection) else panic("it's closed")
   expect expected == @plain[who].peer
-  expect @plain[who].is_paused and @held_bytes(connection) < @config.max_held_bytes
-  @plain[who].is_paused = false
+  held = @held_bytes(connection)
+  edit plain = @plain[who]
+  expect plain.is_paused
+
+  // One that's waiting for room keeps its turn, however low its limits are then set.
+  expect held < @exact.limits(plain.peer).bytes or plain.was_limited_in_pause
+  plain.is_paused = false
+  plain.was_limited_in_pause = false
   true
 }
 
@@ -245,8 +273,8 @@ fn World.compare(self, chains: [Chain]) {
     expect @receiver.is_paused(plain.connection) == plain.is_paused
     expect @receiver.has_ended(plain.connection) == plain.has_ended
     expect @receiver.has_whole_message(plain.connection) == (plain.rest_of_message() is not none)
-    expect @held_bytes(plain.connection) <= @config.max_held_bytes
-    expect @exact.kept_buffers(plain.peer) <= @config.max_held_buffers
+    expect @held_bytes(plain.connection) <= @ceiling(plain.connection).bytes
+    expect @exact.kept_buffers(plain.peer) <= @ceiling(plain.connection).buffers
   }
 
   for tier in Tier.all {
@@ -255,7 +283,7 @@ fn World.compare(self, chains: [Chain]) {
 
   // Only those who hold bytes keep buffers out of the rings, and none keeps more than its limit.
   everyone = @plain.map(plain => plain.connection) + @closed.filter(c => @held_bytes(c) > 0)
-  expect @used_buffers() <= everyone.sum(c => min(@held_bytes(c), Int(@config.max_held_buffers)))
+  expect @used_buffers() <= everyone.sum(c => min(@held_bytes(c), Int(@ceiling(c).buffers)))
   for connection in @closed {
     expect not @receiver.is_open(connection) and not @receiver.has_ended(connection)
     expect not @receiver.has_whole_message(connection)
@@ -272,6 +300,10 @@ fn run(config: Config, steps: [Step], alphabet_size: Int = 256) {
       :arrive(who, length) => world.arrive(who, length)
       :end_stream(who) => world.end_stream(who)
       :set_framing(who, rule) => world.set_framing(who, rule)
+      :set_limits(who, limits) => world.set_limits(who, limits)
+      :limit_the_closed(limits) => {
+        for connection in world.closed { world.receiver.set_limits(connection, limits) }
+      }
       :read(who, at_most) => world.read(who, at_most, edit chains)
       :release(pick) => world.release(pick, edit chains)
       :reconnect(who) => world.reconnect(who)
@@ -339,6 +371,23 @@ fn eventful_steps(seed: u32) -> List<Step> {
   steps
 }
 
+// Puts changes of limits among some steps.
+fn with_limits(steps: [Step], seed: u32) -> List<Step> {
+  var rng = random.new(seed +% 1), mixed = List<Step>()
+  for step in steps {
+    mixed.push(step)
+    bytes = u32(1 + rng.below(1 + rng.below(120)))
+    limits = Limits { bytes, buffers: u32(1 + rng.below(12)) }
+    match rng.below(20) {
+      0 => mixed.push(:limit_the_closed(limits))
+      1..=3 => mixed.push(:set_limits(rng.below(4), limits))
+      else => {}
+    }
+  }
+
+  mixed
+}
+
 test "a receiver agrees with a list for each connection" (setup: Setup, steps: List<Step>) {
   run(setup.config(), steps)
 }
@@ -349,6 +398,10 @@ test "it still does after a long, busy run" (setup: Setup, seed: u32) {
 
 test "it still does when framings are set and streams end along the way" (setup: Setup, seed: u32) {
   run(setup.config(), eventful_steps(seed), each(2, 256))
+}
+
+test "it still does when limits are raised and lowered along the way" (setup: Setup, seed: u32) {
+  run(setup.config(), with_limits(eventful_steps(seed), seed), each(2, 256))
 }
 
 // A Setup's buffers are too small to reach the limit on slices.
