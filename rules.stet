@@ -82,14 +82,15 @@ pub proof fn waiting_is_never_a_dead_end(receiver: Receiver) {
   if receiver.holders.order.is_empty() { idle_receiver_has_room(receiver) }
 }
 
-// A connection's unread bytes and unreleased chains together are within both of its limits. These
-// are the bytes and the buffers themselves, and not the receiver's counts of them.
+// A connection's unread bytes and unreleased chains together are within both of its limits, or what
+// it held when a limit was set below that. These are the bytes and the buffers themselves, and not
+// the receiver's counts of them.
 pub proof fn connection_stays_within_limits(receiver: Receiver, connection: Connection) {
   require receiver.is_sound, receiver.has_open(connection)
   claim receiver.unread(connection).size
       + receiver.loans.sum(entry => bytes_lent_to(connection, entry))
-    <= receiver.config.max_held_bytes
-  claim receiver.allowance(connection).size <= receiver.config.max_held_buffers
+    <= receiver.ceiling(connection).bytes
+  claim receiver.allowance(connection).size <= receiver.ceiling(connection).buffers
   claim every place: Place {
     if receiver.keeps(connection, place) { receiver.allowance(connection).has(place) }
   }

@@ -51,10 +51,6 @@ pub data Config {
   where small.buffer_size <= medium.buffer_size <= large.buffer_size
     and (small.buffer_count > 0 or medium.buffer_count > 0 or large.buffer_count > 0)
 
-fn Config.limits(self) -> Limits {
-  Limits { bytes: @max_held_bytes, buffers: @max_held_buffers }
-}
-
 fn Config.tier_that_fits(self, size: Size) -> Tier {
   sizing.tier_that_fits(size, @small.buffer_size, @medium.buffer_size)
 }
@@ -194,6 +190,8 @@ pub unique type Receiver {
   // For each connection, some buffers that include all those that it keeps.
   allowances: ProofOnly<SpecMap<Connection, Allowance>> =
     proof_only(SpecMap<Connection, Allowance>()),
+  // The most that each connection may hold, if its limits have been set.
+  ceilings: ProofOnly<SpecMap<Connection, Ceiling>> = proof_only(SpecMap<Connection, Ceiling>()),
   // This is true until it's given another receiver's chain to release. The id catches that,
   // but a proof can't rule out that two receivers drew the same one.
   is_sound: ProofOnly<Bool> = proof_only(true),
@@ -219,8 +217,19 @@ pub unique type Receiver {
   }
   // Only a read makes a chain, so a connection can't keep a buffer by one that nobody has.
   claim every method except [read, release] { @loans == old @loans }
-  // No connection is ever over its limit of bytes.
-  claim every slot in @slots { slot.bytes_in_all() <= @config.max_held_bytes }
+  // No connection is ever over its limit of bytes, unless that was set below what it held.
+  claim every connection: Connection {
+    @state_of(connection).bytes_in_all() <= @ceiling(connection).bytes
+  }
+  claim @ceilings_follow_limits()
+  // Only the application changes a connection's limits, and they end with that connection.
+  claim every method except [set_limits, close] { @keeps_limits_of(old self, none) }
+  claim every method except [set_limits] { identical(@ceilings, old @ceilings) }
+  claim @limits.defaults == @config.limits()
+  claim every at: u32 {
+    @limits.get(at) == @config.limits()
+      or (@slots.get(at) is some(slot) and slot.flow is not :vacant)
+  }
   // No paused connection is forgotten. It's in the queue for room, unless it still holds too much.
   claim every at, slot in @slots {
     match slot.flow {
@@ -314,7 +323,7 @@ pub fn Receiver.new(config: Config = Config {}) -> Receiver uses Random.bytes {
   claim every connection: Connection { not result.has_open(connection) }
 
   pool = Pool.new(config.small.ring(), config.medium.ring(), config.large.ring())
-  limits = LimitTable.new(config.limits())
+  limits = LimitTable.new(Limits { bytes: config.max_held_bytes, buffers: config.max_held_buffers })
   Receiver { id: clock.random_id(Int.max_value()), config, pool, limits }
 }
 
@@ -324,6 +333,7 @@ fn RingShape.ring(self) -> Ring { Ring.new(@buffer_size, @buffer_count) }
 pub fn Receiver.open(edit self) -> Connection {
   claim not (old self).has_open(result) and not (old self).has_closed(result)
   claim @state_of(result) == Slot { generation: result.generation }
+  claim @limits_of(result) == @config.limits() and @ceilings.get(result) is none
   claim @changes_only(old self, result)
 
   if @vacant_slots.pop() is some(slot) {
@@ -343,6 +353,7 @@ pub fn Receiver.open(edit self) -> Connection {
 pub fn Receiver.close(edit self, connection: Connection) {
   claim not @has_open(connection) and @changes_only(old self, connection)
   claim @keeps_unread_of(old self, connection) and @keeps_positions_of(old self, connection)
+  claim @keeps_limits_of(old self, connection)
   claim if (old self).has_open(connection) {
     @has_closed(connection)
       and @waiting.order == (old @waiting.order).filter(other => other != connection.slot)
@@ -377,6 +388,16 @@ pub fn Receiver.arrive(edit self, connection: Connection, bytes: [u8]) -> Delive
   claim (result is :closed) == (was.flow is :vacant | :ended)
   claim (result is :paused(_)) == @is_paused(connection)
   claim if was.flow is not :flowing { identical(self, old self) }
+
+  // It takes in no byte, and no buffer, that would leave it over a limit.
+  claim @state_of(connection).bytes_in_all()
+    <= max(was.bytes_in_all(), @limits_of(connection).bytes)
+  claim if @is_sound {
+    @allowance(connection).size <= @limits_of(connection).buffers or every place: Place {
+      if @keeps(connection, place) { (old self).keeps(connection, place) }
+    }
+  }
+
   claim @state_of(connection).buffers_in_all()
     <= max(was.buffers_in_all(), @limits_of(connection).buffers)
 
@@ -395,7 +416,7 @@ pub fn Receiver.arrive(edit self, connection: Connection, bytes: [u8]) -> Delive
   claim if was.flow is :flowing and result is :paused(taken) {
     now = @state_of(connection)
     taken < bytes.size
-      and if now.bytes_in_all() == @limits_of(connection).bytes
+      and if now.bytes_in_all() >= @limits_of(connection).bytes
           or now.buffers_in_all() >= @limits_of(connection).buffers {
             now.flow is :over_limit
           } else {
@@ -530,8 +551,31 @@ pub fn Receiver.prefetch(self, connection: Connection) {
 // It keeps what it holds, even if that's more. If it's paused, and holds no more than half of each,
 // `next_resumed` returns it in its turn. On a closed connection this does nothing.
 pub fn Receiver.set_limits(edit self, connection: Connection, limits: Limits) {
+  spec was = (old self).state_of(connection)
+  claim @changes_only(old self, connection) and @keeps_limits_of(old self, connection)
+  claim if (old self).has_open(connection) {
+    @limits_of(connection) == limits
+      and identical(@ceilings, (old @ceilings).with_entry(connection, was.ceiling_with(limits)))
+  } else {
+    identical(self, old self)
+  }
+
+  // Nothing else changes, unless it was paused at a limit and is now down to half of both.
+  spec may_go_on = was.flow is :over_limit and was.is_down_to_half(limits)
+  claim @state_of(connection) == if may_go_on { Slot { ..was, flow: :waiting } } else { was }
+  claim @waiting.order
+    == if may_go_on { old @waiting.order + [connection.slot] } else { old @waiting.order }
+  claim @readable.order == old @readable.order and identical(@pool, old @pool)
+
   if not @is_open(connection) { return }
   @limits.set(connection.slot, limits)
+  @ceilings = proof_only(@ceilings.with_entry(connection, was.ceiling_with(limits)))
+  spec allowance = Allowance { places: counted_places(@pool, @loans, connection) }
+  @allowances = proof_only(@allowances.with_entry(connection, allowance))
+  proof if @is_sound {
+    counted_places_are_all(@pool, @loans, connection)
+    prove allowance.places.size == was.buffers_in_all()
+  }
 
   // This can't be left to the next release, since a reader that wants a whole message makes none.
   edit slot = @slots[connection.slot]

@@ -9,6 +9,10 @@ spec fn Config.buffer_count(self, tier: Tier) -> Int {
   }
 }
 
+spec fn Config.limits(self) -> Limits {
+  Limits { bytes: @max_held_bytes, buffers: @max_held_buffers }
+}
+
 // Claims use these, and not `held_bytes` and the like, so that a slip in those can't hide.
 spec fn Slot.bytes_in_all(self) -> Int { @unread.size + @lent_bytes }
 
@@ -166,6 +170,41 @@ spec fn Receiver.limits_of(self, connection: Connection) -> Limits {
   if @has_open(connection) { @limits.get(connection.slot) } else { @config.limits() }
 }
 
+// Whether every connection but this one has the limits that it had.
+spec fn Receiver.keeps_limits_of(self, before: Receiver, changed: Connection?) -> Bool {
+  every other: Connection {
+    changed == other or @limits_of(other) == before.limits_of(other)
+  }
+}
+
+// The most that a connection may hold. That's each of its limits, or else what it held when they
+// were last set, if that was more.
+spec data Ceiling { bytes: Int, buffers: Int }
+
+spec fn Slot.ceiling_with(self, limits: Limits) -> Ceiling {
+  Ceiling {
+    bytes: max(@bytes_in_all(), limits.bytes),
+    buffers: max(@buffers_in_all(), limits.buffers),
+  }
+}
+
+spec fn Receiver.ceiling(self, connection: Connection) -> Ceiling {
+  @ceilings.get(connection)
+    else Ceiling { bytes: @config.max_held_bytes, buffers: @config.max_held_buffers }
+}
+
+// Whether no open connection's ceiling is below its limits, and none is set for one that's to come.
+spec fn Receiver.ceilings_follow_limits(self) -> Bool {
+  every connection: Connection {
+    if @has_open(connection) {
+      @limits_of(connection).bytes <= @ceiling(connection).bytes
+        and @limits_of(connection).buffers <= @ceiling(connection).buffers
+    } else {
+      @has_closed(connection) or @ceilings.get(connection) is none
+    }
+  }
+}
+
 // Whether some connection is waiting for room, and no ring has any.
 spec fn Receiver.is_short_of_room(self) -> Bool {
   (any slot in @slots { slot.flow is :waiting }) and not @pool.has_room()
@@ -200,8 +239,9 @@ spec fn Receiver.keeps(self, connection: Connection, place: Place) -> Bool {
 }
 
 // Partial reads can take a connection's count of buffers past its limit, so the count alone doesn't
-// show that the limit is kept. An allowance is a list of buffers that's no longer than the limit,
-// and has all those that the connection keeps. It's made anew when an arrival takes another buffer.
+// show that the limit is kept. An allowance is a list of buffers that's within the ceiling, and has
+// all those that the connection keeps. It's made anew when an arrival takes another buffer, and
+// when the limits are set.
 spec data Allowance { places: List<Place> }
 
 spec fn Receiver.allowance(self, connection: Connection) -> [Place] {
@@ -210,7 +250,7 @@ spec fn Receiver.allowance(self, connection: Connection) -> [Place] {
 
 spec fn Receiver.keeps_to_allowances(self) -> Bool {
   every connection: Connection {
-    @allowance(connection).size <= @config.max_held_buffers and every place: Place {
+    @allowance(connection).size <= @ceiling(connection).buffers and every place: Place {
       if @keeps(connection, place) { @allowance(connection).has(place) }
     }
   }
