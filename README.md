@@ -1,5 +1,5 @@
 # rxbuf
-Receive buffers on demand. A hundred thousand mostly idle connections share three rings of small, medium and large buffers, and a buffer is chosen only when bytes arrive. An idle connection costs 76 bytes, or 56 if you never set a framing, and the default rings take 32 MiB in all.
+Receive buffers on demand. A hundred thousand mostly idle connections share three rings of small, medium and large buffers, and a buffer is chosen only when bytes arrive. An idle connection costs 56 bytes, with 20 more if you ever set a framing and up to 8 more if you ever set limits. The default rings take 32 MiB in all.
 
 The package does no input or output. Whatever plays the network calls `arrive` and `end_stream`, and the application reads its messages as chains of slices, and releases them. Add it with `stet add DIR local/rxbuf`, and put `may use Random` below its entry in your package.stet. Each receiver draws a random id, so that giving it another's connection or chain panics.
 
@@ -74,6 +74,7 @@ demo/main.stet is the same loop with a reader that goes from a line to a body th
 | `arrive(connection, bytes)` | Copies bytes in, and answers `:complete`, `:paused(taken)` or `:closed`. |
 | `end_stream(connection)` | Says that no more bytes will come, and answers `:complete`, `:paused(0)` or `:closed`. |
 | `set_framing(connection, framing)` | Says where its messages end, and starts one at its first unread byte. |
+| `set_limits(connection, limits)` | Gives it its own limits on bytes and on buffers, in place of the config's. |
 | `next_readable()` | Returns a connection that's due, has ended, or was paused while it holds bytes. |
 | `read(connection, at_most)` | Returns its unread bytes as a chain, up to the end of its current message, or none. `at_most` may be left out. |
 | `slices(chain)`, `copy_bytes(chain)` | Lend a chain's bytes where they lie, or copy them into one list. |
@@ -89,7 +90,7 @@ No call looks through the connections or the buffers. The time that one takes de
 | Framing | A message is |
 |-|-|
 | `Framing.unframed()` | Nothing, since there are none. A connection starts like this. |
-| `Framing.count(size)` | That many bytes, from 1 to 2^32 - 1. It may be over `max_held_bytes`. |
+| `Framing.count(size)` | That many bytes, from 1 to 2^32 - 1. It may be over the connection's limit of bytes. |
 | `Framing.delimiter(bytes)` | Everything up to and including the first whole delimiter, which has from 1 to 8 bytes. |
 
 The last two return none for any other size. So handle a body of 0 bytes yourself, by staying with the header's framing.
@@ -119,6 +120,17 @@ A connection is paused when an arrival can't be taken whole, and takes nothing m
 | `max_held_bytes` | 256 KiB | For each connection, in unread bytes and unreleased chains. |
 | `max_held_buffers` | 32 | The same, in buffers. One counts again for each chain that's in it, and each time that the bytes go on in another ring and then come back to it. |
 
+## One connection's limits
+A connection starts with the config's two limits. You can give it higher or lower ones, which last until you set others or close it.
+
+```stet
+receiver.set_limits(uploader, Limits { bytes: 256 << 10, buffers: 64 })
+```
+
+Each is from 1 to 2^32 - 1, and a 0 panics, as it does in the config. They're used from its next arrival or release on. On a closed connection the call does nothing.
+- **Lowering them takes nothing away,** and doesn't pause it. The next byte that doesn't fit does.
+- **Raise them before it's paused, if you can.** One that's already paused at a limit joins the queue for room if it holds no more than half of both new ones, so call `next_resumed` afterward. Otherwise it stays paused until you've released enough.
+
 ## Connections that are in the way
 One byte keeps a whole buffer, so quiet connections that are each within their limits can fill the rings. `next_holder` tells you who they are. It gives none unless some connection is waiting for room and no ring has any. One that's paused at its own limit isn't waiting for room until it's down to half of both.
 
@@ -143,13 +155,14 @@ bench/main.stet times 100,000 connections, in batches of 256 arrivals, from `arr
 ## What's proved, and what's tested
 **The compiler refuses** code that drops a chain, releases it twice, or uses its slices after releasing it. test/misuse.sh checks that it still does.
 
-**Proved,** for any config and any order of calls. The claims are in rxbuf.stet, rules.stet and internal/framing.stet.
+**Proved,** for any config and any order of calls. The claims are in rxbuf.stet, rules.stet, internal/framing.stet and internal/limits.stet.
 - **Each connection gets only its own bytes, complete and in order.** An arrival adds the bytes that it reports taking to the end of that connection's unread ones, and a read takes from the front. Nothing else changes them, apart from closing it.
 - **A chain's bytes don't change until it's released,** even if its connection is closed. `slices` and `copy_bytes` give exactly those bytes.
 - **A buffer is back in its ring exactly when no unread bytes and no unreleased chain lie in it.**
 - **An idle connection holds no buffer.** When all are idle, `free_buffers` gives the whole of each ring.
-- **A connection stays within both limits,** by the bytes that it really has and the buffers that they really lie in.
-- **A connection is only paused at a limit, or when every ring is full,** and is never forgotten. It joins the queue for room at once if the rings were full, and otherwise as soon as it's down to half of both limits. `next_resumed` returns the one that has waited longest whenever any ring has room. Here buffers are counted as `max_held_buffers` says, so it can be paused while its bytes lie in far fewer.
+- **A connection stays within both limits,** by the bytes that it really has and the buffers that they really lie in. If you set one below what it holds, it stays within what it was counted as holding then, and no arrival adds a byte or a buffer that leaves it over that limit.
+- **A connection's limits are its alone.** It starts with the config's, even in a slot that's been used, and only `set_limits` on it changes them while it's open. That call moves no bytes, disturbs no message, and reports or pauses nobody.
+- **A connection is only paused at a limit, or when every ring is full,** and is never forgotten. It joins the queue for room at once if the rings were full, and otherwise as soon as a release or new limits leave it with no more than half of both. `next_resumed` returns the one that has waited longest whenever any ring has room. Here buffers are counted as `max_held_buffers` says, so it can be paused while its bytes lie in far fewer.
 - **Where a message ends depends only on its bytes and its framing.** A read stops, `ends_message` is true and `has_whole_message` answers just as a search from the message's first byte says, and later bytes can't move that end. Only setting a framing, or reading a message's last byte, starts another.
 - **No whole message or end goes unreported.** A connection is queued for `next_readable` if it's due after it takes in bytes, gives a chain or has its framing set, and when it ends or is paused while it holds bytes. It keeps its turn, and stays queued until that call returns it, as long as it's due, has ended, or is paused and holding bytes. No other is ever in that queue.
 - The end is only taken from a connection that's open and isn't paused, and no bytes are taken after it.
@@ -170,6 +183,6 @@ bench/main.stet times 100,000 connections, in batches of 256 arrivals, from `arr
 - When a buffer counts as full for having too many slices.
 - That a connection which has been reported is only queued again for the reasons above.
 
-Other tests check that slots and slice records are reused, and that a reader that follows the advice above gets every message, however many connections go quiet. One script checks every byte of 2 GB over 100,000 connections, and another of a million arrivals while 10,000 connections go quiet. A third times messages of 4 MB that arrive or are read a byte at a time, and one of 4 GB.
+Other tests check that slots and slice records are reused, and that a reader that follows the advice above gets every message, however many connections go quiet. One script checks every byte of 2 GB over 100,000 connections, and another of a million arrivals while 10,000 connections go quiet. A third times messages of 4 MB that arrive or are read a byte at a time, and one of 4 GB. slow/largest_limits.stet, which is run by hand, has one connection hold 2^32 - 1 bytes.
 
 **Checked at run time:** indexes and arithmetic, the config, and which receiver a connection or a chain is from.
