@@ -155,32 +155,40 @@ bench/main.stet times 100,000 connections, in batches of 256 arrivals, from `arr
 ## What's proved, and what's tested
 **The compiler refuses** code that drops a chain, releases it twice, or uses its slices after releasing it. test/misuse.sh checks that it still does.
 
-**Proved,** for any config and any order of calls. The claims are in rxbuf.stet, rules.stet, internal/framing.stet and internal/limits.stet.
+**Proved,** for any config and any order of calls. The claims are in rxbuf.stet, rules.stet and internal/.
+
+Bytes and buffers:
 - **Each connection gets only its own bytes, complete and in order.** An arrival adds the bytes that it reports taking to the end of that connection's unread ones, and a read takes from the front. Nothing else changes them, apart from closing it.
 - **A chain's bytes don't change until it's released,** even if its connection is closed. `slices` and `copy_bytes` give exactly those bytes.
 - **A buffer is back in its ring exactly when no unread bytes and no unreleased chain lie in it.**
-- **An idle connection holds no buffer.** When all are idle, `free_buffers` gives the whole of each ring.
-- **A connection stays within both limits,** by the bytes that it really has and the buffers that they really lie in. If you set one below what it holds, it stays within what it was counted as holding then, and no arrival adds a byte or a buffer that leaves it over that limit.
+- **An idle connection holds no buffer.** Idle means that nothing is unread and all its chains are released. When all are idle, including those that you've closed, every buffer is free and there's room.
+- **A closed connection stays closed,** and the one that takes its slot starts with nothing.
+
+Limits and pauses:
+- **A connection stays within both limits,** by the bytes that it really has and the buffers that they really lie in. If you set a limit below what it holds, it keeps what it has, and no arrival adds a byte or a buffer that leaves it over that limit.
 - **A connection's limits are its alone.** It starts with the config's, even in a slot that's been used, and only `set_limits` on it changes them while it's open. That call moves no bytes, disturbs no message, and reports or pauses nobody.
-- **A connection is only paused at a limit, or when every ring is full,** and is never forgotten. It joins the queue for room at once if the rings were full, and otherwise as soon as a release or new limits leave it with no more than half of both. `next_resumed` returns the one that has waited longest whenever any ring has room. Here buffers are counted as `max_held_buffers` says, so it can be paused while its bytes lie in far fewer.
-- **Where a message ends depends only on its bytes and its framing.** A read stops, `ends_message` is true and `has_whole_message` answers just as a search from the message's first byte says, and later bytes can't move that end. Only setting a framing, or reading a message's last byte, starts another.
-- **No whole message or end goes unreported.** A connection is queued for `next_readable` if it's due after it takes in bytes, gives a chain or has its framing set, and when it ends or is paused while it holds bytes. It keeps its turn, and stays queued until that call returns it, as long as it's due, has ended, or is paused and holding bytes. No other is ever in that queue.
-- The end is only taken from a connection that's open and isn't paused, and no bytes are taken after it.
-- Just the counts and delimiters that are outside the limits above are refused.
-- **A connection that's waiting for room is never at a dead end.** If you've released all that's held by the connections that you've closed or `next_holder` has returned, then `next_resumed` or `next_holder` has another for you.
-- **`next_holder` only names an open connection that holds bytes, and only while somebody is waiting for room and there's none.** The line keeps the order that's given above, and the call changes nothing but the line.
-- When no connection holds anything, there's room.
-- A closed connection stays closed, and the one that takes its slot starts with nothing.
-- Given the rings that suit an arrival and the last four reads, the largest is preferred.
+- **A connection is only paused at one of its limits, or when every ring is full.** Buffers are counted as `max_held_buffers` says, so it can be at that limit while its bytes lie in far fewer.
+- **A paused connection is never forgotten.** If it was at a limit, it joins the queue for room as soon as a release or new limits leave it with no more than half of both. If it wasn't, it joins at once. Whenever any ring has room, `next_resumed` returns the first in that queue.
+- **A connection in the queue for room is never at a dead end.** `next_resumed` or `next_holder` has a connection for you, provided that you've released all that's held by those that you closed, and by those that `next_holder` returned earlier.
+- **`next_holder` only names an open connection that holds bytes, and only while somebody is waiting for room and there's none.** The line of holders keeps the order that's given above, and the call changes nothing but the line.
+
+Messages and the end:
+- **Where a message ends depends only on its bytes and its framing,** however they arrive or are read. `read`, `ends_message` and `has_whole_message` all agree on that end, and later bytes can't move it. Only setting a framing, or reading a message's last byte, starts another message.
+- **Whole messages and the end are reported.** A connection is queued for `next_readable` if it's due after it takes in bytes, gives a chain or has its framing set. It's also queued when it ends, or is paused while it holds bytes. One report may cover both its last bytes and its end, so check `has_ended` after the read.
+- **A queued connection keeps its turn.** It only leaves early if it's closed, or is no longer due, ended, or paused while holding bytes. `next_readable` only returns one that's in one of those three states.
+- **No bytes are taken after the end,** and the end is only taken from a connection that's open and isn't paused.
+- **Every count from 1 to 2^32 - 1 and every delimiter of 1 to 8 bytes is accepted,** and no other.
 
 **Where the proofs stop:**
 - They're about calls that return. That a correct call never panics or loops forever is only tested.
+- They say nothing about the time that a call takes, or what an idle connection costs.
 - They suppose that a chain is only given to the receiver that it came from. Every call that's given a chain or a connection checks that, apart from `prefetch`. The check misses only if two receivers drew the same id, which is one chance in 2^63.
 - Your code has to call `next_resumed` and `next_holder`, and offer the bytes that weren't taken. That a whole loop of those calls ends with nobody waiting, and with every message read, is only tested.
 
 **Only tested,** by tests/model.tests, whose models predict every answer:
-- Matching a size or a count to a ring, which ring an arrival really goes to, and where one slice ends and the next begins.
-- When a buffer counts as full for having too many slices.
+- Which ring an arrival goes to. Only one step of that choice is proved: picking the largest of the rings that suit the arrival and the last four reads.
+- Where one slice ends and the next begins.
+- When a buffer counts as full for having too many slices. So "every ring is full" above doesn't mean that every byte is used.
 - That a connection which has been reported is only queued again for the reasons above.
 
 Other tests check that slots and slice records are reused, and that a reader that follows the advice above gets every message, however many connections go quiet. One script checks every byte of 2 GB over 100,000 connections, and another of a million arrivals while 10,000 connections go quiet. A third times messages of 4 MB that arrive or are read a byte at a time, and one of 4 GB. slow/largest_limits.stet, which is run by hand, has one connection hold 2^32 - 1 bytes.
