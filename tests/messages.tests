@@ -184,3 +184,16 @@ test "a body of 200,000 bytes waits in four large buffers, among other traffic" 
   expect receiver.slices(chain).count() == 4 and receiver.free_buffers(:large) == 252
   receiver.release(take chain)
 }
+
+test "what follows a message is only reported once it's whole, by the framing that it then has" {
+  var receiver = Receiver.new()
+  a = receiver.open_with(delimiter("\nX\n"))
+  expect receiver.arrive(a, "a\nX\nb\nY\nc\nY\n") == :complete
+  expect receiver.all_readable() == [a] and receiver.next_part(a) == :ending("a\nX\n")
+  expect not receiver.has_whole_message(a) and receiver.next_readable() is none
+
+  receiver.set_framing(a, delimiter("\nY\n"))
+  expect receiver.all_readable() == [a] and receiver.next_part(a) == :ending("b\nY\n")
+  expect receiver.has_whole_message(a)
+  expect receiver.all_readable() == [a] and receiver.next_part(a) == :ending("c\nY\n")
+}
