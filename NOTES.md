@@ -22,6 +22,7 @@
 11. If I read whenever I'm told to, I get every whole message and learn of the end, so I never wait for what has come or can't come.
 12. The limits that I set apply to that connection alone, and never to a later one in its slot.
 13. If I set no limits, every connection has the config's, and I pay nothing for being able to set them.
+14. Reading messages takes time in proportion to their bytes, even if each has its own delimiter, provided that I set each framing when README.md says to.
 
 ## Other rules
 - A ring hands out the buffer that came back last, and not the oldest, since that's faster.
@@ -38,6 +39,7 @@
 - A delimiter only counts if all of it lies within the message. So "aa" cuts "aaaaa" into "aa", "aa" and an unfinished "a", and setting a framing forgets any part of a delimiter that's been read.
 - A connection joins the queue for `next_readable` when it takes in bytes, gives a chain or has its framing set, if it's then due. It also joins when it becomes paused while holding bytes, and when its end is taken.
 - It keeps its place in that queue. It leaves when it's reported or closed, or when it's neither due, nor ended, nor paused while holding bytes. So one that's resumed in the middle of a message leaves it.
+- If its framing is set between a read and its next report, and it's then due, it may have the place that it would have had if that read had left it due.
 - Even an empty arrival is answered "closed" once its connection has ended.
 - Finding a message's end takes time in proportion to its length, however it arrives or is read.
 - An idle connection costs at most 88 bytes.

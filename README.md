@@ -84,7 +84,7 @@ demo/main.stet is the same loop with a reader that goes from a line to a body th
 | `unread_size`, `has_whole_message`, `has_ended`, `is_paused`, `is_open`, `free_buffers` | Report on a connection or a ring. |
 | `prefetch(connection)` | Warms the cache for an arrival that's coming. |
 
-No call looks through the connections or the buffers. The time that one takes depends on its own bytes and slices, apart from when a table grows. Setting a framing, or reading to the end of a message, also looks through what has come of the next one.
+No call looks through all the connections or the buffers. The time that one takes depends on its own bytes and slices, apart from when a table grows, or when it looks for the end of a message, as "What can be slow" explains.
 
 ## Messages
 | Framing | A message is |
@@ -99,7 +99,16 @@ A framing lasts until you set another. Setting one, even the same one, starts a 
 
 A read never goes past the end of the current message, and `chain.ends_message` says whether it got there. You can read the start of a message early, and the next read goes on with it, even in the middle of a delimiter. `has_whole_message` says whether its last byte has been taken in.
 
-A connection is **due** when it has a whole message, or has unread bytes and is paused, ended or unframed. `next_readable` reports it, and does so again after each read that leaves it due. So one read for each report is enough.
+A connection is **due** when it has a whole message, or has unread bytes and is paused, ended or unframed. `next_readable` reports it, and does so again after each read that leaves it due. So one read for each report is enough. If you set its framing between a read and its next report, it may be reported ahead of others that became due after that read.
+
+### What can be slow
+Reading messages takes time in proportion to their bytes, even if each has its own delimiter. 4 MiB of here-documents, with 155,344 different end tags, take about 35 ms.
+
+But a search for a message's end is wasted if you then set a framing, and one for a delimiter that isn't there goes through all of that connection's unread bytes. So **set the next framing straight after the read that ends a message, and only once.** These can each take such a search, so the time goes with the square of what's unread if you do one for every message:
+- **Setting the framing late.** The old delimiter is looked for if, before that, you read that connection again, ask `has_whole_message`, offer it bytes or its end, or let `next_readable` come to its turn. One `next_readable` may search several connections.
+- **Setting a framing, and then another or the same one,** before you've read its message to the end.
+
+`has_whole_message` can't keep what it finds, so **asking it again and again can be slow** in one case: you've replaced the framing since the connection last had nothing unread, and have then read to a delimiter without setting one. Calling `next_readable` until it gives none makes it quick again.
 
 ## The end of a stream
 `end_stream` needs no buffer. If the connection is paused it answers `:paused(0)`, and the network offers the end again after the bytes that it kept. Once the end is taken, that call and `arrive` answer `:closed`.

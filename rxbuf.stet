@@ -108,6 +108,8 @@ type Slot {
   recent_reads: RecentReads = RecentReads.new(),
   flow: Flow = :flowing,
   stage: Stage = :unframed,  // That of its current message.
+  // Whether its framing has been replaced since it last had nothing unread.
+  is_reframed: Bool = false,
 }
 
 fn Slot.held_bytes(self) -> Size { Int(@unread.size) + @lent_bytes }
@@ -121,7 +123,8 @@ fn Slot.refusal(self) -> Delivery {
   if @is_paused() { :paused(0) } else { :closed }
 }
 
-// Whether there are bytes to read, and no reason to wait for more first.
+// Whether there are bytes to read, and no reason to wait for more first. An unsearched message
+// counts as whole, so that it has its turn in the queue if it turns out to be.
 fn Slot.is_due(self) -> Bool {
   @unread.size > 0 and (@stage is not :unfinished or @is_paused() or @flow is :ended)
 }
@@ -440,9 +443,10 @@ pub fn Receiver.arrive(edit self, connection: Connection, bytes: [u8]) -> Delive
         }
 
   if not @is_open(connection) { return :closed }
-  edit slot = @slots[connection.slot]
-  if slot.flow is not :flowing { return slot.refusal() }
+  if @slots[connection.slot].flow is not :flowing { return @slots[connection.slot].refusal() }
   if bytes.is_empty() { return :complete }
+  @catch_up(connection.slot)
+  edit slot = @slots[connection.slot]
 
   // It may hold more than its limit, if that's been lowered.
   limits = @limits.get(connection.slot)
@@ -523,9 +527,9 @@ pub fn Receiver.end_stream(edit self, connection: Connection) -> Delivery {
   }
 
   if not @is_open(connection) { return :closed }
-  edit slot = @slots[connection.slot]
-  if slot.flow is not :flowing { return slot.refusal() }
-  slot.flow = :ended
+  if @slots[connection.slot].flow is not :flowing { return @slots[connection.slot].refusal() }
+  @catch_up(connection.slot)
+  @slots[connection.slot].flow = :ended
   @readable.push(connection.slot)
   :complete
 }
@@ -625,7 +629,11 @@ pub fn Receiver.next_readable(edit self) -> Connection? {
   claim @readable.order == if result is none { queue } else { queue[1..] }
   claim if result is some(connection) { @state_of(connection).has_news() }
 
-  @connection_in(try @readable.pop())
+  loop {
+    at = try @readable.pop()
+    @catch_up(at)
+    if @slots[at].is_worth_reporting() { return @connection_in(at) }
+  }
 }
 
 // Returns a connection that's in the way, if another is waiting for room and no ring has any. Copy
@@ -667,6 +675,7 @@ pub fn Receiver.set_framing(edit self, connection: Connection, framing: Framing)
 
   if not @is_open(connection) { return }
   edit slot = @slots[connection.slot]
+  if slot.stage is not :unframed and slot.unread.size > 0 { slot.is_reframed = true }
   @messages.grow_to(@slots.size, Message.new(Framing.unframed()))
   unread = @pool.slices_of(proof_only(:slot(connection.slot)), slot.unread)
   @messages[connection.slot] = first_message(framing, unread)
@@ -679,7 +688,9 @@ pub fn Receiver.has_whole_message(self, connection: Connection) -> Bool {
   claim if @is_sound { result == (@rest_of_message(connection) is not none) }
 
   proof if @is_sound { stage_is_right(self, connection) }
-  @is_open(connection) and @slots[connection.slot].stage is :whole
+  if not @is_open(connection) { return false }
+  stage = @slots[connection.slot].stage
+  stage is :whole or (stage is :unsearched and @searched_message(connection.slot).stage() is :whole)
 }
 
 // Takes a connection's oldest unread bytes, up to the end of its current message, or returns none
@@ -742,8 +753,9 @@ pub fn Receiver.read(edit self, connection: Connection, at_most: Size = everythi
     @loans == old @loans
   }
 
-  proof if @is_sound { stage_is_right(self, connection) }
   if not @is_open(connection) { return none }
+  @catch_up(connection.slot)
+  proof if @is_sound { stage_is_right(self, connection) }
   edit slot = @slots[connection.slot]
   available = if slot.stage is :unframed {
     slot.unread.size
@@ -764,10 +776,20 @@ pub fn Receiver.read(edit self, connection: Connection, at_most: Size = everythi
   slot.lent_buffers += slices.buffers
   slot.recent_reads = slot.recent_reads.with_read(@config.tier_that_fits(slices.size))
   ends_message = slot.stage is :whole and size == available
+  if slot.unread.size == 0 { slot.is_reframed = false }
   if ends_message {
-    following = @pool.slices_of(proof_only(:slot(connection.slot)), slot.unread)
-    @messages[connection.slot] = first_message(@messages[connection.slot].framing, following)
-    slot.stage = @messages[connection.slot].stage()
+    edit message = @messages[connection.slot]
+    if slot.is_reframed and message.framing.known_size() is none {
+      // This delimiter may be replaced too, and may never come again. Looking for it after every
+      // message would then go through all the unread bytes each time.
+      message = Message.new(message.framing)
+      slot.stage = :unsearched
+    } else {
+      // Otherwise it's best to look now, since `has_whole_message` can't keep what it finds.
+      following = @pool.slices_of(proof_only(:slot(connection.slot)), slot.unread)
+      message = first_message(message.framing, following)
+      slot.stage = message.stage()
+    }
   } else if slot.stage is not :unframed {
     @messages[connection.slot].mark_read(slices.size)
   }
@@ -786,6 +808,21 @@ pub fn Receiver.read(edit self, connection: Connection, at_most: Size = everythi
   )
   @loans = proof_only(@loans + [some(loan)])
   Chain { connection, ends_message, slices, loan }
+}
+
+// Makes the search that a read put off, if there is one. The connection gives up its turn to be
+// reported if it turns out not to be due, so this has to come before anything that could make it
+// so.
+fn Receiver.catch_up(edit self, at: u32) {
+  if @slots[at].stage is not :unsearched { return }
+  @messages[at] = @searched_message(at)
+  @slots[at].stage = @messages[at].stage()
+  if not @slots[at].is_worth_reporting() { @readable.remove(at) }
+}
+
+// What an unsearched message becomes, once it has had the bytes that are unread.
+fn Receiver.searched_message(self, at: u32) -> Message {
+  first_message(@messages[at].framing, @pool.slices_of(proof_only(:slot(at)), @slots[at].unread))
 }
 
 // Starts a message at the first of some unread bytes, and looks through them as far as its end.

@@ -56,6 +56,8 @@ type Plain {
   has_ended: Bool = false,
   rule: Rule = :unframed,
   read_so_far: List<u8> = [],  // Of the current message.
+  was_read_since_report: Bool = false,
+  may_be_reported_early: Bool = false,  // Its framing was set between a read and its next report.
 }
 
 // How many of the unread bytes are in the current message, if that's whole.
@@ -152,6 +154,7 @@ fn World.set_framing(edit self, who: Who, rule: Rule) {
   @exact.set_count(@plain[who].peer, if rule is :count(count) { count } else { none })
   @plain[who].rule = rule
   @plain[who].read_so_far.clear()
+  @plain[who].may_be_reported_early = @plain[who].was_read_since_report
   @report_if_due(who)
 }
 
@@ -186,6 +189,7 @@ fn World.read(edit self, who: Who, at_most: Length?, edit chains: List<Chain>) {
   expect not bytes.is_empty()
   ends_message = rest == bytes.size
   if ends_message { @plain[who].read_so_far.clear() } else { @plain[who].read_so_far.extend(bytes) }
+  @plain[who].was_read_since_report = true
   @report_if_due(who)
   @loans.push(Loan { connection, bytes, ends_message })
   chains.push(take chain)
@@ -231,6 +235,20 @@ fn World.resume_one(edit self) -> Bool {
   plain.is_paused = false
   plain.was_limited_in_pause = false
   true
+}
+
+fn World.report_one(edit self) {
+  connection = @receiver.next_readable() else {
+    expect @readable.is_empty()
+    return
+  }
+
+  turn = @readable.find(connection) else panic("it has nothing to report")
+  @readable.remove(turn)
+  edit plain = @plain.first_where(other => other.connection == connection) else panic("it's closed")
+  expect turn == 0 or plain.may_be_reported_early
+  plain.was_read_since_report = false
+  plain.may_be_reported_early = false
 }
 
 fn World.name_holder(edit self) {
@@ -309,10 +327,7 @@ fn run(config: Config, steps: [Step], alphabet_size: Int = 256) {
       :reconnect(who) => world.reconnect(who)
       :next_resumed => _ = world.resume_one()
       :next_holder => world.name_holder()
-      :next_readable => {
-        expected = if world.readable.is_empty() { none } else { some(world.readable.remove(0)) }
-        expect world.receiver.next_readable() == expected
-      }
+      :next_readable => world.report_one()
     }
 
     world.drop_stale_reports()
