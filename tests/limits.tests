@@ -181,3 +181,34 @@ test "a paused connection that holds over half of either new limit still waits f
   receiver.skip(a, 8)
   expect receiver.next_resumed() == a
 }
+
+// Opens a connection whose upload is paused before its header is seen, and reads that header.
+fn Receiver.start_fast_upload(edit self, body: [u8]) -> Connection {
+  connection = @open_with(Limits { bytes: 8000, buffers: 32 })
+  @set_framing(connection, Framing.delimiter("\n") else panic("it was refused"))
+  expect @arrive(connection, concat(["PUT 10000\n", body])) == :paused(8000)
+  expect @next_message(connection) == "PUT 10000\n".bytes
+  connection
+}
+
+test "a paused upload that's given room for its body is resumed, and comes whole" {
+  var receiver = Receiver.new(), noise = random.new(1)
+  body = noise.bytes(10_000)
+  a = receiver.start_fast_upload(body)
+  receiver.set_framing(a, try Framing.count(10_000))
+  receiver.set_limits(a, Limits { bytes: 10_000, buffers: 32 })
+  expect receiver.next_resumed() == a and receiver.arrive(a, body[7990..]) == :complete
+  expect receiver.next_message(a) == body
+}
+
+test "setting limits only resumes a connection if one is raised, and it's then under both" {
+  var receiver = Receiver.new()
+  a = receiver.start_fast_upload(filler(10_000))
+  for limits in [Limits { bytes: 8000, buffers: 32 }, Limits { bytes: 7990, buffers: 64 }] {
+    receiver.set_limits(a, limits)
+    expect receiver.next_resumed() is none
+  }
+
+  receiver.set_limits(a, Limits { bytes: 7991, buffers: 64 })
+  expect receiver.next_resumed() == a and receiver.arrive(a, filler(2010)) == :paused(1)
+}
