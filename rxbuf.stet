@@ -564,12 +564,19 @@ pub fn Receiver.set_limits(edit self, connection: Connection, limits: Limits) {
     identical(self, old self)
   }
 
-  // Nothing else changes, unless it was paused at a limit and is now down to half of both.
-  spec may_go_on = was.flow is :over_limit and was.is_down_to_half(limits)
+  // Nothing else changes, unless it was paused at a limit and a raise leaves it under both.
+  spec before = (old self).limits_of(connection)
+  spec is_given_room = (limits.bytes > before.bytes or limits.buffers > before.buffers)
+    and was.bytes_in_all() < limits.bytes
+    and was.buffers_in_all() < limits.buffers
+  spec may_go_on = was.flow is :over_limit and is_given_room
   claim @state_of(connection) == if may_go_on { Slot { ..was, flow: :waiting } } else { was }
   claim @waiting.order
     == if may_go_on { old @waiting.order + [connection.slot] } else { old @waiting.order }
   claim @readable.order == old @readable.order and identical(@pool, old @pool)
+
+  // Whatever paused it, one that's been given room never has to wait for a release of its own.
+  claim if is_given_room and @is_paused(connection) { @waiting.order.has(connection.slot) }
 
   if not @is_open(connection) { return }
   @limits.set(connection.slot, limits)

@@ -46,8 +46,13 @@ pub fn ExactModel.close(edit self, peer: Int) {
 pub fn ExactModel.set_count(edit self, peer: Int, count: Int?) { @peers[peer].count = count }
 
 pub fn ExactModel.set_limits(edit self, peer: Int, limits: Limits) {
+  is_raised = limits.bytes > @limits(peer).bytes or limits.buffers > @limits(peer).buffers
   @peers[peer].limits = limits
-  @queue_if_down_to_half(peer)
+  if is_raised and @held_bytes(peer) < limits.bytes and @held_buffers(peer) < limits.buffers {
+    @queue_if_over_limit(peer)
+  } else {
+    @queue_if_down_to_half(peer)
+  }
 }
 
 pub fn ExactModel.limits(self, peer: Int) -> Limits {
@@ -95,12 +100,14 @@ pub fn ExactModel.release(edit self, loan: Int) {
 }
 
 fn ExactModel.queue_if_down_to_half(edit self, peer: Int) {
-  if @peers[peer].is_over_limit
-      and 2 * @held_bytes(peer) <= @limits(peer).bytes
+  if 2 * @held_bytes(peer) <= @limits(peer).bytes
       and 2 * @held_buffers(peer) <= @limits(peer).buffers {
-    @peers[peer].is_over_limit = false
-    @waiting.push(peer)
+    @queue_if_over_limit(peer)
   }
+}
+
+fn ExactModel.queue_if_over_limit(edit self, peer: Int) {
+  if replace(edit @peers[peer].is_over_limit, false) { @waiting.push(peer) }
 }
 
 pub fn ExactModel.next_resumed(edit self) -> Int? {
