@@ -1,7 +1,6 @@
 # Notes
 
 ## Open questions about the spec
-- **Does raising a paused connection's limits let it go on?** Yes, if it then holds no more than half of both: it joins the queue for room at once. The ticket says that setting limits "only changes the two numbers", but here that would break rule 6, which outranks it. The connection would have room and stay paused, until a release that a reader who's waiting for the whole message never makes. In every other case, only the two numbers change.
 - **What is "too much" to hold?** The spec gives no measure. One byte can keep a whole shared buffer out of its ring, so there are two limits for each connection, on bytes and on buffers, and the application can set both, in the config or for one connection.
 - **What happens to bytes that can't be taken?** They stay with the sender, as they would behind a closed TCP window, and are offered again when the connection is resumed. Nothing is dropped.
 - **What is a "read"?** It's taken to be one chain that the application gets, which may span several arrivals. A partial read counts as the bytes that it took.
@@ -23,6 +22,7 @@
 12. The limits that I set apply to that connection alone, and never to a later one in its slot.
 13. If I set no limits, every connection has the config's, and I pay nothing for being able to set them.
 14. Reading messages takes time in proportion to their bytes, even if each has its own delimiter, provided that I set each framing when README.md says to.
+15. If I raise a paused connection's limits so that it's under both, it's resumed in its turn, without my releasing anything of its own. Like any other, it needs a ring to have room.
 
 ## Other rules
 - A ring hands out the buffer that came back last, and not the oldest, since that's faster.

@@ -119,7 +119,7 @@ An ended connection is reported even if nothing is unread. It stays open until y
 An arrival goes to the smallest ring whose buffers would hold it and each of the connection's last four reads, and its count too if that's its framing. If the limit on bytes lets in only part of it, that part's size is what counts. It's copied to the next part of that ring's open buffer, which other connections share, and carries on in another buffer if it has to. If that ring is full, another one is used.
 
 ## Pausing
-A connection is paused when an arrival can't be taken whole, and takes nothing more until `next_resumed` returns it. If it had reached one of its limits, it first has to get down to half of both. If the rings were full, it only waits for its turn.
+A connection is paused when an arrival can't be taken whole, and takes nothing more until `next_resumed` returns it. If it had reached one of its limits, it first has to get down to half of both, unless you raise them. If the rings were full, it only waits for its turn.
 
 **Don't wait for more bytes on a paused connection.** If you leave part of a message unread, or keep its chain, the rest may never fit. `next_readable` reports a connection that's paused while it holds any bytes, even if they're all in your chains and `read` gives none. So check `is_paused`, and then copy out and release what you have.
 
@@ -138,10 +138,10 @@ receiver.set_limits(uploader, Limits { bytes: 256 << 10, buffers: 64 })
 
 Each is from 1 to 2^32 - 1, and a 0 panics, as it does in the config. They're used from its next arrival or release on. On a closed connection the call does nothing.
 - **Lowering them takes nothing away,** and doesn't pause it. The next byte that doesn't fit does.
-- **Raise them before it's paused, if you can.** One that's already paused at a limit joins the queue for room if it holds no more than half of both new ones, so call `next_resumed` afterward. Otherwise it stays paused until you've released enough.
+- **Raising them lets a paused one go on.** If it's paused at a limit, and you raise either, and it then holds less than both, it joins the back of the queue for room at once. So call `next_resumed` afterward. Otherwise it still has to get down to half of both.
 
 ## Connections that are in the way
-One byte keeps a whole buffer, so quiet connections that are each within their limits can fill the rings. `next_holder` tells you who they are. It gives none unless some connection is waiting for room and no ring has any. One that's paused at its own limit isn't waiting for room until it's down to half of both.
+One byte keeps a whole buffer, so quiet connections that are each within their limits can fill the rings. `next_holder` tells you who they are. It gives none unless some connection is waiting for room and no ring has any. One that's paused at its own limit isn't waiting for room until it's down to half of both, or a raise leaves it under both.
 
 **Copy out and release all that such a connection holds:** first the chains that you've kept, and then its unread bytes, which takes a read for each message. Or close it, as you should if your copy grows too large, since the receiver's limits don't cover that. **A closed connection's chains are still yours to release.** They keep their buffers until you do, and `next_holder` never names it.
 
@@ -177,7 +177,7 @@ Limits and pauses:
 - **A connection stays within both limits,** by the bytes that it really has and the buffers that they really lie in. If you set a limit below what it holds, it keeps what it has, and no arrival adds a byte or a buffer that leaves it over that limit.
 - **A connection's limits are its alone.** It starts with the config's, even in a slot that's been used, and only `set_limits` on it changes them while it's open. That call moves no bytes, disturbs no message, and reports or pauses nobody.
 - **A connection is only paused at one of its limits, or when every ring is full.** Buffers are counted as `max_held_buffers` says, so it can be at that limit while its bytes lie in far fewer.
-- **A paused connection is never forgotten.** If it was at a limit, it joins the queue for room as soon as a release or new limits leave it with no more than half of both. If it wasn't, it joins at once. Whenever any ring has room, `next_resumed` returns the first in that queue.
+- **A paused connection is never forgotten.** If it was at a limit, it joins the queue for room as soon as a release leaves it with no more than half of both, or raising either leaves it under both. If it wasn't, it joins at once. Whenever any ring has room, `next_resumed` returns the first in that queue.
 - **A connection in the queue for room is never at a dead end.** `next_resumed` or `next_holder` has a connection for you, provided that you've released all that's held by those that you closed, and by those that `next_holder` returned earlier.
 - **`next_holder` only names an open connection that holds bytes, and only while somebody is waiting for room and there's none.** The line of holders keeps the order that's given above, and the call changes nothing but the line.
 

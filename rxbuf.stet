@@ -552,8 +552,8 @@ pub fn Receiver.prefetch(self, connection: Connection) {
 }
 
 // Gives a connection its own limits, in place of the config's, until it's given others or closed.
-// It keeps what it holds, even if that's more. If it's paused, and holds no more than half of each,
-// `next_resumed` returns it in its turn. On a closed connection this does nothing.
+// It keeps what it holds, even if that's more. If it's paused, and raising either leaves it under
+// both, `next_resumed` returns it in its turn. On a closed connection this does nothing.
 pub fn Receiver.set_limits(edit self, connection: Connection, limits: Limits) {
   spec was = (old self).state_of(connection)
   claim @changes_only(old self, connection) and @keeps_limits_of(old self, connection)
@@ -579,6 +579,8 @@ pub fn Receiver.set_limits(edit self, connection: Connection, limits: Limits) {
   claim if is_given_room and @is_paused(connection) { @waiting.order.has(connection.slot) }
 
   if not @is_open(connection) { return }
+  previous = @limits.get(connection.slot)
+  is_raised = limits.bytes > previous.bytes or limits.buffers > previous.buffers
   @limits.set(connection.slot, limits)
   @ceilings = proof_only(@ceilings.with_entry(connection, was.ceiling_with(limits)))
   spec allowance = Allowance { places: counted_places(@pool, @loans, connection) }
@@ -590,7 +592,7 @@ pub fn Receiver.set_limits(edit self, connection: Connection, limits: Limits) {
 
   // This can't be left to the next release, since a reader that wants a whole message makes none.
   edit slot = @slots[connection.slot]
-  if slot.flow is :over_limit and slot.may_resume(limits) {
+  if slot.flow is :over_limit and is_raised and not slot.is_at_limit(limits) {
     slot.flow = :waiting
     @waiting.push(connection.slot)
   }

@@ -172,13 +172,28 @@ test "a reader that answers a pause by raising the limits gets its whole message
   expect receiver.next_readable() == a and receiver.next_message(a).size == 30
 }
 
-test "a paused connection that holds over half of either new limit still waits for a release" {
+test "a raise that leaves a paused connection under both limits puts it at the back of the queue" {
+  var receiver = Receiver.new(eight_buffers)
+  a = receiver.open()
+  b = receiver.open()
+  for connection in [a, b] {
+    expect receiver.arrive(connection, filler(30)) == :paused(16)
+  }
+
+  receiver.skip(b, 8)
+  receiver.set_limits(a, each(Limits { bytes: 31, buffers: 4 }, Limits { bytes: 32, buffers: 3 }))
+  expect receiver.next_resumed() == b and receiver.next_resumed() == a
+}
+
+test "a paused connection that a raise leaves at either limit still has to get down to half" {
   var receiver = Receiver.new(eight_buffers)
   a = receiver.open()
   expect receiver.arrive(a, filler(30)) == :paused(16)
-  receiver.set_limits(a, each(Limits { bytes: 31, buffers: 4 }, Limits { bytes: 32, buffers: 3 }))
+  receiver.set_limits(a, each(Limits { bytes: 16, buffers: 4 }, Limits { bytes: 32, buffers: 2 }))
   expect receiver.next_resumed() is none and receiver.arrive(a, "x") == :paused(0)
-  receiver.skip(a, 8)
+  receiver.skip(a, 7)
+  expect receiver.next_resumed() is none
+  receiver.skip(a, 1)
   expect receiver.next_resumed() == a
 }
 
