@@ -184,7 +184,7 @@ Limits and pauses:
 Messages and the end:
 - **Where a message ends depends only on its bytes and its framing,** however they arrive or are read. `read`, `ends_message` and `has_whole_message` all agree on that end, and later bytes can't move it. Only setting a framing, or reading a message's last byte, starts another message.
 - **Whole messages and the end are reported.** A connection is queued for `next_readable` if it's due after it takes in bytes, gives a chain or has its framing set. It's also queued when it ends, or is paused while it holds bytes. One report may cover both its last bytes and its end, so check `has_ended` after the read.
-- **A queued connection keeps its turn.** It only leaves early if it's closed, or is no longer due, ended, or paused while holding bytes. `next_readable` only returns one that's in one of those three states.
+- **A queued connection keeps its turn.** It only loses it if it's closed, or is neither due, nor ended, nor paused while holding bytes. `next_readable` returns the first that's in one of those three states, and never any other.
 - **No bytes are taken after the end,** and the end is only taken from a connection that's open and isn't paused.
 - **Every count from 1 to 2^32 - 1 and every delimiter of 1 to 8 bytes is accepted,** and no other.
 
@@ -198,7 +198,7 @@ Messages and the end:
 - Which ring an arrival goes to. Only one step of that choice is proved: picking the largest of the rings that suit the arrival and the last four reads.
 - Where one slice ends and the next begins.
 - When a buffer counts as full for having too many slices. So "every ring is full" above doesn't mean that every byte is used.
-- That a connection which has been reported is only queued again for the reasons above.
+- That a connection which has been reported is only reported again for the reasons above, and gets no earlier a turn than they give it.
 
 Other tests check that slots and slice records are reused, and that a reader that follows the advice above gets every message, however many connections go quiet. One script checks every byte of 2 GB over 100,000 connections, and another of a million arrivals while 10,000 connections go quiet. A third times messages of 4 MB that arrive or are read a byte at a time, and one of 4 GB. slow/largest_limits.stet, which is run by hand, has one connection hold 2^32 - 1 bytes.
 

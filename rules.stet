@@ -109,14 +109,17 @@ spec fn bytes_lent_to(connection: Connection, entry: Loan?) -> Int {
 // A connection's stage and its message's size are those that its bytes call for.
 proof fn stage_is_right(receiver: Receiver, connection: Connection) {
   require receiver.is_sound
-  claim receiver.rest_of_message(connection)
-    == if receiver.state_of(connection).stage is :whole {
-      some(Int(receiver.messages[connection.slot].unread_size))
-    } else {
-      none
-    }
 
-  if receiver.state_of(connection).stage is not :unframed {
+  spec stage = receiver.state_of(connection).stage
+  claim stage is :unsearched
+    or receiver.rest_of_message(connection)
+      == if stage is :whole {
+        some(Int(receiver.messages[connection.slot].unread_size))
+      } else {
+        none
+      }
+
+  if stage is :unfinished | :whole {
     ends_with_stream(receiver.messages[connection.slot], receiver.unread(connection))
   }
 }

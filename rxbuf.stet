@@ -251,10 +251,12 @@ pub unique type Receiver {
       @readable.order.has(at) or (@slots.get(at) is some(slot) and not slot.has_news())
     }
   }
-  // Nobody overtakes it. Others join at the back, or leave.
+  // Nobody overtakes it. Others join at the back, or leave. One that only seemed due may do both.
   claim every method except [next_readable] {
     (old @readable.order).is_prefix_of(@readable.order) or any gone: u32 {
-      @readable.order == (old @readable.order).filter(other => other != gone)
+      rest = (old @readable.order).filter(other => other != gone)
+      @readable.order == rest
+        or (@readable.order == rest + [gone] and (old self).only_seems_due(gone))
     }
   }
   // No reader is left waiting for bytes that won't come until it gives back those that it holds.
@@ -518,7 +520,7 @@ pub fn Receiver.end_stream(edit self, connection: Connection) -> Delivery {
 
   // The reader hears of the end, even if nothing is unread.
   claim if result is :complete {
-    @state_of(connection) == Slot { ..was, flow: :ended }
+    @state_of(connection).is_same_as(Slot { ..was, flow: :ended })
       and @readable.order.has(connection.slot)
       and @changes_only(old self, connection)
       and identical(@pool, old @pool)
@@ -634,11 +636,29 @@ pub fn Receiver.next_resumed(edit self) -> Connection? {
 // it takes in more, is paused again, ends or has its framing set.
 pub fn Receiver.next_readable(edit self) -> Connection? {
   spec queue = old @readable.order
-  claim result?.slot == queue.first() and @slots == old @slots
-  claim @readable.order == if result is none { queue } else { queue[1..] }
-  claim if result is some(connection) { @state_of(connection).has_news() }
+  claim @has_only_searched(old self)
+
+  // It returns the first in the queue, once it has dropped those that only seemed due.
+  claim if result is some(connection) {
+    turn = queue.size - @readable.order.size - 1
+    queue.get(turn) == connection.slot
+      and @readable.order == queue[turn + 1..]
+      and every at in queue[..turn] { (old self).only_seems_due(at) }
+  } else {
+    @readable.order.is_empty() and every at in queue { (old self).only_seems_due(at) }
+  }
+
+  claim if result is some(connection) {
+    @state_of(connection).has_news() and @state_of(connection).stage is not :unsearched
+  }
 
   loop {
+    spec done = queue.size - @readable.order.size
+
+    invariant @has_only_searched(old self)
+    invariant done >= 0 and @readable.order == queue[done..]
+    invariant every gone in queue[..done] { (old self).only_seems_due(gone) }
+
     at = try @readable.pop()
     @catch_up(at)
     if @slots[at].is_worth_reporting() { return @connection_in(at) }
@@ -675,8 +695,9 @@ pub fn Receiver.set_framing(edit self, connection: Connection, framing: Framing)
   spec was = (old self).state_of(connection)
   claim @changes_only(old self, connection) and @keeps_positions_of(old self, connection)
   claim if (old self).has_open(connection) {
+    now = @state_of(connection)
     @position(connection) == Position { framing, already_read: [] }
-      and @state_of(connection) == Slot { ..was, stage: @state_of(connection).stage }
+      and now == Slot { ..was, stage: now.stage, is_reframed: now.is_reframed }
       and not @is_due_out_of_line(connection)
   } else {
     identical(self, old self)
@@ -804,6 +825,8 @@ pub fn Receiver.read(edit self, connection: Connection, at_most: Size = everythi
   }
 
   slot.update_report(connection.slot, edit @readable)
+  prove (old @readable.order).is_prefix_of(@readable.order)
+    or @readable.order == (old @readable.order).filter(other => other != connection.slot)
 
   spec pieces = @pool.pieces(:chain(@loans.size))
   loan: ProofOnly<Loan> = proof_only(
@@ -823,6 +846,15 @@ pub fn Receiver.read(edit self, connection: Connection, at_most: Size = everythi
 // reported if it turns out not to be due, so this has to come before anything that could make it
 // so.
 fn Receiver.catch_up(edit self, at: u32) {
+  spec queue = old @readable.order
+  claim @has_only_searched(old self) and at < @slots.size and @slots[at].stage is not :unsearched
+  claim @slots == (old @slots).with_item_at(at, @slots[at])
+  claim if queue.has(at) and not @slots[at].has_news() {
+    (old self).only_seems_due(at) and @readable.order == queue.filter(other => other != at)
+  } else {
+    @readable.order == queue
+  }
+
   if @slots[at].stage is not :unsearched { return }
   @messages[at] = @searched_message(at)
   @slots[at].stage = @messages[at].stage()
@@ -831,7 +863,18 @@ fn Receiver.catch_up(edit self, at: u32) {
 
 // What an unsearched message becomes, once it has had the bytes that are unread.
 fn Receiver.searched_message(self, at: u32) -> Message {
-  first_message(@messages[at].framing, @pool.slices_of(proof_only(:slot(at)), @slots[at].unread))
+  spec is_tracked = @is_sound and @slots.get(at)?.stage == Stage.unsearched
+  spec unread = bytes_of(@pool.pieces(:slot(at)))
+  claim result.framing == @messages.get(at)?.framing and result.already_read.is_empty()
+  claim if is_tracked {
+    result.is_start_of(unread)
+      and (result.stage() is :whole) == (result.framing.message_size(unread) is not none)
+  }
+
+  message =
+    first_message(@messages[at].framing, @pool.slices_of(proof_only(:slot(at)), @slots[at].unread))
+  proof if is_tracked { ends_with_stream(message, unread) }
+  message
 }
 
 // Starts a message at the first of some unread bytes, and looks through them as far as its end.

@@ -27,9 +27,16 @@ spec fn Slot.is_paused_with_bytes(self) -> Bool {
   @flow is :over_limit | :waiting and @bytes_in_all() > 0
 }
 
-// Whether a connection is due, which means that its reader has no reason to wait for more.
+// Whether a connection is due, which means that its reader has no reason to wait for more, or else
+// could turn out to be when it's searched.
 spec fn Slot.needs_reading(self) -> Bool {
-  @unread.size > 0 and (@stage is :whole | :unframed or @flow is :over_limit | :waiting | :ended)
+  @unread.size > 0
+    and (@stage is :whole | :unframed | :unsearched or @flow is :over_limit | :waiting | :ended)
+}
+
+// Whether a slot is as it was, except that it may have been searched.
+spec fn Slot.is_same_as(self, before: Slot) -> Bool {
+  self == before or (before.stage is :unsearched and self == Slot { ..before, stage: @stage })
 }
 
 // Whether there's anything for `next_readable` to report.
@@ -102,13 +109,17 @@ spec fn Receiver.keeps_unread_of(self, before: Receiver, changed: Connection?) -
   }
 }
 
-// Whether each framed connection's message has had its unread bytes, as far as the message's end.
+// Whether each framed connection's message has had its unread bytes, as far as the message's end,
+// or else is unsearched and starts at the first of them.
 spec fn Receiver.tracks_all_messages(self) -> Bool {
   every at, slot in @slots {
     slot.stage is :unframed
       or (@messages.get(at) is some(message)
-        and message.stage() == slot.stage
-        and message.is_start_of(bytes_of(@pool.pieces(:slot(at)))))
+        and if slot.stage is :unsearched {
+          message.stage() is :unfinished and message.already_read.is_empty()
+        } else {
+          message.stage() == slot.stage and message.is_start_of(bytes_of(@pool.pieces(:slot(at))))
+        })
   }
 }
 
@@ -138,6 +149,25 @@ spec fn Receiver.keeps_positions_of(self, before: Receiver, changed: Connection?
 spec fn Receiver.rest_of_message(self, connection: Connection) -> Int? {
   Position { framing, already_read } = @position(connection)
   (try framing.message_size(already_read + @unread(connection))) - already_read.size
+}
+
+// Whether the connection in a slot is unsearched, and a search would show that it isn't due.
+spec fn Receiver.only_seems_due(self, at: u32) -> Bool {
+  @slots.get(at) is some(slot)
+    and slot.stage is :unsearched
+    and slot.flow is :flowing
+    and if @is_sound {
+      @rest_of_message(Connection { slot: at, generation: slot.generation, receiver_id: @id })
+        is none
+    }
+}
+
+// Whether nothing has changed but the queue for `next_readable`, and what's been searched.
+spec fn Receiver.has_only_searched(self, before: Receiver) -> Bool {
+  identical(self, Receiver { ..before, slots: @slots, messages: @messages, readable: @readable })
+    and @slots.size == before.slots.size
+    and (every at, slot in @slots { slot.is_same_as(before.slots[at]) })
+    and @keeps_positions_of(before, none)
 }
 
 // Whether a chain came from this receiver, and hasn't been released.
