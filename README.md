@@ -23,20 +23,8 @@ fn read_line(edit receiver: Receiver, connection: Connection, edit line: List<u8
   }
 }
 
-fn main() {
-  var receiver = Receiver.new(), copies = Map<Connection, List<u8>>()
-  ann = receiver.open()
-  receiver.set_framing(ann, lines)
-
-  // The network's side.
-  match receiver.arrive(ann, "hello\r\ngoodb") {
-    :complete | :closed => {}
-    :paused(taken) => Console.print("keep the bytes from {taken} on, until it's resumed")
-  }
-
-  if receiver.end_stream(ann) is :paused(_) { Console.print("keep the end, after those bytes") }
-
-  // The application's side, after each batch of arrivals.
+// The application's side, which runs after each batch of arrivals.
+pub fn serve(edit receiver: Receiver, edit copies: Map<Connection, List<u8>>) {
   loop {
     if receiver.next_resumed() is some(connection) {
       Console.print("offer connection {connection.slot} what was kept")
@@ -61,6 +49,22 @@ fn main() {
       break
     }
   }
+}
+
+fn main() {
+  var receiver = Receiver.new(), copies = Map<Connection, List<u8>>()
+  ann = receiver.open()
+  receiver.set_framing(ann, lines)
+
+  // The network's side.
+  match receiver.arrive(ann, "hello\r\ngoodb") {
+    :complete | :closed => {}
+    :paused(taken) => Console.print("keep the bytes from {taken} on, until it's resumed")
+  }
+
+  if receiver.end_stream(ann) is :paused(_) { Console.print("keep the end, after those bytes") }
+
+  serve(edit receiver, edit copies)
 }
 ```
 demo/main.stet is the same loop with a reader that goes from a line to a body that it doesn't copy, and a network that keeps and offers what wasn't taken. Build it with `stet build demo/main.stet -o tmp/demo`, and run `tmp/demo`.
