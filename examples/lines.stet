@@ -3,9 +3,14 @@ import rxbuf { Connection, Framing, Receiver }
 const lines = Framing.delimiter("\r\n") else panic("two bytes are a delimiter")
 const max_line_size = 8000
 
+// The start of each unfinished line that has had to be read. A finished line's list is dropped,
+// since one that was cleared for reuse would keep its memory while its connection is idle.
+pub type Copies = Map<Connection, List<u8>>
+
 // Moves a line, or as much of one as has come, to a list of your own, and handles it if it's whole.
-fn read_line(edit receiver: Receiver, connection: Connection, edit line: List<u8>) {
+fn read_line(edit receiver: Receiver, connection: Connection, edit copies: Copies) {
   chain = receiver.read(connection) else return
+  var line = copies.swap_remove(connection) else []
   for bytes in receiver.slices(chain) { line.extend(bytes) }
   is_whole = chain.ends_message
   receiver.release(take chain)
@@ -13,32 +18,31 @@ fn read_line(edit receiver: Receiver, connection: Connection, edit line: List<u8
     receiver.close(connection)
   } else if is_whole {
     Console.print(line.trim_end().utf8_lossy())
-    line.clear()
+  } else {
+    copies[connection] = line
   }
 }
 
 // The application's side, which runs after each batch of arrivals.
-pub fn serve(edit receiver: Receiver, edit copies: Map<Connection, List<u8>>) {
+pub fn serve(edit receiver: Receiver, edit copies: Copies) {
   loop {
     if receiver.next_resumed() is some(connection) {
       Console.print("offer connection {connection.slot} what was kept")
     } else if receiver.next_readable() is some(connection) {
       // It has a whole line, or else the rest of one can't come.
-      edit line = copies.get_or_insert(connection, [])
-      read_line(edit receiver, connection, edit line)
+      read_line(edit receiver, connection, edit copies)
       if receiver.has_ended(connection) and receiver.unread_size(connection) == 0 {
-        if not line.is_empty() { Console.print("the last line was cut short") }
+        if copies.swap_remove(connection) is not none {
+          Console.print("the last line was cut short")
+        }
+
         receiver.close(connection)
       }
-
-      if not receiver.is_open(connection) { _ = copies.swap_remove(connection) }
     } else if receiver.next_holder() is some(connection) {
       // Another connection needs the room.
       while receiver.unread_size(connection) > 0 {
-        read_line(edit receiver, connection, edit copies.get_or_insert(connection, []))
+        read_line(edit receiver, connection, edit copies)
       }
-
-      if not receiver.is_open(connection) { _ = copies.swap_remove(connection) }
     } else {
       break
     }
@@ -46,7 +50,7 @@ pub fn serve(edit receiver: Receiver, edit copies: Map<Connection, List<u8>>) {
 }
 
 fn main() {
-  var receiver = Receiver.new(), copies = Map<Connection, List<u8>>()
+  var receiver = Receiver.new(), copies = Copies()
   ann = receiver.open()
   receiver.set_framing(ann, lines)
 

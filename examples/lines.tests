@@ -9,12 +9,7 @@ type Step = send(Who, Length) | end_line(Who) | end_stream(Who)
 const ring = RingShape { buffer_size: 1000, buffer_count: 1 }
 const tight = Config { small: ring, medium: ring, large: ring, max_held_bytes: 2500 }
 
-fn deliver(
-  edit receiver: Receiver,
-  edit copies: Map<Connection, List<u8>>,
-  connection: Connection,
-  bytes: [u8],
-) {
+fn deliver(edit receiver: Receiver, edit copies: Copies, connection: Connection, bytes: [u8]) {
   var at = 0
   while receiver.arrive(connection, bytes[at..]) is :paused(taken) {
     at += taken
@@ -25,7 +20,7 @@ fn deliver(
 test "nothing is kept for a connection, unless it's open and in the middle of a line" (
   steps: List<Step>,
 ) with Console = FakeStdout.new() {
-  var receiver = Receiver.new(tight), copies = Map<Connection, List<u8>>()
+  var receiver = Receiver.new(tight), copies = Copies()
   var unfinished = [0; 4]
   connections = List.filled_by(4, _ => receiver.open())
   for connection in connections { receiver.set_framing(connection, lines) }

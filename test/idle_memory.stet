@@ -1,7 +1,7 @@
 // README.md's example handles one long line from each of 100,000 connections, which stay open.
 import io
-import rxbuf { Connection, Framing, Receiver }
-import /examples/lines { serve }
+import rxbuf { Framing, Receiver }
+import /examples/lines { Copies, serve }
 
 const connection_count = 100_000
 const max_resident_mib = 64
@@ -27,7 +27,7 @@ fn resident_mib() -> Int {
 }
 
 fn main() {
-  var receiver = Receiver.new(), copies = Map<Connection, List<u8>>()
+  var receiver = Receiver.new(), copies = Copies()
   var counter = LineCounter { expected: "x".repeat(7998) }
   lines = Framing.delimiter("\r\n") else panic("it was refused")
   line = counter.expected + "\r\n"
