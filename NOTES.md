@@ -23,7 +23,7 @@
 13. If I set no limits, every connection has the config's, and I pay nothing for being able to set them.
 14. Reading messages takes time in proportion to their bytes, even if each has its own delimiter, provided that I set each framing when README.md says to.
 15. If I raise a paused connection's limits so that it's under both, it's resumed in its turn, without my releasing anything of its own. Like any other, it needs a ring to have room.
-16. If I follow README.md, an idle connection's cost doesn't depend on what it once sent.
+16. If I follow README.md, an idle connection's cost doesn't depend on what it once sent, and a handler's panic loses no buffer.
 
 ## Other rules
 - A ring hands out the buffer that came back last, and not the oldest, since that's faster.

@@ -160,6 +160,33 @@ Then call `next_resumed` before any other arrival can take the room. One connect
 - It also leaves when it's closed, or holds nothing, either unread or in chains.
 - Reading, releasing a part, pausing and resuming don't move it. A paused one can be returned too.
 
+## Handlers that may panic
+**A panic loses any chain that its task holds, and that chain's buffers, for good.** So does a limit that stops the task. Closing the connection doesn't bring them back, and no other call does. Once enough are lost, every arrival is paused, and nobody is resumed or named as in the way.
+
+So never let such a handler hold a chain. Copy the bytes and release the chain first:
+
+```stet
+import local/rxbuf { Connection, Receiver }
+import tasks
+
+// Makes one read, and gives the handler its bytes and whether they end a message. If the handler
+// panics, the connection is closed.
+pub fn run_handler(
+  edit receiver: Receiver,
+  connection: Connection,
+  handler: concurrent fn([u8], Bool),
+) {
+  chain = receiver.read(connection) else return
+  bytes = receiver.copy_bytes(chain)
+  ends_message = chain.ends_message
+  receiver.release(take chain)
+  tasks.isolated(() => handler(bytes, ends_message)) catch tasks.StopReport(_) {
+    receiver.close(connection)
+  }
+}
+```
+If tasks share the receiver through a port, do the read, the copy and the release in one of its methods, and return the copy.
+
 ## Speed
 bench/main.stet times 100,000 connections, in batches of 256 arrivals, from `arrive` to `release`, with no framing. These are from one core of a Xeon with a 300 MiB cache.
 
@@ -170,7 +197,7 @@ bench/main.stet times 100,000 connections, in batches of 256 arrivals, from `arr
 | 1460 bytes, on 64 busy connections | 65 ns | 42 ns |
 
 ## What's proved, and what's tested
-**The compiler refuses** code that drops a chain, releases it twice, or uses its slices after releasing it. test/misuse.sh checks that it still does.
+**The compiler refuses** code that drops a chain, releases it twice, or uses its slices after releasing it. test/misuse.sh checks that it still does. **It can't stop a panic from losing a chain,** which is then never released.
 
 **Proved,** for any config and any order of calls. The claims are in rxbuf.stet, rules.stet and internal/.
 

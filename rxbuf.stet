@@ -67,6 +67,7 @@ pub type Connection {
 pub Connection is Equal
 
 // Bytes that one connection received. It can't be copied or dropped, so it's released exactly once.
+// But a panic loses it and its buffers, so give code that may panic a copy of its bytes.
 pub unique type Chain {
   pub readonly connection: Connection,
   // Whether its last byte is the last of a message.

@@ -1,45 +1,11 @@
 // A handler that's run as README.md shows can panic without losing a buffer.
 import random
-import rxbuf { Chain, Connection, Receiver, Tier }
+import rxbuf { Receiver, Tier }
 import sim
 import tasks
+import /examples/handlers { run_handler }
 import ./model { Setup }
 import ./plain_framing { Rule }
-
-// README.md says that a chain can't be dropped, so the handler's task reads and releases its own.
-shared port Shared = Lent { read, copy_bytes, release, give_back }
-
-type Lent { receiver: Receiver }
-
-fn Lent.read(edit self, connection: Connection) -> Chain? { @receiver.read(connection) }
-
-fn Lent.copy_bytes(self, chain: Chain) -> List<u8> { @receiver.copy_bytes(chain) }
-
-fn Lent.release(edit self, take chain: Chain) { @receiver.release(take chain) }
-
-fn Lent.give_back(edit self, take spare: Receiver) -> Receiver {
-  replace(edit @receiver, take spare)
-}
-
-fn run_handler(
-  edit receiver: Receiver,
-  connection: Connection,
-  handler: concurrent fn([u8], Bool),
-) {
-  with Shared = Lent { receiver: replace(edit receiver, Receiver.new()) } {
-    has_panicked = tasks.isolated(() => {
-      chain = Shared.read(connection) else return false
-      handler(Shared.copy_bytes(chain), chain.ends_message)
-      Shared.release(take chain)
-      false
-    }) catch tasks.StopReport(_) {
-      true
-    }
-
-    receiver = Shared.give_back(Receiver.new())
-    if has_panicked { receiver.close(connection) }
-  }
-}
 
 fn Receiver.free_counts(self) -> List<Int> { Tier.all.map(tier => Int(@free_buffers(tier))) }
 
