@@ -1,0 +1,67 @@
+// A network that only offers a resumed connection its bytes at its next poll, and does as README.md
+// says, gets them all taken without much needless resuming.
+import rxbuf { Config, Connection, Framing, Receiver }
+
+const letters = List.filled(4000, u8('x'))
+
+type Server {
+  receiver: Receiver,
+  connections: List<Connection>,
+  kept: List<Int>,                 // How many letters the network has for each slot.
+  resumed: List<Connection> = [],  // Those that are waiting for the next poll.
+  resumes: Int = 0,
+  bytes_copied: Int = 0,
+}
+
+fn Server.new(config: Config, count: Size) -> Server {
+  var receiver = Receiver.new(config)
+  lines = Framing.delimiter("\r\n") else panic("it was refused")
+  connections = List.filled_by(count, _ => receiver.open())
+  for connection in connections { receiver.set_framing(connection, lines) }
+  Server { receiver: take receiver, connections, kept: List.filled(count, 0) }
+}
+
+fn Server.send(edit self, slot: Int, size: Int) {
+  has_backlog = @kept[slot] > 0
+  @kept[slot] += size
+  if not has_backlog { @offer(@connections[slot]) }
+}
+
+fn Server.offer(edit self, connection: Connection) {
+  bytes = letters[..@kept[connection.slot]]
+  taken = if @receiver.arrive(connection, bytes) is :paused(size) { size } else { bytes.size }
+  @kept[connection.slot] -= taken
+}
+
+fn Server.poll(edit self) {
+  for connection in replace(edit @resumed, []) { @offer(connection) }
+  @serve()
+}
+
+fn Server.serve(edit self) {
+  loop {
+    if @receiver.next_resumed() is some(connection) {
+      @resumed.push(connection)
+      @resumes += 1
+    } else if (@receiver.next_readable() else @receiver.next_holder()) is some(connection) {
+      chain = @receiver.read(connection) else panic("it holds nothing")
+      @bytes_copied += @receiver.copy_bytes(chain).size
+      @receiver.release(take chain)
+    } else {
+      break
+    }
+  }
+}
+
+test "100,000 connections get all their bytes taken, with under a million resumes" {
+  var server = Server.new(Config {}, 100_000)
+  for slot in 0..100_000 { server.send(slot, 4000) }
+  server.serve()
+  while not server.resumed.is_empty() {
+    server.poll()
+    expect server.resumes < 1_000_000
+  }
+
+  unread = server.connections.sum(connection => server.receiver.unread_size(connection))
+  expect server.bytes_copied + unread == 400_000_000
+}
