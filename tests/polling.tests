@@ -1,6 +1,7 @@
 // A network that only offers a resumed connection its bytes at its next poll, and does as README.md
 // says, gets them all taken without much needless resuming.
 import rxbuf { Config, Connection, Framing, Receiver }
+import ./model { Setup }
 
 const letters = List.filled(4000, u8('x'))
 
@@ -10,6 +11,7 @@ type Server {
   kept: List<Int>,                 // How many letters the network has for each slot.
   resumed: List<Connection> = [],  // Those that are waiting for the next poll.
   resumes: Int = 0,
+  useful_offers: Int = 0,
   bytes_copied: Int = 0,
 }
 
@@ -31,6 +33,7 @@ fn Server.offer(edit self, connection: Connection) {
   bytes = letters[..@kept[connection.slot]]
   taken = if @receiver.arrive(connection, bytes) is :paused(size) { size } else { bytes.size }
   @kept[connection.slot] -= taken
+  if taken > 0 { @useful_offers += 1 }
 }
 
 fn Server.poll(edit self) {
@@ -64,4 +67,23 @@ test "100,000 connections get all their bytes taken, with under a million resume
 
   unread = server.connections.sum(connection => server.receiver.unread_size(connection))
   expect server.bytes_copied + unread == 400_000_000
+}
+
+type Who = Int where 0 <= it < 30
+type Length = Int where 1 <= it <= 40
+type Step = send(Who, Length) | poll
+type Steps = List<Step> where it.size <= 100
+
+test "there are at most two resumes for each offer that takes bytes" (setup: Setup, steps: Steps) {
+  var server = Server.new(setup.config(), 30)
+  for step in steps + [Step.poll] {
+    match step {
+      :send(who, length) => server.send(who, length)
+      :poll => server.poll()
+    }
+  }
+
+  while not server.resumed.is_empty() { server.poll() }
+  expect server.kept.all(size => size == 0)
+  expect server.resumes <= 2 * server.useful_offers
 }
