@@ -33,6 +33,7 @@ fn read_line(edit receiver: Receiver, connection: Connection, edit copies: Copie
 pub fn serve(edit receiver: Receiver, edit copies: Copies) {
   loop {
     if receiver.next_resumed() is some(connection) {
+      // Do this now, before another is resumed. If you can't, see "Resuming".
       Console.print("offer connection {connection.slot} what was kept")
     } else if receiver.next_readable() is some(connection) {
       // It has a whole line, or else the rest of one can't come.
@@ -87,7 +88,7 @@ demo/main.stet is the same loop with a reader that goes from a line to a body th
 | `read(connection, at_most)` | Returns its unread bytes as a chain, up to the end of its current message, or none. `at_most` may be left out. |
 | `slices(chain)`, `copy_bytes(chain)` | Lend a chain's bytes where they lie, or copy them into one list. |
 | `release(take chain)` | Gives a chain back, in any order. |
-| `next_resumed()` | Resumes one paused connection that can go on, and returns it. |
+| `next_resumed()` | Resumes one paused connection that can go on, and returns it. Offer it its bytes before the next call. |
 | `next_holder()` | Returns a connection that holds bytes, if one is waiting for room and no ring has any. |
 | `unread_size`, `has_whole_message`, `has_ended`, `is_paused`, `is_open`, `free_buffers` | Report on a connection or a ring. |
 | `prefetch(connection)` | Warms the cache for an arrival that's coming. |
@@ -136,6 +137,22 @@ A connection is paused when an arrival can't be taken whole, and takes nothing m
 | `small`, `medium`, `large` | 4096 × 2 KiB, 512 × 16 KiB, 256 × 64 KiB | Each is a `RingShape { buffer_size, buffer_count }`. The sizes can't go down, and at least one ring has to have a buffer. |
 | `max_held_bytes` | 256 KiB | For each connection, in unread bytes and unreleased chains. |
 | `max_held_buffers` | 32 | The same, in buffers. One counts again for each chain that's in it, and each time that the bytes go on in another ring and then come back to it. |
+
+## Resuming
+**Offer a resumed connection its bytes at once, before you call `next_resumed` again.** Resuming sets no room aside. So until an arrival uses the room up, `next_resumed` goes on through everyone who's waiting, though there may be only one free buffer. Nearly all of them are then paused again, and that repeats for each buffer that's freed.
+
+If your network can only offer the bytes at its next poll, do one of these:
+- **Run the application's loop after each connection's offer,** and not just once for the whole poll. That makes room for the next offer, whenever one has found none.
+- **If a poll can't be interrupted, resume one connection for each poll.** Once `next_resumed` has returned one, don't call it again until that one has been offered its bytes, or closed. Go on with the rest of the loop. This takes a poll for each resume, so poll again without waiting.
+
+Here's what it takes when 100,000 connections each send the first 4,000 bytes of a line.
+
+| The bytes are offered | Resumes |
+|-|-|
+| At once | 192,154 |
+| At the next poll, with the loop run after each offer | 192,157, in 5 polls |
+| At the next poll, with one resume for each | 192,154, in as many polls |
+| At the next poll, with neither | 1.4 billion |
 
 ## One connection's limits
 A connection starts with the config's two limits. You can give it higher or lower ones, which last until you set others or close it.
@@ -235,6 +252,8 @@ Messages and the end:
 - When a buffer counts as full for having too many slices. So "every ring is full" above doesn't mean that every byte is used.
 - That a connection which has been reported is only reported again for the reasons above, and gets no earlier a turn than they give it.
 
-Other tests check that slots and slice records are reused, and that a reader that follows the advice above gets every message, however many connections go quiet. One script checks every byte of 2 GB over 100,000 connections, and another of a million arrivals while 10,000 connections go quiet. A third times messages of 4 MB that arrive or are read a byte at a time, and one of 4 GB. slow/largest_limits.stet, which is run by hand, has one connection hold 2^32 - 1 bytes.
+Other tests check that slots and slice records are reused, and that a reader that follows the advice above gets every message, however many connections go quiet. They count the work of reading messages with drawn framings, and the resumes of a network that polls. They also run this page's two examples, which are in examples/, and check that an idle connection keeps no copy and that a handler's panic loses no buffer.
+
+One script checks every byte of 2 GB over 100,000 connections, and another of a million arrivals while 10,000 connections go quiet. A third times messages of 4 MB that arrive or are read a byte at a time, and one of 4 GB. A fourth times the here-documents, and a fifth checks that the first example keeps under 64 MiB after 100,000 long lines. slow/largest_limits.stet, which is run by hand, has one connection hold 2^32 - 1 bytes.
 
 **Checked at run time:** indexes and arithmetic, the config, and which receiver a connection or a chain is from.

@@ -610,7 +610,8 @@ pub fn Receiver.is_paused(self, connection: Connection) -> Bool {
 
 // Resumes the connection that has waited longest for buffers, if there's room now, and returns it.
 // After releasing chains or closing connections, call this until it returns none, and offer each
-// one its bytes before the next call.
+// one its bytes before the next call, since no room is set aside for it. README.md says what to do
+// if you can't.
 pub fn Receiver.next_resumed(edit self) -> Connection? {
   spec queue = old @waiting.order
   claim (result is none) == (queue.is_empty() or not (old @pool).has_room())

@@ -27,6 +27,7 @@ fn read_line(edit receiver: Receiver, connection: Connection, edit copies: Copie
 pub fn serve(edit receiver: Receiver, edit copies: Copies) {
   loop {
     if receiver.next_resumed() is some(connection) {
+      // Do this now, before another is resumed. If you can't, see "Resuming".
       Console.print("offer connection {connection.slot} what was kept")
     } else if receiver.next_readable() is some(connection) {
       // It has a whole line, or else the rest of one can't come.

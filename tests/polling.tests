@@ -5,7 +5,10 @@ import ./model { Setup }
 
 const letters = List.filled(4000, u8('x'))
 
+type Advice = serve_after_each_offer | resume_one_for_each_poll
+
 type Server {
+  advice: Advice,
   receiver: Receiver,
   connections: List<Connection>,
   kept: List<Int>,                 // How many letters the network has for each slot.
@@ -15,12 +18,12 @@ type Server {
   bytes_copied: Int = 0,
 }
 
-fn Server.new(config: Config, count: Size) -> Server {
+fn Server.new(advice: Advice, config: Config, count: Size) -> Server {
   var receiver = Receiver.new(config)
   lines = Framing.delimiter("\r\n") else panic("it was refused")
   connections = List.filled_by(count, _ => receiver.open())
   for connection in connections { receiver.set_framing(connection, lines) }
-  Server { receiver: take receiver, connections, kept: List.filled(count, 0) }
+  Server { advice, receiver: take receiver, connections, kept: List.filled(count, 0) }
 }
 
 fn Server.send(edit self, slot: Int, size: Int) {
@@ -37,13 +40,18 @@ fn Server.offer(edit self, connection: Connection) {
 }
 
 fn Server.poll(edit self) {
-  for connection in replace(edit @resumed, []) { @offer(connection) }
+  for connection in replace(edit @resumed, []) {
+    @offer(connection)
+    if @advice is :serve_after_each_offer { @serve() }
+  }
+
   @serve()
 }
 
 fn Server.serve(edit self) {
   loop {
-    if @receiver.next_resumed() is some(connection) {
+    may_resume = @advice is :serve_after_each_offer or @resumed.is_empty()
+    if may_resume and @receiver.next_resumed() is some(connection) {
       @resumed.push(connection)
       @resumes += 1
     } else if (@receiver.next_readable() else @receiver.next_holder()) is some(connection) {
@@ -57,7 +65,7 @@ fn Server.serve(edit self) {
 }
 
 test "100,000 connections get all their bytes taken, with under a million resumes" {
-  var server = Server.new(Config {}, 100_000)
+  var server = Server.new(each(Advice.all), Config {}, 100_000)
   for slot in 0..100_000 { server.send(slot, 4000) }
   server.serve()
   while not server.resumed.is_empty() {
@@ -75,7 +83,7 @@ type Step = send(Who, Length) | poll
 type Steps = List<Step> where it.size <= 100
 
 test "there are at most two resumes for each offer that takes bytes" (setup: Setup, steps: Steps) {
-  var server = Server.new(setup.config(), 30)
+  var server = Server.new(each(Advice.all), setup.config(), 30)
   for step in steps + [Step.poll] {
     match step {
       :send(who, length) => server.send(who, length)
