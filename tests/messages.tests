@@ -197,3 +197,22 @@ test "what follows a message is only reported once it's whole, by the framing th
   expect receiver.has_whole_message(a)
   expect receiver.all_readable() == [a] and receiver.next_part(a) == :ending("c\nY\n")
 }
+
+type Prompt = last_byte | end | pause
+
+test "a connection that a read leaves in mid-message takes its turn from when it becomes due" {
+  var receiver = Receiver.new(Config { ..three_buffers, max_held_bytes: 8 })
+  a = receiver.open_with(delimiter("\n"))
+  b = receiver.open()
+  expect receiver.arrive(a, "a\nb") == :complete
+  if each(false, true) { receiver.set_framing(a, delimiter("\n")) }
+  expect receiver.all_readable() == [a] and receiver.next_part(a) == :ending("a\n")
+  expect receiver.arrive(b, "x") == :complete
+  match each(Prompt.all) {
+    :last_byte => expect receiver.arrive(a, "\n") == :complete
+    :end => expect receiver.end_stream(a) == :complete
+    :pause => expect receiver.arrive(a, "12345678") == :paused(7)
+  }
+
+  expect receiver.all_readable() == [b, a]
+}
