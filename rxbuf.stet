@@ -8,6 +8,7 @@ pub module
 part rules, terms
 
 import clock
+import hint
 import ./internal/framing { Message, Stage, ends_with_stream }
 import ./internal/limits { LimitTable }
 import ./internal/pieces { Place, buffers_of, bytes_of, lies_in, place_of }
@@ -448,7 +449,7 @@ pub fn Receiver.arrive(edit self, connection: Connection, bytes: [u8]) -> Delive
   if not @is_open(connection) { return :closed }
   if @slots[connection.slot].flow is not :flowing { return @slots[connection.slot].refusal() }
   if bytes.is_empty() { return :complete }
-  @catch_up(connection.slot)
+  if @slots[connection.slot].stage is :unsearched { @catch_up(connection.slot) }
   edit slot = @slots[connection.slot]
 
   // It may hold more than its limit, if that's been lowered.
@@ -531,7 +532,7 @@ pub fn Receiver.end_stream(edit self, connection: Connection) -> Delivery {
 
   if not @is_open(connection) { return :closed }
   if @slots[connection.slot].flow is not :flowing { return @slots[connection.slot].refusal() }
-  @catch_up(connection.slot)
+  if @slots[connection.slot].stage is :unsearched { @catch_up(connection.slot) }
   @slots[connection.slot].flow = :ended
   @readable.push(connection.slot)
   :complete
@@ -662,6 +663,7 @@ pub fn Receiver.next_readable(edit self) -> Connection? {
     invariant every gone in queue[..done] { (old self).only_seems_due(gone) }
 
     at = try @readable.pop()
+    if @slots[at].stage is not :unsearched { return @connection_in(at) }
     @catch_up(at)
     if @slots[at].is_worth_reporting() { return @connection_in(at) }
   }
@@ -786,7 +788,7 @@ pub fn Receiver.read(edit self, connection: Connection, at_most: Size = everythi
   }
 
   if not @is_open(connection) { return none }
-  @catch_up(connection.slot)
+  if @slots[connection.slot].stage is :unsearched { @catch_up(connection.slot) }
   proof if @is_sound { stage_is_right(self, connection) }
   edit slot = @slots[connection.slot]
   available = if slot.stage is :unframed {
@@ -844,12 +846,12 @@ pub fn Receiver.read(edit self, connection: Connection, at_most: Size = everythi
   Chain { connection, ends_message, slices, loan }
 }
 
-// Makes the search that a read put off, if there is one. The connection gives up its turn to be
-// reported if it turns out not to be due, so this has to come before anything that could make it
-// so.
+// Makes the search that a read put off. A connection that turns out not to be due gives up its turn
+// to be reported, so this has to come before new bytes, a pause or the end could make it due.
 fn Receiver.catch_up(edit self, at: u32) {
+  require @slots[at].stage is :unsearched
   spec queue = old @readable.order
-  claim @has_only_searched(old self) and at < @slots.size and @slots[at].stage is not :unsearched
+  claim @has_only_searched(old self) and @slots[at].stage is not :unsearched
   claim @slots == (old @slots).with_item_at(at, @slots[at])
   claim if queue.has(at) and not @slots[at].has_news() {
     (old self).only_seems_due(at) and @readable.order == queue.filter(other => other != at)
@@ -857,7 +859,7 @@ fn Receiver.catch_up(edit self, at: u32) {
     @readable.order == queue
   }
 
-  if @slots[at].stage is not :unsearched { return }
+  hint.no_inline()  // Inlining this slows the calls that never need it.
   @messages[at] = @searched_message(at)
   @slots[at].stage = @messages[at].stage()
   if not @slots[at].is_worth_reporting() { @readable.remove(at) }
