@@ -8,7 +8,6 @@ pub module
 part rules, terms
 
 import clock
-import hint
 import ./internal/framing { Message, Stage, ends_with_stream }
 import ./internal/limits { LimitTable }
 import ./internal/pieces { Place, buffers_of, bytes_of, lies_in, place_of }
@@ -859,7 +858,6 @@ fn Receiver.catch_up(edit self, at: u32) {
     @readable.order == queue
   }
 
-  hint.no_inline()  // Inlining this slows the calls that never need it.
   @messages[at] = @searched_message(at)
   @slots[at].stage = @messages[at].stage()
   if not @slots[at].is_worth_reporting() { @readable.remove(at) }
