@@ -117,7 +117,7 @@ But a search for a message's end is wasted if you then set a framing, and one fo
 - **Setting the framing late.** The old delimiter is looked for if, before that, you read that connection again, ask `has_whole_message`, offer it bytes or its end, or let `next_readable` come to its turn. One `next_readable` may search several connections.
 - **Setting a framing, and then another or the same one,** before you've read its message to the end.
 
-`has_whole_message` can't keep what it finds, so **asking it again and again can be slow** in one case: you've replaced the framing since the connection last had nothing unread, and have then read to a delimiter without setting one. Calling `next_readable` until it gives none makes it quick again.
+`has_whole_message` can't keep what it finds, so **asking it again and again can be slow** in one case: you've replaced the framing since the connection last had nothing unread, and your last read ended at a delimiter, and you haven't set a framing after it. Calling `next_readable` until it gives none makes it quick again.
 
 ## The end of a stream
 `end_stream` needs no buffer. If the connection is paused it answers `:paused(0)`, and the network offers the end again after the bytes that it kept. Once the end is taken, that call and `arrive` answer `:closed`.
