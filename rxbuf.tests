@@ -541,3 +541,12 @@ test "the end can't overtake the bytes that a paused connection hasn't taken" {
   expect receiver.next_resumed() == a and not receiver.has_ended(a)
   expect receiver.send(a, 1) == :complete and receiver.end_stream(a) == :complete
 }
+
+test "an arrival can take the room before a waiting connection is resumed" {
+  var receiver = Receiver.new(three_buffers)
+  [a, b, c] = List.filled_by(3, _ => receiver.open()) else panic("there are three")
+  expect receiver.send(a, 24) == :complete and receiver.send(b, 1) == :paused(0)
+  receiver.release(try receiver.read(a, 8))
+  expect receiver.send(c, 8) == :complete and receiver.next_resumed() is none
+  expect receiver.all_holders() == [a, c]
+}

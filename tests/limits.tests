@@ -1,6 +1,6 @@
 // Examples of one connection's own limits, as the package's users see them.
 import random
-import rxbuf { Config, Connection, Framing, Limits, Receiver, RingShape }
+import rxbuf { Chain, Config, Connection, Framing, Limits, Receiver, RingShape }
 import sim
 import tasks
 
@@ -226,4 +226,46 @@ test "setting limits only resumes a connection if one is raised, and it's then u
 
   receiver.set_limits(a, Limits { bytes: 7991, buffers: 64 })
   expect receiver.next_resumed() == a and receiver.arrive(a, filler(2010)) == :paused(1)
+}
+
+const three_buffers = Config {
+  small: RingShape { buffer_size: 8, buffer_count: 3 },
+  medium: no_ring,
+  large: no_ring,
+}
+
+test "partial reads count their buffer again, but only an arrival pauses the connection" {
+  var receiver = Receiver.new(three_buffers), chains = List<Chain>()
+  a = receiver.open_with(Limits { bytes: 100, buffers: 2 })
+  expect receiver.arrive(a, "abcdef") == :complete
+  for _ in 0..4 {
+    chains.push(receiver.read(a, 1) else panic("a byte is unread"))
+  }
+
+  expect not receiver.is_paused(a) and receiver.free_buffers(:small) == 2
+  expect receiver.arrive(a, "ghi") == :paused(2)
+  for chain in take chains {
+    expect receiver.next_resumed() is none
+    receiver.release(take chain)
+  }
+
+  expect receiver.next_resumed() == a and receiver.arrive(a, "i") == :complete
+}
+
+test "raising one limit resumes a connection that's under both, even if the other is lowered" {
+  var receiver = Receiver.new(three_buffers)
+  a = receiver.open_with(Limits { bytes: 16, buffers: 8 })
+  expect receiver.arrive(a, filler(20)) == :paused(16)
+  receiver.set_limits(a, Limits { bytes: 17, buffers: 3 })
+  expect receiver.next_resumed() == a and receiver.arrive(a, filler(4)) == :paused(1)
+}
+
+test "a connection that a raise leaves waiting for room can be in its own way" {
+  var receiver = Receiver.new(three_buffers)
+  a = receiver.open_with(Limits { bytes: 24, buffers: 32 })
+  expect receiver.arrive(a, filler(25)) == :paused(24) and receiver.next_holder() is none
+  receiver.set_limits(a, Limits { bytes: 32, buffers: 32 })
+  expect receiver.next_resumed() is none and receiver.next_holder() == a
+  receiver.skip(a, 8)
+  expect receiver.next_resumed() == a and receiver.arrive(a, filler(1)) == :complete
 }

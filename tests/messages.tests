@@ -216,3 +216,35 @@ test "a connection that a read leaves in mid-message takes its turn from when it
 
   expect receiver.all_readable() == [b, a]
 }
+
+// Opens a connection and reads two messages with different delimiters, so that the search for the
+// end of the third is put off. That leaves "c;d" unread.
+fn open_with_search_put_off(edit receiver: Receiver) -> Connection {
+  connection = receiver.open_with(delimiter(","))
+  expect receiver.arrive(connection, "a,b;c;d") == :complete
+  expect receiver.next_part(connection) == :ending("a,")
+  receiver.set_framing(connection, delimiter(";"))
+  expect receiver.next_part(connection) == :ending("b;")
+  connection
+}
+
+test "a stream that ends while a search is put off still gives its message, and then the rest" {
+  var receiver = Receiver.new(three_buffers)
+  a = open_with_search_put_off(edit receiver)
+  expect receiver.end_stream(a) == :complete
+  expect receiver.next_readable() == a and receiver.next_part(a) == :ending("c;")
+  expect receiver.next_readable() == a and receiver.next_part(a) == :unfinished("d")
+  expect receiver.next_readable() is none
+  expect receiver.has_ended(a) and receiver.unread_size(a) == 0
+}
+
+test "a search that's put off isn't left in the slot of a connection that's closed" {
+  var receiver = Receiver.new(three_buffers)
+  a = open_with_search_put_off(edit receiver)
+  receiver.close(a)
+  expect receiver.next_readable() is none and receiver.free_buffers(:small) == 3
+  d = receiver.open()
+  expect d.slot == a.slot and receiver.arrive(d, "e;f") == :complete
+  expect not receiver.has_whole_message(d)
+  expect receiver.next_readable() == d and receiver.next_part(d) == :unfinished("e;f")
+}
