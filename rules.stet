@@ -106,30 +106,30 @@ spec fn bytes_lent_to(connection: Connection, entry: Loan?) -> Int {
   if entry is some(loan) and loan.connection == connection { loan.bytes.size } else { 0 }
 }
 
-// A connection's stage and its message's size are those that its bytes call for.
-proof fn stage_is_right(receiver: Receiver, connection: Connection) {
+// What a search found, and the message's size, are those that its bytes call for.
+proof fn finding_is_right(receiver: Receiver, connection: Connection) {
   require receiver.is_sound
 
-  spec stage = receiver.state_of(connection).stage
-  claim stage is :unsearched
+  spec finding = receiver.state_of(connection).search.finding
+  claim finding is :put_off
     or receiver.rest_of_message(connection)
-      == if stage is :whole {
-        some(Int(receiver.messages[connection.slot].unread_size))
+      == if finding is :whole {
+        some(Int(receiver.messages.by_slot[connection.slot].unread_size))
       } else {
         none
       }
 
-  if stage is :unfinished | :whole {
-    ends_with_stream(receiver.messages[connection.slot], receiver.unread(connection))
+  if finding is :unfinished | :whole {
+    ends_with_stream(receiver.messages.by_slot[connection.slot], receiver.unread(connection))
   }
 }
 
 // A whole message makes its connection due, so it's reported, and a read has some of it to give.
 pub proof fn whole_message_is_due(receiver: Receiver, connection: Connection) {
   require receiver.is_sound, receiver.rest_of_message(connection) is not none
-  claim receiver.state_of(connection).needs_reading()
+  claim receiver.state_of(connection).may_need_reading()
   claim receiver.rest_of_message(connection) is some(size)
     and 0 < size <= receiver.unread(connection).size
 
-  stage_is_right(receiver, connection)
+  finding_is_right(receiver, connection)
 }

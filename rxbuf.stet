@@ -8,8 +8,9 @@ pub module
 part rules, terms
 
 import clock
-import ./internal/framing { Message, Stage, ends_with_stream }
+import ./internal/framing { ends_with_stream }
 import ./internal/limits { LimitTable }
+import ./internal/message_table { MessageTable, Search }
 import ./internal/pieces { Place, buffers_of, bytes_of, lies_in, place_of }
 import ./internal/pool { Holder, Pool, SliceList }
 import ./internal/ring { Ring }
@@ -108,9 +109,7 @@ type Slot {
   lent_buffers: u32 = 0,
   recent_reads: RecentReads = RecentReads.new(),
   flow: Flow = :flowing,
-  stage: Stage = :unframed,  // That of its current message.
-  // Whether its framing has been replaced since it last had nothing unread.
-  is_reframed: Bool = false,
+  search: Search = Search.new(),
 }
 
 fn Slot.held_bytes(self) -> Size { Int(@unread.size) + @lent_bytes }
@@ -124,23 +123,29 @@ fn Slot.refusal(self) -> Delivery {
   if @is_paused() { :paused(0) } else { :closed }
 }
 
-// Whether there are bytes to read, and no reason to wait for more first. An unsearched message
-// counts as whole, so that it has its turn in the queue if it turns out to be.
-fn Slot.is_due(self) -> Bool {
-  @unread.size > 0 and (@stage is not :unfinished or @is_paused() or @flow is :ended)
+fn Slot.unread_slices(self, at: u32, pool: Pool) -> Slices {
+  from pool
+
+  pool.slices_of(proof_only(:slot(at)), @unread)
 }
 
-fn Slot.is_worth_reporting(self) -> Bool {
-  @is_due() or @flow is :ended or (@is_paused() and @held_bytes() > 0)
+// Whether there are bytes to read, and no known reason to wait for more first. It's only true of a
+// connection that isn't due while its search is put off.
+fn Slot.may_be_due(self) -> Bool {
+  @unread.size > 0 and (@search.finding is not :unfinished or @is_paused() or @flow is :ended)
+}
+
+fn Slot.may_be_worth_reporting(self) -> Bool {
+  @may_be_due() or @flow is :ended or (@is_paused() and @held_bytes() > 0)
 }
 
 // Puts the slot in the queue for `next_readable`, leaves it as it is, or takes it out.
 fn Slot.update_report(self, at: u32, edit readable: SlotQueue) {
   spec queue = old readable.order
   claim readable.order
-    == if @needs_reading() and not queue.has(at) {
+    == if @may_need_reading() and not queue.has(at) {
       queue + [at]
-    } else if @has_news() {
+    } else if @may_have_news() {
       queue
     } else {
       queue.filter(other => other != at)
@@ -149,13 +154,17 @@ fn Slot.update_report(self, at: u32, edit readable: SlotQueue) {
   claim every other: u32 {
     readable.order.has(other)
       == if other == at {
-        @needs_reading() or (@has_news() and queue.has(at))
+        @may_need_reading() or (@may_have_news() and queue.has(at))
       } else {
         queue.has(other)
       }
   }
 
-  if @is_due() { readable.push(at) } else if not @is_worth_reporting() { readable.remove(at) }
+  if @may_be_due() {
+    readable.push(at)
+  } else if not @may_be_worth_reporting() {
+    readable.remove(at)
+  }
 }
 
 fn Slot.is_at_limit(self, limits: Limits) -> Bool {
@@ -179,9 +188,7 @@ pub unique type Receiver {
   config: Config,
   pool: Pool,
   slots: List<Slot> = [],
-  // The current message of each slot that has a framing. They're kept apart from the slots, and
-  // added when they're needed, so that connections without a framing are no slower for them.
-  messages: List<Message> = [],
+  messages: MessageTable = MessageTable.new(),
   limits: LimitTable,
   vacant_slots: List<u32> = [],
   readable: SlotQueue = SlotQueue.new(),
@@ -244,12 +251,12 @@ pub unique type Receiver {
   }
   // The queues have only connections that belong there.
   claim every at in @waiting.order { @slots.get(at) is some(slot) and slot.flow is :waiting }
-  claim every at in @readable.order { @slots.get(at) is some(slot) and slot.has_news() }
+  claim every at in @readable.order { @slots.get(at) is some(slot) and slot.may_have_news() }
   claim every at in @holders.order { @slots.get(at) is some(slot) and slot.bytes_in_all() > 0 }
   // One that's to be reported as readable stays so, until it is or there's nothing left to report.
   claim every method except [next_readable] {
     every at in old @readable.order {
-      @readable.order.has(at) or (@slots.get(at) is some(slot) and not slot.has_news())
+      @readable.order.has(at) or (@slots.get(at) is some(slot) and not slot.may_have_news())
     }
   }
   // Nobody overtakes it. Others join at the back, or leave. One that only seemed due may do both.
@@ -273,8 +280,8 @@ pub unique type Receiver {
   // and no bytes have been taken in or read since.
   claim every method except [next_readable] {
     every connection: Connection {
-      if @is_due_out_of_line(connection) {
-        (old self).is_due_out_of_line(connection)
+      if @may_be_due_out_of_line(connection) {
+        (old self).may_be_due_out_of_line(connection)
           and @state_of(connection).unread.size == (old self).state_of(connection).unread.size
       }
     }
@@ -431,7 +438,7 @@ pub fn Receiver.arrive(edit self, connection: Connection, bytes: [u8]) -> Delive
   }
 
   // The reader hears of new bytes if it's then due, and of a pause.
-  claim if was.flow is :flowing and bytes.size > 0 and @state_of(connection).has_news() {
+  claim if was.flow is :flowing and bytes.size > 0 and @state_of(connection).may_have_news() {
     @readable.order.has(connection.slot)
   }
 
@@ -448,7 +455,7 @@ pub fn Receiver.arrive(edit self, connection: Connection, bytes: [u8]) -> Delive
   if not @is_open(connection) { return :closed }
   if @slots[connection.slot].flow is not :flowing { return @slots[connection.slot].refusal() }
   if bytes.is_empty() { return :complete }
-  if @slots[connection.slot].stage is :unsearched { @catch_up(connection.slot) }
+  @search_if_put_off(connection.slot)
   edit slot = @slots[connection.slot]
 
   // It may hold more than its limit, if that's been lowered.
@@ -456,12 +463,7 @@ pub fn Receiver.arrive(edit self, connection: Connection, bytes: [u8]) -> Delive
   allowed = bytes.first_items(max(limits.bytes - slot.held_bytes(), 0))
 
   // A count is the size of a read that's to come, so it has the same say as a recent one.
-  count = if slot.stage is :unframed {
-    none
-  } else {
-    @messages[connection.slot].framing.known_size()
-  }
-
+  count = @messages.known_size(connection.slot, slot.search)
   tier = slot.recent_reads.choose(@config.tier_that_fits(max(allowed.size, count else 0)))
   max_buffers = Int(limits.buffers) - slot.lent_buffers
   taken =
@@ -490,14 +492,10 @@ pub fn Receiver.arrive(edit self, connection: Connection, bytes: [u8]) -> Delive
     prove @keeps_to_allowances()
   }
 
-  if slot.stage is :unfinished {
-    @messages[connection.slot].add(bytes[..taken])
-    slot.stage = @messages[connection.slot].stage()
-  }
-
+  @messages.add(connection.slot, edit slot.search, bytes[..taken])
   if taken > 0 { @holders.push(connection.slot) }
   if taken == bytes.size {
-    if slot.stage is not :unfinished { @readable.push(connection.slot) }
+    if slot.may_be_due() { @readable.push(connection.slot) }
     return :complete
   }
 
@@ -521,7 +519,7 @@ pub fn Receiver.end_stream(edit self, connection: Connection) -> Delivery {
 
   // The reader hears of the end, even if nothing is unread.
   claim if result is :complete {
-    @state_of(connection).is_same_as(Slot { ..was, flow: :ended })
+    @state_of(connection).is_same_but_for_search(Slot { ..was, flow: :ended })
       and @readable.order.has(connection.slot)
       and @changes_only(old self, connection)
       and identical(@pool, old @pool)
@@ -531,7 +529,7 @@ pub fn Receiver.end_stream(edit self, connection: Connection) -> Delivery {
 
   if not @is_open(connection) { return :closed }
   if @slots[connection.slot].flow is not :flowing { return @slots[connection.slot].refusal() }
-  if @slots[connection.slot].stage is :unsearched { @catch_up(connection.slot) }
+  @search_if_put_off(connection.slot)
   @slots[connection.slot].flow = :ended
   @readable.push(connection.slot)
   :complete
@@ -551,7 +549,7 @@ pub fn Receiver.prefetch(self, connection: Connection) {
   @readable.prefetch(connection.slot)
   @holders.prefetch(connection.slot)
   @limits.prefetch(connection.slot)
-  if connection.slot < @messages.size { @messages.prefetch(connection.slot) }
+  @messages.prefetch(connection.slot)
 }
 
 // Gives a connection its own limits, in place of the config's, until it's given others or closed.
@@ -628,7 +626,7 @@ pub fn Receiver.next_resumed(edit self) -> Connection? {
   if not @pool.has_room() { return none }
   slot = try @waiting.pop()
   @slots[slot].flow = :flowing
-  if not @slots[slot].is_worth_reporting() { @readable.remove(slot) }
+  if not @slots[slot].may_be_worth_reporting() { @readable.remove(slot) }
   @connection_in(slot)
 }
 
@@ -651,7 +649,7 @@ pub fn Receiver.next_readable(edit self) -> Connection? {
   }
 
   claim if result is some(connection) {
-    @state_of(connection).has_news() and @state_of(connection).stage is not :unsearched
+    @state_of(connection).may_have_news() and @state_of(connection).search.finding is not :put_off
   }
 
   loop {
@@ -662,9 +660,9 @@ pub fn Receiver.next_readable(edit self) -> Connection? {
     invariant every gone in queue[..done] { (old self).only_seems_due(gone) }
 
     at = try @readable.pop()
-    if @slots[at].stage is not :unsearched { return @connection_in(at) }
-    @catch_up(at)
-    if @slots[at].is_worth_reporting() { return @connection_in(at) }
+    if @slots[at].search.finding is not :put_off { return @connection_in(at) }
+    @search_now(at)
+    if @slots[at].may_be_worth_reporting() { return @connection_in(at) }
   }
 }
 
@@ -700,19 +698,17 @@ pub fn Receiver.set_framing(edit self, connection: Connection, framing: Framing)
   claim if (old self).has_open(connection) {
     now = @state_of(connection)
     @position(connection) == Position { framing, already_read: [] }
-      and now == Slot { ..was, stage: now.stage, is_reframed: now.is_reframed }
-      and not @is_due_out_of_line(connection)
+      and now == Slot { ..was, search: now.search }
+      and not @may_be_due_out_of_line(connection)
   } else {
     identical(self, old self)
   }
 
   if not @is_open(connection) { return }
   edit slot = @slots[connection.slot]
-  if slot.stage is not :unframed and slot.unread.size > 0 { slot.is_reframed = true }
-  @messages.grow_to(@slots.size, Message.new(Framing.unframed()))
-  unread = @pool.slices_of(proof_only(:slot(connection.slot)), slot.unread)
-  @messages[connection.slot] = first_message(framing, unread)
-  slot.stage = @messages[connection.slot].stage()
+  @messages.grow_to(@slots.size)
+  unread = slot.unread_slices(connection.slot, @pool)
+  @messages.set_framing(connection.slot, edit slot.search, framing, unread)
   slot.update_report(connection.slot, edit @readable)
 }
 
@@ -720,10 +716,10 @@ pub fn Receiver.set_framing(edit self, connection: Connection, framing: Framing)
 pub fn Receiver.has_whole_message(self, connection: Connection) -> Bool {
   claim if @is_sound { result == (@rest_of_message(connection) is not none) }
 
-  proof if @is_sound { stage_is_right(self, connection) }
+  proof if @is_sound { finding_is_right(self, connection) }
   if not @is_open(connection) { return false }
-  stage = @slots[connection.slot].stage
-  stage is :whole or (stage is :unsearched and @searched_message(connection.slot).stage() is :whole)
+  slot = @slots[connection.slot]
+  @messages.is_whole(connection.slot, slot.search, slot.unread_slices(connection.slot, @pool))
 }
 
 // Takes a connection's oldest unread bytes, up to the end of its current message, or returns none
@@ -737,7 +733,7 @@ pub fn Receiver.read(edit self, connection: Connection, at_most: Size = everythi
       == was.recent_reads.with_read(@config.tier_that_fits(chain.size()))
   }
 
-  claim if result is not none and @state_of(connection).needs_reading() {
+  claim if result is not none and @state_of(connection).may_need_reading() {
     @readable.order.has(connection.slot)
   }
 
@@ -764,7 +760,7 @@ pub fn Receiver.read(edit self, connection: Connection, at_most: Size = everythi
   claim if @is_sound {
     before = (old self).position(connection)
     @position(connection)
-      == if result is some(chain) and was.stage is not :unframed {
+      == if result is some(chain) and was.search.finding is not :unframed {
         Position {
           ..before,
           already_read: if chain.ends_message {
@@ -787,15 +783,10 @@ pub fn Receiver.read(edit self, connection: Connection, at_most: Size = everythi
   }
 
   if not @is_open(connection) { return none }
-  if @slots[connection.slot].stage is :unsearched { @catch_up(connection.slot) }
-  proof if @is_sound { stage_is_right(self, connection) }
+  @search_if_put_off(connection.slot)
+  proof if @is_sound { finding_is_right(self, connection) }
   edit slot = @slots[connection.slot]
-  available = if slot.stage is :unframed {
-    slot.unread.size
-  } else {
-    @messages[connection.slot].unread_size
-  }
-
+  available = @messages.readable_size(connection.slot, slot.search, slot.unread.size)
   size = min(Int(available), at_most)
   if size == 0 { return none }
 
@@ -808,25 +799,8 @@ pub fn Receiver.read(edit self, connection: Connection, at_most: Size = everythi
   slot.lent_bytes += slices.size
   slot.lent_buffers += slices.buffers
   slot.recent_reads = slot.recent_reads.with_read(@config.tier_that_fits(slices.size))
-  ends_message = slot.stage is :whole and size == available
-  if slot.unread.size == 0 { slot.is_reframed = false }
-  if ends_message {
-    edit message = @messages[connection.slot]
-    if slot.is_reframed and message.framing.known_size() is none {
-      // This delimiter may be replaced too, and may never come again. Looking for it after every
-      // message would then go through all the unread bytes each time.
-      message = Message.new(message.framing)
-      slot.stage = :unsearched
-    } else {
-      // Otherwise it's best to look now, since `has_whole_message` can't keep what it finds.
-      following = @pool.slices_of(proof_only(:slot(connection.slot)), slot.unread)
-      message = first_message(message.framing, following)
-      slot.stage = message.stage()
-    }
-  } else if slot.stage is not :unframed {
-    @messages[connection.slot].mark_read(slices.size)
-  }
-
+  following = slot.unread_slices(connection.slot, @pool)
+  ends_message = @messages.mark_read(connection.slot, edit slot.search, slices.size, following)
   slot.update_report(connection.slot, edit @readable)
   prove (old @readable.order).is_prefix_of(@readable.order)
     or @readable.order == (old @readable.order).filter(other => other != connection.slot)
@@ -845,64 +819,28 @@ pub fn Receiver.read(edit self, connection: Connection, at_most: Size = everythi
   Chain { connection, ends_message, slices, loan }
 }
 
-// Makes the search that a read put off. A connection that turns out not to be due gives up its turn
-// to be reported, so this has to come before new bytes, a pause or the end could make it due.
-fn Receiver.catch_up(edit self, at: u32) {
-  require @slots[at].stage is :unsearched
+// Afterward a connection is only in the queue for `next_readable` if it really has something to
+// report. internal/message_table.stet says when a search is put off, and why.
+inline fn Receiver.search_if_put_off(edit self, at: u32) {
+  if @slots[at].search.finding is :put_off { @search_now(at) }
+}
+
+// This is a function of its own so that it costs nothing in the calls that don't need it.
+fn Receiver.search_now(edit self, at: u32) {
+  require @slots[at].search.finding is :put_off
   spec queue = old @readable.order
-  claim @has_only_searched(old self) and @slots[at].stage is not :unsearched
+  claim @has_only_searched(old self) and @slots[at].search.finding is not :put_off
   claim @slots == (old @slots).with_item_at(at, @slots[at])
-  claim if queue.has(at) and not @slots[at].has_news() {
+  claim if queue.has(at) and not @slots[at].may_have_news() {
     (old self).only_seems_due(at) and @readable.order == queue.filter(other => other != at)
   } else {
     @readable.order == queue
   }
 
-  @messages[at] = @searched_message(at)
-  @slots[at].stage = @messages[at].stage()
-  if not @slots[at].is_worth_reporting() { @readable.remove(at) }
-}
-
-// What an unsearched message becomes, once it has had the bytes that are unread.
-fn Receiver.searched_message(self, at: u32) -> Message {
-  spec is_tracked = @is_sound and @slots.get(at)?.stage == Stage.unsearched
-  spec unread = bytes_of(@pool.pieces(:slot(at)))
-  claim result.framing == @messages.get(at)?.framing and result.already_read.is_empty()
-  claim if is_tracked {
-    result.is_start_of(unread)
-      and (result.stage() is :whole) == (result.framing.message_size(unread) is not none)
-  }
-
-  message =
-    first_message(@messages[at].framing, @pool.slices_of(proof_only(:slot(at)), @slots[at].unread))
-  proof if is_tracked { ends_with_stream(message, unread) }
-  message
-}
-
-// Starts a message at the first of some unread bytes, and looks through them as far as its end.
-fn first_message(framing: Framing, take unread: Slices) -> Message {
-  claim result.framing == framing and result.already_read.is_empty()
-  claim if (old unread).is_valid() and result.stage() is not :unframed {
-    result.is_start_of((old unread).unseen())
-  }
-
-  spec was_valid = unread.is_valid()
-  spec all = unread.unseen()
-  var message = Message.new(framing)
-  while message.stage() is :unfinished {
-    invariant if was_valid {
-      unread.is_valid()
-        and if message.stage() is :whole {
-          message.is_start_of(all)
-        } else {
-          message.unread + unread.unseen() == all
-        }
-    }
-
-    message.add(unread.next() else break)
-  }
-
-  message
+  edit slot = @slots[at]
+  unread = slot.unread_slices(at, @pool)
+  @messages.search_now(at, edit slot.search, unread)
+  if not slot.may_be_worth_reporting() { @readable.remove(at) }
 }
 
 // Lends a chain's bytes where they lie, as in "for bytes in receiver.slices(chain)".

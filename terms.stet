@@ -29,19 +29,23 @@ spec fn Slot.is_paused_with_bytes(self) -> Bool {
 
 // Whether a connection is due, which means that its reader has no reason to wait for more, or else
 // could turn out to be when it's searched.
-spec fn Slot.needs_reading(self) -> Bool {
+spec fn Slot.may_need_reading(self) -> Bool {
   @unread.size > 0
-    and (@stage is :whole | :unframed | :unsearched or @flow is :over_limit | :waiting | :ended)
+    and (@search.finding is :whole | :unframed | :put_off
+      or @flow is :over_limit | :waiting | :ended)
 }
 
-// Whether a slot is as it was, except that it may have been searched.
-spec fn Slot.is_same_as(self, before: Slot) -> Bool {
-  self == before or (before.stage is :unsearched and self == Slot { ..before, stage: @stage })
+// Whether a slot is as it was, except that a search that was put off may have been made.
+spec fn Slot.is_same_but_for_search(self, before: Slot) -> Bool {
+  self == before
+    or (before.search.finding is :put_off
+      and self == Slot { ..before, search: @search }
+      and @search.is_reframed == before.search.is_reframed)
 }
 
 // Whether there's anything for `next_readable` to report.
-spec fn Slot.has_news(self) -> Bool {
-  @needs_reading() or @flow is :ended or @is_paused_with_bytes()
+spec fn Slot.may_have_news(self) -> Bool {
+  @may_need_reading() or @flow is :ended or @is_paused_with_bytes()
 }
 
 // What a proof remembers of a chain: how many were read before it, and what it had then.
@@ -109,17 +113,10 @@ spec fn Receiver.keeps_unread_of(self, before: Receiver, changed: Connection?) -
   }
 }
 
-// Whether each framed connection's message has had its unread bytes, as far as the message's end,
-// or else is unsearched and starts at the first of them.
+// Whether each connection's message and search are in step with its unread bytes.
 spec fn Receiver.tracks_all_messages(self) -> Bool {
   every at, slot in @slots {
-    slot.stage is :unframed
-      or (@messages.get(at) is some(message)
-        and if slot.stage is :unsearched {
-          message.stage() is :unfinished and message.already_read.is_empty()
-        } else {
-          message.stage() == slot.stage and message.is_start_of(bytes_of(@pool.pieces(:slot(at))))
-        })
+    @messages.tracks(at, slot.search, bytes_of(@pool.pieces(:slot(at))))
   }
 }
 
@@ -127,8 +124,8 @@ spec fn Receiver.tracks_all_messages(self) -> Bool {
 spec data Position { framing: Framing, already_read: List<u8> }
 
 spec fn Receiver.position(self, connection: Connection) -> Position {
-  if @state_of(connection).stage is not :unframed
-      and @messages.get(connection.slot) is some(message) {
+  if @state_of(connection).search.finding is not :unframed
+      and @messages.by_slot.get(connection.slot) is some(message) {
     Position { framing: message.framing, already_read: message.already_read }
   } else {
     Position { framing: Framing.unframed(), already_read: [] }
@@ -151,10 +148,10 @@ spec fn Receiver.rest_of_message(self, connection: Connection) -> Int? {
   (try framing.message_size(already_read + @unread(connection))) - already_read.size
 }
 
-// Whether the connection in a slot is unsearched, and a search would show that it isn't due.
+// Whether a slot's search is put off, and would show that its connection isn't due.
 spec fn Receiver.only_seems_due(self, at: u32) -> Bool {
   @slots.get(at) is some(slot)
-    and slot.stage is :unsearched
+    and slot.search.finding is :put_off
     and slot.flow is :flowing
     and if @is_sound {
       @rest_of_message(Connection { slot: at, generation: slot.generation, receiver_id: @id })
@@ -166,7 +163,7 @@ spec fn Receiver.only_seems_due(self, at: u32) -> Bool {
 spec fn Receiver.has_only_searched(self, before: Receiver) -> Bool {
   identical(self, Receiver { ..before, slots: @slots, messages: @messages, readable: @readable })
     and @slots.size == before.slots.size
-    and (every at, slot in @slots { slot.is_same_as(before.slots[at]) })
+    and (every at, slot in @slots { slot.is_same_but_for_search(before.slots[at]) })
     and @keeps_positions_of(before, none)
 }
 
@@ -246,8 +243,8 @@ spec fn Receiver.holds_out_of_line(self, connection: Connection) -> Bool {
 }
 
 // Whether a connection is due, and `next_readable` won't bring it up.
-spec fn Receiver.is_due_out_of_line(self, connection: Connection) -> Bool {
-  @state_of(connection).needs_reading() and not @readable.order.has(connection.slot)
+spec fn Receiver.may_be_due_out_of_line(self, connection: Connection) -> Bool {
+  @state_of(connection).may_need_reading() and not @readable.order.has(connection.slot)
 }
 
 // Whether every other connection is open or closed, paused or not, and holds as much as it did.

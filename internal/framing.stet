@@ -145,9 +145,8 @@ pub fn Message.new(framing: Framing) -> Message {
   Message { framing }
 }
 
-// A message is whole once it has had its last byte. It's unsearched if it hasn't been given the
-// bytes that have come, which only its owner can know.
-pub type Stage = unframed | unsearched | unfinished | whole
+// A message is whole once it has had its last byte.
+pub type Stage = unframed | unfinished | whole
 
 pub fn Message.stage(self) -> Stage {
   goal = match @framing.rule {

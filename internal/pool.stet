@@ -287,7 +287,7 @@ pub fn Pool.release(edit self, holder: ProofOnly<Holder>, list: SliceList) {
 }
 
 // Yields the bytes of each slice of a list, without copying them. No slice is empty.
-pub type Slices { pool: read Pool, at: u32, left: u32, rest: ProofOnly<Held> }
+pub type Slices { pool: read Pool, at: u32, internal readonly left: u32, rest: ProofOnly<Held> }
 
 // Whether following the links from here leads through the slices in `rest`, and no others.
 pub spec fn Slices.is_valid(self) -> Bool {

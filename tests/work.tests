@@ -109,8 +109,11 @@ test "asking again and again for a whole message is cheap, on a connection that 
   a = receiver.open()
   receiver.set_framing(a, try Framing.count(1))
   expect receiver.arrive(a, each("", "this is read with another framing\r\n")) == :complete
-  receiver.set_framing(a, try Framing.delimiter("\r\n"))
+  lines = try Framing.delimiter("\r\n")
+  is_read_unframed = each(false, true)
+  receiver.set_framing(a, if is_read_unframed { Framing.unframed() } else { lines })
   if take receiver.read(a) is some(chain) { receiver.release(take chain) }
+  if is_read_unframed { receiver.set_framing(a, lines) }
 
   expect receiver.arrive(a, "a line\r\n" + "\r".repeat(stream_size)) == :complete
   receiver.release(try receiver.read(a))

@@ -1,0 +1,179 @@
+// Keeps track of the message that each connection's next read is from, and of where that ends.
+//
+// The search that's put off
+//
+// A message's end is normally sought as soon as there are bytes to look through: when they arrive,
+// when a framing is set, and when a read ends the message before. The last of those can be wasted.
+// A reader whose messages each have their own delimiter is about to replace the old one, which may
+// never come again, so looking for it would go through all the unread bytes after every message.
+//
+// So once a reader has replaced its framing, a read that ends at a delimiter puts the next search
+// off. Other readers still search at once, since `has_whole_message` can't keep what it finds.
+//
+// While its search is put off, a connection may or may not have a whole message. It takes its turn
+// in the queue for `next_readable` as if it had one. Then one of these happens:
+// - A framing is set, and the old search is never made. That's the saving.
+// - It's read, or its turn comes, which needs the answer. `Receiver.search_if_put_off` makes the
+//   search, and takes its turn away if it only seemed due.
+// - It's offered bytes or its end. That call is made first here too, or else a connection that
+//   they make due would keep a turn from when it wasn't.
+import ./framing { Framing, Message, Stage, ends_with_stream }
+import ./pool { Slices }
+
+// A message's stage, unless the search that would tell it is put off.
+pub type Finding = unframed | unfinished | whole | put_off
+
+table finding_for(stage: Stage) -> Finding {
+  :unframed   => :unframed
+  :unfinished => :unfinished
+  :whole      => :whole
+}
+
+// How the search for the end of one connection's message stands. It's kept in the connection's
+// slot, and only this module changes it.
+pub type Search {
+  // This repeats the message's stage so that a call can tell whether a connection is framed, or may
+  // be due, without fetching its message from memory.
+  pub readonly finding: Finding = :unframed,
+  // Whether a framing has been replaced since the connection last had nothing unread.
+  pub readonly is_reframed: Bool = false,
+}
+
+pub fn Search.new() -> Search { Search {} }
+
+// The messages are kept apart from the slots, so that connections without a framing are no slower
+// for them. An entry means nothing while its connection is unframed.
+pub type MessageTable { pub readonly by_slot: List<Message> = [] }
+
+pub fn MessageTable.new() -> MessageTable { MessageTable {} }
+
+// Whether a framed connection's message has had its unread bytes, as far as the message's end. If
+// the search is put off it has had none, and starts at the first of them.
+pub spec fn MessageTable.tracks(self, slot: Int, search: Search, unread: [u8]) -> Bool {
+  search.finding is :unframed
+    or (@by_slot.get(slot) is some(message)
+      and if search.finding is :put_off {
+        message.stage() is :unfinished and message.already_read.is_empty()
+      } else {
+        search.finding == finding_for(message.stage()) and message.is_start_of(unread)
+      })
+}
+
+// Makes room for the messages of this many slots. Until then the table takes no memory.
+pub fn MessageTable.grow_to(edit self, slot_count: Size) {
+  @by_slot.grow_to(slot_count, Message.new(Framing.unframed()))
+}
+
+pub fn MessageTable.prefetch(self, slot: u32) {
+  if slot < @by_slot.size { @by_slot.prefetch(slot) }
+}
+
+// Starts a message at the first unread byte.
+pub fn MessageTable.set_framing(
+  edit self,
+  slot: u32,
+  edit search: Search,
+  framing: Framing,
+  take unread: Slices,
+) {
+  if search.finding is not :unframed and unread.left > 0 { search.is_reframed = true }
+  @start(slot, edit search, framing, unread)
+}
+
+// Looks through bytes that have just arrived. The search mustn't be put off.
+pub fn MessageTable.add(edit self, slot: u32, edit search: Search, bytes: [u8]) {
+  if search.finding is not :unfinished { return }
+  @by_slot[slot].add(bytes)
+  search.finding = finding_for(@by_slot[slot].stage())
+}
+
+// The size of each of a connection's messages, if that's known before it comes.
+pub fn MessageTable.known_size(self, slot: u32, search: Search) -> Size? {
+  if search.finding is :unframed { none } else { @by_slot[slot].framing.known_size() }
+}
+
+// How many of a connection's unread bytes one read may take. The search mustn't be put off.
+pub fn MessageTable.readable_size(self, slot: u32, search: Search, unread_size: u32) -> u32 {
+  if search.finding is :unframed { unread_size } else { @by_slot[slot].unread_size }
+}
+
+// Moves on past the bytes that a read took, and returns whether they ended the message. If so the
+// next one starts, with the same framing.
+pub fn MessageTable.mark_read(
+  edit self,
+  slot: u32,
+  edit search: Search,
+  size: u32,
+  take unread: Slices,
+) -> Bool {
+  if unread.left == 0 { search.is_reframed = false }
+  if search.finding is :unframed { return false }
+  if search.finding is :unfinished or size < @by_slot[slot].unread_size {
+    @by_slot[slot].mark_read(size)
+    return false
+  }
+
+  framing = @by_slot[slot].framing
+  if search.is_reframed and framing.known_size() is none {
+    @put_off(slot, edit search, framing)
+  } else {
+    @start(slot, edit search, framing, unread)
+  }
+
+  true
+}
+
+// Makes the search that was put off.
+pub fn MessageTable.search_now(edit self, slot: u32, edit search: Search, take unread: Slices) {
+  @start(slot, edit search, @by_slot[slot].framing, unread)
+}
+
+// Whether the message's last byte has come. A search that's put off is made, and stays put off.
+pub fn MessageTable.is_whole(self, slot: u32, search: Search, take unread: Slices) -> Bool {
+  if search.finding is not :put_off { return search.finding is :whole }
+  first_message(@by_slot[slot].framing, unread).stage() is :whole
+}
+
+inline fn MessageTable.start(
+  edit self,
+  slot: u32,
+  edit search: Search,
+  framing: Framing,
+  take unread: Slices,
+) {
+  @by_slot[slot] = first_message(framing, unread)
+  search.finding = finding_for(@by_slot[slot].stage())
+}
+
+fn MessageTable.put_off(edit self, slot: u32, edit search: Search, framing: Framing) {
+  @by_slot[slot] = Message.new(framing)
+  search.finding = :put_off
+}
+
+// Starts a message at the first of some unread bytes, and looks through them as far as its end.
+fn first_message(framing: Framing, take unread: Slices) -> Message {
+  spec was_valid = (old unread).is_valid()
+  spec all = (old unread).unseen()
+  claim result.framing == framing and result.already_read.is_empty()
+  claim if was_valid and result.stage() is not :unframed {
+    result.is_start_of(all)
+      and (result.stage() is :whole) == (framing.message_size(all) is not none)
+  }
+
+  var message = Message.new(framing)
+  while message.stage() is :unfinished {
+    invariant if was_valid {
+      unread.is_valid()
+        and if message.stage() is :whole {
+          message.is_start_of(all)
+        } else {
+          message.unread + unread.unseen() == all
+        }
+    }
+
+    message.add(unread.next() else break)
+  }
+
+  proof if was_valid and message.stage() is not :unframed { ends_with_stream(message, all) }
+  message
+}
