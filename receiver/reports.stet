@@ -1,0 +1,100 @@
+// The queue for `next_readable`, which tells the application what to read.
+part of rxbuf
+
+// Whether there are bytes to read, and no known reason to wait for more first. It's only true of a
+// connection that isn't due while its search is put off.
+fn Slot.may_be_due(self) -> Bool {
+  @unread.size > 0 and (@search.finding is not :unfinished or @is_paused() or @flow is :ended)
+}
+
+fn Slot.may_be_worth_reporting(self) -> Bool {
+  @may_be_due() or @flow is :ended or (@is_paused() and @held_bytes() > 0)
+}
+
+// Puts the slot in the queue for `next_readable`, leaves it as it is, or takes it out.
+fn Slot.update_report(self, at: u32, edit readable: SlotQueue) {
+  spec queue = old readable.order
+  claim readable.order
+    == if @may_need_reading() and not queue.has(at) {
+      queue + [at]
+    } else if @may_have_news() {
+      queue
+    } else {
+      queue.filter(other => other != at)
+    }
+
+  claim every other: u32 {
+    readable.order.has(other)
+      == if other == at {
+        @may_need_reading() or (@may_have_news() and queue.has(at))
+      } else {
+        queue.has(other)
+      }
+  }
+
+  if @may_be_due() {
+    readable.push(at)
+  } else if not @may_be_worth_reporting() {
+    readable.remove(at)
+  }
+}
+
+// Returns the next connection that's due, has ended, or was paused while it holds bytes, oldest
+// first. It's due with a whole message, or with unread bytes if it's paused, ended or unframed.
+// One that isn't due may have nothing to read. If you read nothing, it isn't returned again until
+// it takes in more, is paused again, ends or has its framing set.
+pub fn Receiver.next_readable(edit self) -> Connection? {
+  spec queue = old @readable.order
+  claim @has_only_searched(old self)
+
+  // It returns the first in the queue, once it has dropped those that only seemed due.
+  claim if result is some(connection) {
+    turn = queue.size - @readable.order.size - 1
+    queue.get(turn) == connection.slot
+      and @readable.order == queue[turn + 1..]
+      and every at in queue[..turn] { (old self).only_seems_due(at) }
+  } else {
+    @readable.order.is_empty() and every at in queue { (old self).only_seems_due(at) }
+  }
+
+  claim if result is some(connection) {
+    @state_of(connection).may_have_news() and @state_of(connection).search.finding is not :put_off
+  }
+
+  loop {
+    spec done = queue.size - @readable.order.size
+
+    invariant @has_only_searched(old self)
+    invariant done >= 0 and @readable.order == queue[done..]
+    invariant every gone in queue[..done] { (old self).only_seems_due(gone) }
+
+    at = try @readable.pop()
+    if @slots[at].search.finding is not :put_off { return @connection_in(at) }
+    @search_now(at)
+    if @slots[at].may_be_worth_reporting() { return @connection_in(at) }
+  }
+}
+
+// Afterward a connection is only in the queue for `next_readable` if it really has something to
+// report. internal/message_table.stet says when a search is put off, and why.
+inline fn Receiver.search_if_put_off(edit self, at: u32) {
+  if @slots[at].search.finding is :put_off { @search_now(at) }
+}
+
+// This is a function of its own so that it costs nothing in the calls that don't need it.
+fn Receiver.search_now(edit self, at: u32) {
+  require @slots[at].search.finding is :put_off
+  spec queue = old @readable.order
+  claim @has_only_searched(old self) and @slots[at].search.finding is not :put_off
+  claim @slots == (old @slots).with_item_at(at, @slots[at])
+  claim if queue.has(at) and not @slots[at].may_have_news() {
+    (old self).only_seems_due(at) and @readable.order == queue.filter(other => other != at)
+  } else {
+    @readable.order == queue
+  }
+
+  edit slot = @slots[at]
+  unread = slot.unread_slices(at, @pool)
+  @messages.search_now(at, edit slot.search, unread)
+  if not slot.may_be_worth_reporting() { @readable.remove(at) }
+}
