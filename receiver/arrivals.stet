@@ -101,17 +101,9 @@ pub fn Receiver.arrive(edit self, connection: Connection, bytes: [u8]) -> Delive
 
   @messages.add(connection.slot, edit slot.search, bytes[..taken])
   if taken > 0 { @holders.push(connection.slot) }
-  if taken == bytes.size {
-    if slot.may_be_due() { @readable.push(connection.slot) }
-    return :complete
-  }
-
-  // A reader that's waiting for more has to learn of a pause, even if nothing was taken and all
-  // that it holds is in chains.
-  if slot.held_bytes() > 0 { @readable.push(connection.slot) }
-  slot.flow = if slot.is_at_limit(limits) { :over_limit } else { :waiting }
-  if slot.flow is :waiting { @waiting.push(connection.slot) }
-  :paused(taken)
+  if taken < bytes.size { slot.pause(connection.slot, limits, edit @waiting) }
+  slot.report_delivery(connection.slot, edit @readable)
+  if taken == bytes.size { :complete } else { :paused(taken) }
 }
 
 // Offers the end of a connection's stream, which needs no buffer. If the answer is `:paused(0)`,
@@ -137,8 +129,9 @@ pub fn Receiver.end_stream(edit self, connection: Connection) -> Delivery {
   if not @is_open(connection) { return :closed }
   if @slots[connection.slot].flow is not :flowing { return @slots[connection.slot].refusal() }
   @search_if_put_off(connection.slot)
-  @slots[connection.slot].flow = :ended
-  @readable.push(connection.slot)
+  edit slot = @slots[connection.slot]
+  slot.flow = :ended
+  slot.report_delivery(connection.slot, edit @readable)
   :complete
 }
 

@@ -16,6 +16,17 @@ fn Slot.may_resume(self, limits: Limits) -> Bool {
   @held_bytes() <= limits.bytes / 2 and @held_buffers() <= limits.buffers / 2
 }
 
+// Pauses a connection whose arrival couldn't be taken whole. If it isn't at a limit, that was
+// because the rings are full.
+fn Slot.pause(edit self, at: u32, limits: Limits, edit waiting: SlotQueue) {
+  if @is_at_limit(limits) { @flow = :over_limit } else { @wait_for_room(at, edit waiting) }
+}
+
+fn Slot.wait_for_room(edit self, at: u32, edit waiting: SlotQueue) {
+  @flow = :waiting
+  waiting.push(at)
+}
+
 // Gives a connection its own limits, in place of the config's, until it's given others or closed.
 // It keeps what it holds, even if that's more. If it's paused, and raising either leaves it under
 // both, `next_resumed` returns it in its turn. On a closed connection this does nothing.
@@ -58,8 +69,7 @@ pub fn Receiver.set_limits(edit self, connection: Connection, limits: Limits) {
   // This can't be left to the next release, since a reader that wants a whole message makes none.
   edit slot = @slots[connection.slot]
   if slot.flow is :over_limit and is_raised and not slot.is_at_limit(limits) {
-    slot.flow = :waiting
-    @waiting.push(connection.slot)
+    slot.wait_for_room(connection.slot, edit @waiting)
   }
 }
 
@@ -88,10 +98,11 @@ pub fn Receiver.next_resumed(edit self) -> Connection? {
   }
 
   if not @pool.has_room() { return none }
-  slot = try @waiting.pop()
-  @slots[slot].flow = :flowing
-  if not @slots[slot].may_be_worth_reporting() { @readable.remove(slot) }
-  @connection_in(slot)
+  at = try @waiting.pop()
+  edit slot = @slots[at]
+  slot.flow = :flowing
+  slot.drop_stale_report(at, edit @readable)
+  @connection_in(at)
 }
 
 // Returns a connection that's in the way, if another is waiting for room and no ring has any. Copy

@@ -198,13 +198,12 @@ pub fn Receiver.release(edit self, take chain: Chain) {
   edit slot = @slots[connection.slot]
   slot.lent_bytes -= slices.size
   slot.lent_buffers -= slices.buffers
-  if slot.held_bytes() == 0 {
-    @holders.remove(connection.slot)
-    if slot.is_paused() { @readable.remove(connection.slot) }
-  }
+  if slot.held_bytes() == 0 { @holders.remove(connection.slot) }
 
+  // The other two queues only depend on a connection's chains while it's paused.
+  if not slot.is_paused() { return }
+  slot.drop_stale_report(connection.slot, edit @readable)
   if slot.flow is :over_limit and slot.may_resume(@limits.get(connection.slot)) {
-    slot.flow = :waiting
-    @waiting.push(connection.slot)
+    slot.wait_for_room(connection.slot, edit @waiting)
   }
 }

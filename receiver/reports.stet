@@ -1,4 +1,5 @@
-// The queue for `next_readable`, which tells the application what to read.
+// The queue for `next_readable`, which tells the application what to read. A call that changes a
+// slot ends with `report_delivery`, `update_report` or `drop_stale_report`, which keep it right.
 part of rxbuf
 
 // Whether there are bytes to read, and no known reason to wait for more first. It's only true of a
@@ -11,7 +12,14 @@ fn Slot.may_be_worth_reporting(self) -> Bool {
   @may_be_due() or @flow is :ended or (@is_paused() and @held_bytes() > 0)
 }
 
-// Puts the slot in the queue for `next_readable`, leaves it as it is, or takes it out.
+// For after the network has brought bytes or the end, or been paused. A reader that's waiting for
+// more has to learn of a pause, even if nothing was taken and all that it holds is in chains.
+fn Slot.report_delivery(self, at: u32, edit readable: SlotQueue) {
+  if @may_be_worth_reporting() { readable.push(at) }
+}
+
+// For after a read or a new framing. The reader knows of any pause or end, or is queued to hear of
+// it, so only being due earns a new turn.
 fn Slot.update_report(self, at: u32, edit readable: SlotQueue) {
   spec queue = old readable.order
   claim readable.order
@@ -37,6 +45,11 @@ fn Slot.update_report(self, at: u32, edit readable: SlotQueue) {
   } else if not @may_be_worth_reporting() {
     readable.remove(at)
   }
+}
+
+// For after a change that's no news to the reader, but may leave nothing to report.
+fn Slot.drop_stale_report(self, at: u32, edit readable: SlotQueue) {
+  if not @may_be_worth_reporting() { readable.remove(at) }
 }
 
 // Returns the next connection that's due, has ended, or was paused while it holds bytes, oldest
@@ -96,5 +109,5 @@ fn Receiver.search_now(edit self, at: u32) {
   edit slot = @slots[at]
   unread = slot.unread_slices(at, @pool)
   @messages.search_now(at, edit slot.search, unread)
-  if not slot.may_be_worth_reporting() { @readable.remove(at) }
+  slot.drop_stale_report(at, edit @readable)
 }
