@@ -115,19 +115,43 @@ pub unique type Receiver {
   // but a proof can't rule out that two receivers drew the same one.
   is_sound: ProofOnly<Bool> = proof_only(true),
 }
+  // --- Connections and their slots ---
+  claim every method { @id == old @id and @config == old @config }
+  // A connection stays open until it's closed, and then stays closed.
+  claim every method except [close] {
+    every connection: Connection {
+      if (old self).has_open(connection) { @has_open(connection) }
+    }
+  }
+  claim every method {
+    every connection: Connection {
+      if (old self).has_closed(connection) { @has_closed(connection) }
+    }
+  }
+  // Only the network ends a stream, and it stays ended until its connection is closed.
+  claim every method except [end_stream, close] {
+    every connection: Connection {
+      (@state_of(connection).flow is :ended) == ((old self).state_of(connection).flow is :ended)
+    }
+  }
+  claim @slots.size <= 1 << 32
+  // A slot is blank when it's given to a new connection.
+  claim every slot in @slots {
+    if slot.flow is :vacant { slot == Slot { generation: slot.generation, flow: :vacant } }
+  }
+  claim every at in @vacant_slots { @slots.get(at) is some(slot) and slot.flow is :vacant }
+  claim every j in 0..@vacant_slots.size {
+    every i in 0..j { @vacant_slots[i] != @vacant_slots[j] }
+  }
+
+  // --- Bytes and chains ---
   // Every slice belongs to one connection's unread bytes or to one chain, and is counted there.
   claim if @is_sound { @owns_all_slices() and @counts_all_loans() }
-  claim if @is_sound { @keeps_to_allowances() }
-  claim if @is_sound { @tracks_all_messages() }
   // No chain is empty, so a connection that holds no bytes has none out.
   claim every entry in @loans { entry?.slices.size != 0 }
-  claim @slots.size <= 1 << 32
   claim every tier: Tier { @pool.store.buffer_count(tier) == @config.buffer_count(tier) }
-  claim every method except [release] { @is_sound == old @is_sound }
   // Only an arrival, a read or a close changes any connection's unread bytes.
   claim every method except [arrive, read, close] { @keeps_unread_of(old self, none) }
-  // Only the application moves the start of a message, or changes a framing.
-  claim every method except [read, set_framing, close] { @keeps_positions_of(old self, none) }
   // A chain stays valid, with the same bytes, until it's released.
   claim every method except [release] {
     every chain: Chain {
@@ -136,10 +160,20 @@ pub unique type Receiver {
   }
   // Only a read makes a chain, so a connection can't keep a buffer by one that nobody has.
   claim every method except [read, release] { @loans == old @loans }
+  claim every method except [release] { @is_sound == old @is_sound }
+
+  // --- Messages ---
+  claim if @is_sound { @tracks_all_messages() }
+  // Only the application moves the start of a message, or changes a framing.
+  claim every method except [read, set_framing, close] { @keeps_positions_of(old self, none) }
+
+  // --- Limits ---
   // No connection is ever over its limit of bytes, unless that was set below what it held.
   claim every connection: Connection {
     @state_of(connection).bytes_in_all() <= @ceiling(connection).bytes
   }
+  // Nor over its limit of buffers, by those that it really keeps.
+  claim if @is_sound { @keeps_to_allowances() }
   claim @ceilings_follow_limits()
   // Only the application changes a connection's limits, and they end with that connection.
   claim every method except [set_limits, close] { @keeps_limits_of(old self, none) }
@@ -149,6 +183,9 @@ pub unique type Receiver {
     @limits.get(at) == @config.limits()
       or (@slots.get(at) is some(slot) and slot.flow is not :vacant)
   }
+
+  // --- The queue for room ---
+  claim every at in @waiting.order { @slots.get(at) is some(slot) and slot.flow is :waiting }
   // No paused connection is forgotten. It's in the queue for room, unless it still holds too much.
   claim every at, slot in @slots {
     match slot.flow {
@@ -157,10 +194,13 @@ pub unique type Receiver {
       :flowing | :ended | :vacant => true
     }
   }
-  // The queues have only connections that belong there.
-  claim every at in @waiting.order { @slots.get(at) is some(slot) and slot.flow is :waiting }
+  // A connection only leaves the queue for room, or loses its turn, by being resumed or closed.
+  claim every method except [next_resumed, close] {
+    (old @waiting.order).is_prefix_of(@waiting.order)
+  }
+
+  // --- The queue for `next_readable` ---
   claim every at in @readable.order { @slots.get(at) is some(slot) and slot.may_have_news() }
-  claim every at in @holders.order { @slots.get(at) is some(slot) and slot.bytes_in_all() > 0 }
   // One that's to be reported as readable stays so, until it is or there's nothing left to report.
   claim every method except [next_readable] {
     every at in old @readable.order {
@@ -194,12 +234,9 @@ pub unique type Receiver {
       }
     }
   }
-  // Only the network ends a stream, and it stays ended until its connection is closed.
-  claim every method except [end_stream, close] {
-    every connection: Connection {
-      (@state_of(connection).flow is :ended) == ((old self).state_of(connection).flow is :ended)
-    }
-  }
+
+  // --- The line of holders ---
+  claim every at in @holders.order { @slots.get(at) is some(slot) and slot.bytes_in_all() > 0 }
   // Nobody keeps a buffer unnoticed. A connection that holds bytes is in the line of holders,
   // unless `next_holder` has returned it since it last took any in.
   claim every method except [next_holder] {
@@ -212,30 +249,6 @@ pub unique type Receiver {
   }
   claim every method except [arrive, release, close, next_holder] {
     @holders.order == old @holders.order
-  }
-  // A slot is blank when it's given to a new connection.
-  claim every slot in @slots {
-    if slot.flow is :vacant { slot == Slot { generation: slot.generation, flow: :vacant } }
-  }
-  claim every at in @vacant_slots { @slots.get(at) is some(slot) and slot.flow is :vacant }
-  claim every j in 0..@vacant_slots.size {
-    every i in 0..j { @vacant_slots[i] != @vacant_slots[j] }
-  }
-  claim every method { @id == old @id and @config == old @config }
-  // A connection stays open until it's closed, and then stays closed.
-  claim every method except [close] {
-    every connection: Connection {
-      if (old self).has_open(connection) { @has_open(connection) }
-    }
-  }
-  claim every method {
-    every connection: Connection {
-      if (old self).has_closed(connection) { @has_closed(connection) }
-    }
-  }
-  // A connection only leaves the queue for room, or loses its turn, by being resumed or closed.
-  claim every method except [next_resumed, close] {
-    (old @waiting.order).is_prefix_of(@waiting.order)
   }
 
 // Allocates the rings. Connections and chains only work with the receiver that they came from.
