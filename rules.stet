@@ -89,10 +89,10 @@ pub proof fn connection_stays_within_limits(receiver: Receiver, connection: Conn
   require receiver.is_sound, receiver.has_open(connection)
   claim receiver.unread(connection).size
       + receiver.loans.sum(entry => bytes_lent_to(connection, entry))
-    <= receiver.ceiling(connection).bytes
-  claim receiver.allowance(connection).size <= receiver.ceiling(connection).buffers
+    <= receiver.worst_case(connection).bytes
+  claim receiver.footprint(connection).size <= receiver.worst_case(connection).buffers
   claim every place: Place {
-    if receiver.keeps(connection, place) { receiver.allowance(connection).has(place) }
+    if receiver.keeps(connection, place) { receiver.footprint(connection).has(place) }
   }
 
   sum_same(
@@ -104,24 +104,6 @@ pub proof fn connection_stays_within_limits(receiver: Receiver, connection: Conn
 
 spec fn bytes_lent_to(connection: Connection, entry: Loan?) -> Int {
   if entry is some(loan) and loan.connection == connection { loan.bytes.size } else { 0 }
-}
-
-// What a search found, and the message's size, are those that its bytes call for.
-proof fn finding_is_right(receiver: Receiver, connection: Connection) {
-  require receiver.is_sound
-
-  spec finding = receiver.state_of(connection).search.finding
-  claim finding is :put_off
-    or receiver.rest_of_message(connection)
-      == if finding is :whole {
-        some(Int(receiver.messages.by_slot[connection.slot].unread_size))
-      } else {
-        none
-      }
-
-  if finding is :unfinished | :whole {
-    ends_with_stream(receiver.messages.by_slot[connection.slot], receiver.unread(connection))
-  }
 }
 
 // A whole message makes its connection due, so it's reported, and a read has some of it to give.

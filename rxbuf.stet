@@ -7,7 +7,7 @@
 pub module
 
 part receiver/arrivals, receiver/pauses, receiver/reads, receiver/reports, receiver/slots
-part rules, terms
+part proofs/rxbuf, rules, terms
 
 import clock
 import ./internal/framing { ends_with_stream }
@@ -106,11 +106,11 @@ pub unique type Receiver {
   holders: SlotQueue = SlotQueue.new(),
   // Each chain that's been read, or none once it's been released.
   loans: ProofOnly<List<Loan?>> = proof_only([]),
-  // For each connection, some buffers that include all those that it keeps.
-  allowances: ProofOnly<SpecMap<Connection, Allowance>> =
-    proof_only(SpecMap<Connection, Allowance>()),
-  // The most that each connection may hold, if its limits have been set.
-  ceilings: ProofOnly<SpecMap<Connection, Ceiling>> = proof_only(SpecMap<Connection, Ceiling>()),
+  // terms.stet explains these two, under "Limits".
+  worst_cases: ProofOnly<SpecMap<Connection, WorstCase>> =
+    proof_only(SpecMap<Connection, WorstCase>()),
+  footprints: ProofOnly<SpecMap<Connection, Footprint>> =
+    proof_only(SpecMap<Connection, Footprint>()),
   // This is true until it's given another receiver's chain to release. The id catches that,
   // but a proof can't rule out that two receivers drew the same one.
   is_sound: ProofOnly<Bool> = proof_only(true),
@@ -170,14 +170,14 @@ pub unique type Receiver {
   // --- Limits ---
   // No connection is ever over its limit of bytes, unless that was set below what it held.
   claim every connection: Connection {
-    @state_of(connection).bytes_in_all() <= @ceiling(connection).bytes
+    @state_of(connection).bytes_in_all() <= @worst_case(connection).bytes
   }
   // Nor over its limit of buffers, by those that it really keeps.
-  claim if @is_sound { @keeps_to_allowances() }
-  claim @ceilings_follow_limits()
+  claim if @is_sound { @keeps_to_footprints() }
+  claim @worst_cases_follow_limits()
   // Only the application changes a connection's limits, and they end with that connection.
   claim every method except [set_limits, close] { @keeps_limits_of(old self, none) }
-  claim every method except [set_limits] { identical(@ceilings, old @ceilings) }
+  claim every method except [set_limits] { identical(@worst_cases, old @worst_cases) }
   claim @limits.defaults == @config.limits()
   claim every at: u32 {
     @limits.get(at) == @config.limits()

@@ -1,5 +1,75 @@
-// The terms that the Receiver's claims use. None of this is compiled.
+// The terms that the Receiver's claims use, in the same groups. None of this is compiled.
 part of rxbuf
+
+// --- The spec's side of a slot's rules ---
+// Claims use these and not the code's own functions, so that a slip in those can't hide.
+//
+//   In claims          In the code
+//   bytes_in_all       held_bytes
+//   buffers_in_all     held_buffers
+//   is_down_to_half    may_resume
+//   may_need_reading   may_be_due
+//   may_have_news      may_be_worth_reporting
+
+spec fn Slot.bytes_in_all(self) -> Int { @unread.size + @lent_bytes }
+
+spec fn Slot.buffers_in_all(self) -> Int { @unread.buffers + @lent_buffers }
+
+spec fn Slot.is_down_to_half(self, limits: Limits) -> Bool {
+  // One that has given everything back is never left paused, and one that's let go has room.
+  claim if @bytes_in_all() == 0 and @buffers_in_all() == 0 { result }
+  claim if result {
+    @bytes_in_all() < limits.bytes and @buffers_in_all() < limits.buffers
+  }
+
+  2 * @bytes_in_all() <= limits.bytes and 2 * @buffers_in_all() <= limits.buffers
+}
+
+// Whether a connection is due, which means that its reader has no reason to wait for more, or could
+// turn out to be when a search that's put off is made.
+spec fn Slot.may_need_reading(self) -> Bool {
+  @unread.size > 0
+    and (@search.finding is :whole | :unframed | :put_off
+      or @flow is :over_limit | :waiting | :ended)
+}
+
+// Whether there's anything for `next_readable` to report, or could turn out to be.
+spec fn Slot.may_have_news(self) -> Bool {
+  @may_need_reading() or @flow is :ended or @is_paused_with_bytes()
+}
+
+// Whether no more bytes can come for a connection, perhaps until its reader gives some back.
+spec fn Slot.is_paused_with_bytes(self) -> Bool {
+  @flow is :over_limit | :waiting and @bytes_in_all() > 0
+}
+
+// --- Connections and their slots ---
+
+// What `is_open` returns, or false where it would panic.
+spec fn Receiver.has_open(self, connection: Connection) -> Bool {
+  connection.receiver_id == @id
+    and @slots.get(connection.slot) is some(slot)
+    and slot.generation == connection.generation
+    and slot.flow is not :vacant
+}
+
+spec fn Receiver.has_closed(self, connection: Connection) -> Bool {
+  @slots.get(connection.slot) is some(slot) and slot.generation > connection.generation
+}
+
+// A connection's state, which is blank unless it's open.
+spec fn Receiver.state_of(self, connection: Connection) -> Slot {
+  if @has_open(connection) { @slots[connection.slot] } else { Slot { flow: :vacant } }
+}
+
+// Whether every other connection is open or closed, paused or not, and holds as much as it did.
+spec fn Receiver.changes_only(self, before: Receiver, connection: Connection) -> Bool {
+  every other: Connection {
+    other == connection or @state_of(other) == before.state_of(other)
+  }
+}
+
+// --- Bytes and chains ---
 
 spec fn Config.buffer_count(self, tier: Tier) -> Int {
   match tier {
@@ -9,45 +79,6 @@ spec fn Config.buffer_count(self, tier: Tier) -> Int {
   }
 }
 
-spec fn Config.limits(self) -> Limits {
-  Limits { bytes: @max_held_bytes, buffers: @max_held_buffers }
-}
-
-// Claims use these, and not `held_bytes` and the like, so that a slip in those can't hide.
-spec fn Slot.bytes_in_all(self) -> Int { @unread.size + @lent_bytes }
-
-spec fn Slot.buffers_in_all(self) -> Int { @unread.buffers + @lent_buffers }
-
-spec fn Slot.is_down_to_half(self, limits: Limits) -> Bool {
-  2 * @bytes_in_all() <= limits.bytes and 2 * @buffers_in_all() <= limits.buffers
-}
-
-// Whether no more bytes can come for a connection, perhaps until its reader gives some back.
-spec fn Slot.is_paused_with_bytes(self) -> Bool {
-  @flow is :over_limit | :waiting and @bytes_in_all() > 0
-}
-
-// Whether a connection is due, which means that its reader has no reason to wait for more, or else
-// could turn out to be when it's searched.
-spec fn Slot.may_need_reading(self) -> Bool {
-  @unread.size > 0
-    and (@search.finding is :whole | :unframed | :put_off
-      or @flow is :over_limit | :waiting | :ended)
-}
-
-// Whether a slot is as it was, except that a search that was put off may have been made.
-spec fn Slot.is_same_but_for_search(self, before: Slot) -> Bool {
-  self == before
-    or (before.search.finding is :put_off
-      and self == Slot { ..before, search: @search }
-      and @search.is_reframed == before.search.is_reframed)
-}
-
-// Whether there's anything for `next_readable` to report.
-spec fn Slot.may_have_news(self) -> Bool {
-  @may_need_reading() or @flow is :ended or @is_paused_with_bytes()
-}
-
 // What a proof remembers of a chain: how many were read before it, and what it had then.
 spec data Loan {
   number: Int,
@@ -55,6 +86,14 @@ spec data Loan {
   slices: SliceList,
   bytes: List<u8>,
   places: List<Place>,
+}
+
+// Whether a chain came from this receiver, and hasn't been released.
+spec fn Receiver.has_lent(self, chain: Chain) -> Bool {
+  0 <= chain.loan.number < @loans.size
+    and @loans[chain.loan.number] == chain.loan
+    and chain.connection == chain.loan.connection
+    and chain.slices == chain.loan.slices
 }
 
 // Whether the pool's lists are just the connections' unread bytes and the chains that are out.
@@ -113,6 +152,19 @@ spec fn Receiver.keeps_unread_of(self, before: Receiver, changed: Connection?) -
   }
 }
 
+// Whether any of a connection's unread bytes, or of its unreleased chains, lie in a buffer. That
+// includes the chains of one that's been closed.
+spec fn Receiver.keeps(self, connection: Connection, place: Place) -> Bool {
+  (@has_open(connection) and lies_in(@pool.pieces(:slot(connection.slot)), place))
+    or any at, entry in @loans {
+      entry is some(loan)
+        and loan.connection == connection
+        and lies_in(@pool.pieces(:chain(at)), place)
+    }
+}
+
+// --- Messages ---
+
 // Whether each connection's message and search are in step with its unread bytes.
 spec fn Receiver.tracks_all_messages(self) -> Bool {
   every at, slot in @slots {
@@ -148,15 +200,12 @@ spec fn Receiver.rest_of_message(self, connection: Connection) -> Int? {
   (try framing.message_size(already_read + @unread(connection))) - already_read.size
 }
 
-// Whether a slot's search is put off, and would show that its connection isn't due.
-spec fn Receiver.only_seems_due(self, at: u32) -> Bool {
-  @slots.get(at) is some(slot)
-    and slot.search.finding is :put_off
-    and slot.flow is :flowing
-    and if @is_sound {
-      @rest_of_message(Connection { slot: at, generation: slot.generation, receiver_id: @id })
-        is none
-    }
+// Whether a slot is as it was, except that a search that was put off may have been made.
+spec fn Slot.is_same_but_for_search(self, before: Slot) -> Bool {
+  self == before
+    or (before.search.finding is :put_off
+      and self == Slot { ..before, search: @search }
+      and @search.is_reframed == before.search.is_reframed)
 }
 
 // Whether nothing has changed but the queue for `next_readable`, and what's been searched.
@@ -167,29 +216,22 @@ spec fn Receiver.has_only_searched(self, before: Receiver) -> Bool {
     and @keeps_positions_of(before, none)
 }
 
-// Whether a chain came from this receiver, and hasn't been released.
-spec fn Receiver.has_lent(self, chain: Chain) -> Bool {
-  0 <= chain.loan.number < @loans.size
-    and @loans[chain.loan.number] == chain.loan
-    and chain.connection == chain.loan.connection
-    and chain.slices == chain.loan.slices
-}
+// --- Limits ---
+// The claims say how much a connection holds in three ways, of which the code only has the first.
+// - Its `Limits` are what the application set, and bound what it may take in.
+// - Its `WorstCase` is the most that it can be holding. That's each of its limits, or else what it
+//   held when they were last set, if that was more, since lowering them takes nothing away.
+// - Its `Footprint` is a list of buffers that has all those that it keeps, and is no longer than
+//   its worst case. Its count of buffers can't show that, since partial reads can take the count
+//   past the limit. The list is made anew when an arrival takes another buffer, and when limits are
+//   set.
 
-// What `is_open` returns, or false where it would panic.
-spec fn Receiver.has_open(self, connection: Connection) -> Bool {
-  connection.receiver_id == @id
-    and @slots.get(connection.slot) is some(slot)
-    and slot.generation == connection.generation
-    and slot.flow is not :vacant
-}
+spec data WorstCase { bytes: Int, buffers: Int }
 
-spec fn Receiver.has_closed(self, connection: Connection) -> Bool {
-  @slots.get(connection.slot) is some(slot) and slot.generation > connection.generation
-}
+spec data Footprint { places: List<Place> }
 
-// A connection's state, which is blank unless it's open.
-spec fn Receiver.state_of(self, connection: Connection) -> Slot {
-  if @has_open(connection) { @slots[connection.slot] } else { Slot { flow: :vacant } }
+spec fn Config.limits(self) -> Limits {
+  Limits { bytes: @max_held_bytes, buffers: @max_held_buffers }
 }
 
 // A connection's limits, which are the config's unless it's open.
@@ -204,103 +246,55 @@ spec fn Receiver.keeps_limits_of(self, before: Receiver, changed: Connection?) -
   }
 }
 
-// The most that a connection may hold. That's each of its limits, or else what it held when they
-// were last set, if that was more.
-spec data Ceiling { bytes: Int, buffers: Int }
-
-spec fn Slot.ceiling_with(self, limits: Limits) -> Ceiling {
-  Ceiling {
+spec fn Slot.worst_case_with(self, limits: Limits) -> WorstCase {
+  WorstCase {
     bytes: max(@bytes_in_all(), limits.bytes),
     buffers: max(@buffers_in_all(), limits.buffers),
   }
 }
 
-spec fn Receiver.ceiling(self, connection: Connection) -> Ceiling {
-  @ceilings.get(connection)
-    else Ceiling { bytes: @config.max_held_bytes, buffers: @config.max_held_buffers }
+spec fn Receiver.worst_case(self, connection: Connection) -> WorstCase {
+  @worst_cases.get(connection)
+    else WorstCase { bytes: @config.max_held_bytes, buffers: @config.max_held_buffers }
 }
 
-// Whether no open connection's ceiling is below its limits, and none is set for one that's to come.
-spec fn Receiver.ceilings_follow_limits(self) -> Bool {
+// Whether no open connection's worst case is below its limits, and none is set for one that's to
+// come.
+spec fn Receiver.worst_cases_follow_limits(self) -> Bool {
   every connection: Connection {
     if @has_open(connection) {
-      @limits_of(connection).bytes <= @ceiling(connection).bytes
-        and @limits_of(connection).buffers <= @ceiling(connection).buffers
+      @limits_of(connection).bytes <= @worst_case(connection).bytes
+        and @limits_of(connection).buffers <= @worst_case(connection).buffers
     } else {
-      @has_closed(connection) or @ceilings.get(connection) is none
+      @has_closed(connection) or @worst_cases.get(connection) is none
     }
   }
 }
 
-// Whether some connection is waiting for room, and no ring has any.
-spec fn Receiver.is_short_of_room(self) -> Bool {
-  (any slot in @slots { slot.flow is :waiting }) and not @pool.has_room()
+spec fn Receiver.footprint(self, connection: Connection) -> [Place] {
+  if @footprints.get(connection) is some(footprint) { footprint.places } else { [] }
 }
 
-// Whether a connection holds bytes that `next_holder` won't bring up.
-spec fn Receiver.holds_out_of_line(self, connection: Connection) -> Bool {
-  @state_of(connection).bytes_in_all() > 0 and not @holders.order.has(connection.slot)
-}
-
-// Whether a connection is due, and `next_readable` won't bring it up.
-spec fn Receiver.may_be_due_out_of_line(self, connection: Connection) -> Bool {
-  @state_of(connection).may_need_reading() and not @readable.order.has(connection.slot)
-}
-
-// Whether every other connection is open or closed, paused or not, and holds as much as it did.
-spec fn Receiver.changes_only(self, before: Receiver, connection: Connection) -> Bool {
-  every other: Connection {
-    other == connection or @state_of(other) == before.state_of(other)
-  }
-}
-
-// Whether any of a connection's unread bytes, or of its unreleased chains, lie in a buffer. That
-// includes the chains of one that's been closed.
-spec fn Receiver.keeps(self, connection: Connection, place: Place) -> Bool {
-  (@has_open(connection) and lies_in(@pool.pieces(:slot(connection.slot)), place))
-    or any at, entry in @loans {
-      entry is some(loan)
-        and loan.connection == connection
-        and lies_in(@pool.pieces(:chain(at)), place)
-    }
-}
-
-// Partial reads can take a connection's count of buffers past its limit, so the count alone doesn't
-// show that the limit is kept. An allowance is a list of buffers that's within the ceiling, and has
-// all those that the connection keeps. It's made anew when an arrival takes another buffer, and
-// when the limits are set.
-spec data Allowance { places: List<Place> }
-
-spec fn Receiver.allowance(self, connection: Connection) -> [Place] {
-  if @allowances.get(connection) is some(allowance) { allowance.places } else { [] }
-}
-
-spec fn Receiver.keeps_to_allowances(self) -> Bool {
+spec fn Receiver.keeps_to_footprints(self) -> Bool {
   every connection: Connection {
-    @allowance(connection).size <= @ceiling(connection).buffers and every place: Place {
-      if @keeps(connection, place) { @allowance(connection).has(place) }
+    @footprint(connection).size <= @worst_case(connection).buffers and every place: Place {
+      if @keeps(connection, place) { @footprint(connection).has(place) }
     }
   }
+}
+
+// The footprints, with this connection's made anew from the buffers that it counts now.
+spec fn Receiver.renewed_footprints(
+  self,
+  connection: Connection,
+) -> SpecMap<Connection, Footprint> {
+  places = counted_places(@pool, @loans, connection)
+  @footprints.with_entry(connection, Footprint { places })
 }
 
 // The buffers that count toward a connection's limit, each as often as it's counted.
 spec fn counted_places(pool: Pool, loans: [Loan?], connection: Connection) -> [Place] {
   buffers_of(pool.pieces(:slot(connection.slot))) + places_lent_to(connection, loans)
-}
-
-// A connection's slices lie in no others.
-proof fn counted_places_are_all(pool: Pool, loans: [Loan?], connection: Connection) {
-  require every at, entry in loans {
-    if entry is some(loan) { loan.places == buffers_of(pool.pieces(:chain(at))) }
-  }
-
-  spec places = counted_places(pool, loans, connection)
-  claim every piece in pool.pieces(:slot(connection.slot)) { places.has(place_of(piece)) }
-  claim every at, entry in loans {
-    if entry is some(loan) and loan.connection == connection {
-      every piece in pool.pieces(:chain(at)) { places.has(place_of(piece)) }
-    }
-  }
 }
 
 // The buffers of each chain that's lent to a connection.
@@ -324,4 +318,32 @@ spec fn places_lent_to(connection: Connection, loans: [Loan?]) -> [Place] {
   } else {
     before
   }
+}
+
+// --- The queues ---
+
+// Whether some connection is waiting for room, and no ring has any.
+spec fn Receiver.is_short_of_room(self) -> Bool {
+  (any slot in @slots { slot.flow is :waiting }) and not @pool.has_room()
+}
+
+// Whether a slot's search is put off, and would show that its connection isn't due.
+spec fn Receiver.only_seems_due(self, at: u32) -> Bool {
+  @slots.get(at) is some(slot)
+    and slot.search.finding is :put_off
+    and slot.flow is :flowing
+    and if @is_sound {
+      @rest_of_message(Connection { slot: at, generation: slot.generation, receiver_id: @id })
+        is none
+    }
+}
+
+// Whether a connection is due, and `next_readable` won't bring it up.
+spec fn Receiver.may_be_due_out_of_line(self, connection: Connection) -> Bool {
+  @state_of(connection).may_need_reading() and not @readable.order.has(connection.slot)
+}
+
+// Whether a connection holds bytes that `next_holder` won't bring up.
+spec fn Receiver.holds_out_of_line(self, connection: Connection) -> Bool {
+  @state_of(connection).bytes_in_all() > 0 and not @holders.order.has(connection.slot)
 }

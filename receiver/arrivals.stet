@@ -13,7 +13,7 @@ pub fn Receiver.arrive(edit self, connection: Connection, bytes: [u8]) -> Delive
   claim @state_of(connection).bytes_in_all()
     <= max(was.bytes_in_all(), @limits_of(connection).bytes)
   claim if @is_sound {
-    @allowance(connection).size <= @limits_of(connection).buffers or every place: Place {
+    @footprint(connection).size <= @limits_of(connection).buffers or every place: Place {
       if @keeps(connection, place) { (old self).keeps(connection, place) }
     }
   }
@@ -77,27 +77,8 @@ pub fn Receiver.arrive(edit self, connection: Connection, bytes: [u8]) -> Delive
     @pool.append(proof_only(:slot(connection.slot)), edit slot.unread, allowed, tier, max_buffers)
 
   spec took_buffer = slot.unread.buffers > was.unread.buffers
-  spec allowance = Allowance { places: counted_places(@pool, @loans, connection) }
-  @allowances = proof_only(
-    if took_buffer { @allowances.with_entry(connection, allowance) } else { @allowances }
-  )
-  proof if @is_sound {
-    counted_places_are_all(@pool, @loans, connection)
-    prove allowance.places.size == slot.buffers_in_all()
-    prove every other: Connection {
-      every place: Place {
-        if @keeps(other, place) {
-          if other == connection and took_buffer {
-            allowance.places.has(place)
-          } else {
-            (old self).keeps(other, place)
-          }
-        }
-      }
-    }
-
-    prove @keeps_to_allowances()
-  }
+  @footprints = proof_only(if took_buffer { @renewed_footprints(connection) } else { @footprints })
+  proof if @is_sound { counted_places_are_all(@pool, @loans, connection) }
 
   @messages.add(connection.slot, edit slot.search, bytes[..taken])
   if taken > 0 { @holders.push(connection.slot) }

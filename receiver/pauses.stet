@@ -8,9 +8,6 @@ fn Slot.is_at_limit(self, limits: Limits) -> Bool {
 
 // Waiting for half keeps a busy connection from being paused again after every release.
 fn Slot.may_resume(self, limits: Limits) -> Bool {
-  // One that has given everything back is never left paused.
-  claim if @held_bytes() == 0 and @held_buffers() == 0 { result }
-  claim if result { not @is_at_limit(limits) }
   claim result == @is_down_to_half(limits)
 
   @held_bytes() <= limits.bytes / 2 and @held_buffers() <= limits.buffers / 2
@@ -35,7 +32,10 @@ pub fn Receiver.set_limits(edit self, connection: Connection, limits: Limits) {
   claim @changes_only(old self, connection) and @keeps_limits_of(old self, connection)
   claim if (old self).has_open(connection) {
     @limits_of(connection) == limits
-      and identical(@ceilings, (old @ceilings).with_entry(connection, was.ceiling_with(limits)))
+      and identical(
+        @worst_cases,
+        (old @worst_cases).with_entry(connection, was.worst_case_with(limits)),
+      )
   } else {
     identical(self, old self)
   }
@@ -58,13 +58,9 @@ pub fn Receiver.set_limits(edit self, connection: Connection, limits: Limits) {
   previous = @limits.get(connection.slot)
   is_raised = limits.bytes > previous.bytes or limits.buffers > previous.buffers
   @limits.set(connection.slot, limits)
-  @ceilings = proof_only(@ceilings.with_entry(connection, was.ceiling_with(limits)))
-  spec allowance = Allowance { places: counted_places(@pool, @loans, connection) }
-  @allowances = proof_only(@allowances.with_entry(connection, allowance))
-  proof if @is_sound {
-    counted_places_are_all(@pool, @loans, connection)
-    prove allowance.places.size == was.buffers_in_all()
-  }
+  @worst_cases = proof_only(@worst_cases.with_entry(connection, was.worst_case_with(limits)))
+  @footprints = proof_only(@renewed_footprints(connection))
+  proof if @is_sound { counted_places_are_all(@pool, @loans, connection) }
 
   // This can't be left to the next release, since a reader that wants a whole message makes none.
   edit slot = @slots[connection.slot]

@@ -5,10 +5,14 @@ part of rxbuf
 // Whether there are bytes to read, and no known reason to wait for more first. It's only true of a
 // connection that isn't due while its search is put off.
 fn Slot.may_be_due(self) -> Bool {
+  claim result == @may_need_reading()
+
   @unread.size > 0 and (@search.finding is not :unfinished or @is_paused() or @flow is :ended)
 }
 
 fn Slot.may_be_worth_reporting(self) -> Bool {
+  claim result == @may_have_news()
+
   @may_be_due() or @flow is :ended or (@is_paused() and @held_bytes() > 0)
 }
 

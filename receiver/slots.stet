@@ -39,7 +39,7 @@ fn Slot.unread_slices(self, at: u32, pool: Pool) -> Slices {
 pub fn Receiver.open(edit self) -> Connection {
   claim not (old self).has_open(result) and not (old self).has_closed(result)
   claim @state_of(result) == Slot { generation: result.generation }
-  claim @limits_of(result) == @config.limits() and @ceilings.get(result) is none
+  claim @limits_of(result) == @config.limits() and @worst_cases.get(result) is none
   claim @changes_only(old self, result)
 
   if @vacant_slots.pop() is some(slot) {

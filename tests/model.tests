@@ -80,7 +80,7 @@ type World {
   closed: List<Connection> = [],
   loans: List<Loan> = [],  // What each of the chains that are out should hold.
   readable: List<Connection> = [],
-  ceilings: Map<Connection, Limits> = Map(),
+  worst_cases: Map<Connection, Limits> = Map(),
   noise: random.Rng = random.new(1),
   alphabet_size: Int,
 }
@@ -91,8 +91,8 @@ fn World.held_bytes(self, connection: Connection) -> Int {
 }
 
 // The most that a connection may hold. It's only over a limit if that was set below what it held.
-fn World.ceiling(self, connection: Connection) -> Limits {
-  if @ceilings.get(connection) is some(ceiling) { return ceiling }
+fn World.worst_case(self, connection: Connection) -> Limits {
+  if @worst_cases.get(connection) is some(worst_case) { return worst_case }
   Limits { bytes: @config.max_held_bytes, buffers: @config.max_held_buffers }
 }
 
@@ -162,7 +162,7 @@ fn World.set_limits(edit self, who: Who, limits: Limits) {
   Plain { connection, peer, .. } = @plain[who]
   @receiver.set_limits(connection, limits)
   @exact.set_limits(peer, limits)
-  @ceilings[connection] = Limits {
+  @worst_cases[connection] = Limits {
     bytes: max(limits.bytes, u32(@held_bytes(connection))),
     buffers: max(limits.buffers, u32(@exact.kept_buffers(peer))),
   }
@@ -291,8 +291,8 @@ fn World.compare(self, chains: [Chain]) {
     expect @receiver.is_paused(plain.connection) == plain.is_paused
     expect @receiver.has_ended(plain.connection) == plain.has_ended
     expect @receiver.has_whole_message(plain.connection) == (plain.rest_of_message() is not none)
-    expect @held_bytes(plain.connection) <= @ceiling(plain.connection).bytes
-    expect @exact.kept_buffers(plain.peer) <= @ceiling(plain.connection).buffers
+    expect @held_bytes(plain.connection) <= @worst_case(plain.connection).bytes
+    expect @exact.kept_buffers(plain.peer) <= @worst_case(plain.connection).buffers
   }
 
   for tier in Tier.all {
@@ -301,7 +301,7 @@ fn World.compare(self, chains: [Chain]) {
 
   // Only those who hold bytes keep buffers out of the rings, and none keeps more than its limit.
   everyone = @plain.map(plain => plain.connection) + @closed.filter(c => @held_bytes(c) > 0)
-  expect @used_buffers() <= everyone.sum(c => min(@held_bytes(c), Int(@ceiling(c).buffers)))
+  expect @used_buffers() <= everyone.sum(c => min(@held_bytes(c), Int(@worst_case(c).buffers)))
   for connection in @closed {
     expect not @receiver.is_open(connection) and not @receiver.has_ended(connection)
     expect not @receiver.has_whole_message(connection)
