@@ -88,6 +88,13 @@ spec data Loan {
   places: List<Place>,
 }
 
+// The loan for the chain that's being read, once the pool has its slices.
+spec fn Receiver.next_loan(self, connection: Connection, slices: SliceList) -> Loan {
+  number = @loans.size
+  pieces = @pool.pieces(:chain(number))
+  Loan { number, connection, slices, bytes: bytes_of(pieces), places: buffers_of(pieces) }
+}
+
 // Whether a chain came from this receiver, and hasn't been released.
 spec fn Receiver.has_lent(self, chain: Chain) -> Bool {
   0 <= chain.loan.number < @loans.size
@@ -152,6 +159,40 @@ spec fn Receiver.keeps_unread_of(self, before: Receiver, changed: Connection?) -
   }
 }
 
+// The bytes of an arrival that its answer says were taken.
+spec fn Delivery.taken_of(self, bytes: [u8]) -> [u8] {
+  match self {
+    :complete => bytes
+    :paused(taken) => if taken <= bytes.size { bytes[..taken] } else { [] }
+    :closed => []
+  }
+}
+
+// Whether a read gave a connection's oldest unread bytes, as many as were asked for and were in its
+// current message, and left the rest.
+spec fn Receiver.gave_oldest_bytes(
+  self,
+  before: Receiver,
+  connection: Connection,
+  at_most: Size,
+  given: Chain?,
+) -> Bool {
+  unread = before.unread(connection)
+  rest = before.rest_of_message(connection)
+  wanted = min(rest else unread.size, at_most)
+  0 <= wanted <= unread.size
+    and @unread(connection) == unread[wanted..]
+    and if given is some(chain) {
+      wanted > 0
+        and chain.connection == connection
+        and chain.size() == wanted
+        and chain.loan.bytes == unread[..wanted]
+        and chain.ends_message == (rest == wanted)
+    } else {
+      wanted == 0
+    }
+}
+
 // Whether any of a connection's unread bytes, or of its unreleased chains, lie in a buffer. That
 // includes the chains of one that's been closed.
 spec fn Receiver.keeps(self, connection: Connection, place: Place) -> Bool {
@@ -181,6 +222,19 @@ spec fn Receiver.position(self, connection: Connection) -> Position {
     Position { framing: message.framing, already_read: message.already_read }
   } else {
     Position { framing: Framing.unframed(), already_read: [] }
+  }
+}
+
+// After a read, the next goes on with the same message, or else starts another with its framing.
+spec fn Receiver.position_after(self, connection: Connection, given: Chain?) -> Position {
+  before = @position(connection)
+  if given is some(chain) and @state_of(connection).search.finding is not :unframed {
+    Position {
+      ..before,
+      already_read: if chain.ends_message { [] } else { before.already_read + chain.loan.bytes },
+    }
+  } else {
+    before
   }
 }
 
@@ -283,6 +337,20 @@ spec fn Receiver.keeps_to_footprints(self) -> Bool {
   }
 }
 
+// Whether a connection has taken in no byte, and no buffer, that leaves it over a limit.
+spec fn Receiver.took_nothing_past_limits(self, before: Receiver, connection: Connection) -> Bool {
+  was = before.state_of(connection)
+  now = @state_of(connection)
+  limits = @limits_of(connection)
+  now.bytes_in_all() <= max(was.bytes_in_all(), limits.bytes)
+    and now.buffers_in_all() <= max(was.buffers_in_all(), limits.buffers)
+    and if @is_sound {
+      @footprint(connection).size <= limits.buffers or every place: Place {
+        if @keeps(connection, place) { before.keeps(connection, place) }
+      }
+    }
+}
+
 // The footprints, with this connection's made anew from the buffers that it counts now.
 spec fn Receiver.renewed_footprints(
   self,
@@ -321,6 +389,22 @@ spec fn places_lent_to(connection: Connection, loans: [Loan?]) -> [Place] {
 }
 
 // --- The queues ---
+
+// A queue with a slot at its back, unless that was in it already.
+spec fn joined(queue: [u32], at: u32) -> [u32] {
+  if queue.has(at) { queue } else { queue + [at] }
+}
+
+// Whether a connection is paused at one of its limits, or else because every ring is full.
+spec fn Receiver.has_reason_for_pause(self, connection: Connection) -> Bool {
+  slot = @state_of(connection)
+  limits = @limits_of(connection)
+  if slot.bytes_in_all() >= limits.bytes or slot.buffers_in_all() >= limits.buffers {
+    slot.flow is :over_limit
+  } else {
+    slot.flow is :waiting and not @pool.has_room()
+  }
+}
 
 // Whether some connection is waiting for room, and no ring has any.
 spec fn Receiver.is_short_of_room(self) -> Bool {

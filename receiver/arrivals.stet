@@ -4,44 +4,18 @@ part of rxbuf
 // Offers the next bytes of a connection's stream, as the network would.
 pub fn Receiver.arrive(edit self, connection: Connection, bytes: [u8]) -> Delivery {
   spec was = (old self).state_of(connection)
-  claim @changes_only(old self, connection)
+  claim @changes_only(old self, connection) and @keeps_unread_of(old self, connection)
   claim (result is :closed) == (was.flow is :vacant | :ended)
   claim (result is :paused(_)) == @is_paused(connection)
   claim if was.flow is not :flowing { identical(self, old self) }
-
-  // It takes in no byte, and no buffer, that would leave it over a limit.
-  claim @state_of(connection).bytes_in_all()
-    <= max(was.bytes_in_all(), @limits_of(connection).bytes)
-  claim if @is_sound {
-    @footprint(connection).size <= @limits_of(connection).buffers or every place: Place {
-      if @keeps(connection, place) { (old self).keeps(connection, place) }
-    }
+  claim @took_nothing_past_limits(old self, connection)
+  claim if was.flow is :flowing and result is :paused(taken) {
+    taken < bytes.size and @has_reason_for_pause(connection)
   }
-
-  claim @state_of(connection).buffers_in_all()
-    <= max(was.buffers_in_all(), @limits_of(connection).buffers)
 
   // The bytes that it reports taking go at the end of this connection's, and nowhere else.
-  claim @keeps_unread_of(old self, connection)
   claim if @is_sound {
-    @unread(connection)
-      == (old self).unread(connection) + match result {
-        :complete => bytes
-        :paused(taken) => bytes[..taken]
-        :closed => []
-      }
-  }
-
-  // A connection is only paused at a limit, or when every ring is full.
-  claim if was.flow is :flowing and result is :paused(taken) {
-    now = @state_of(connection)
-    taken < bytes.size
-      and if now.bytes_in_all() >= @limits_of(connection).bytes
-          or now.buffers_in_all() >= @limits_of(connection).buffers {
-            now.flow is :over_limit
-          } else {
-            now.flow is :waiting and not @pool.has_room()
-          }
+    @unread(connection) == (old self).unread(connection) + result.taken_of(bytes)
   }
 
   // The reader hears of new bytes if it's then due, and of a pause.
@@ -50,41 +24,56 @@ pub fn Receiver.arrive(edit self, connection: Connection, bytes: [u8]) -> Delive
   }
 
   // Taking in a byte puts it at the back of the line of holders, unless it's there already.
-  spec line = old @holders.order
   claim @holders.order
-    == if @state_of(connection).bytes_in_all() > was.bytes_in_all()
-        and not line.has(connection.slot) {
-          line + [connection.slot]
-        } else {
-          line
-        }
+    == if @state_of(connection).bytes_in_all() > was.bytes_in_all() {
+      joined(old @holders.order, connection.slot)
+    } else {
+      old @holders.order
+    }
 
   if not @is_open(connection) { return :closed }
-  if @slots[connection.slot].flow is not :flowing { return @slots[connection.slot].refusal() }
+  at = connection.slot
+  if @slots[at].flow is not :flowing { return @slots[at].refusal() }
   if bytes.is_empty() { return :complete }
-  @search_if_put_off(connection.slot)
-  edit slot = @slots[connection.slot]
+  @search_if_put_off(at)
 
-  // It may hold more than its limit, if that's been lowered.
-  limits = @limits.get(connection.slot)
-  allowed = bytes.first_items(max(limits.bytes - slot.held_bytes(), 0))
-
-  // A count is the size of a read that's to come, so it has the same say as a recent one.
-  count = @messages.known_size(connection.slot, slot.search)
-  tier = slot.recent_reads.choose(@config.tier_that_fits(max(allowed.size, count else 0)))
-  max_buffers = Int(limits.buffers) - slot.lent_buffers
-  taken =
-    @pool.append(proof_only(:slot(connection.slot)), edit slot.unread, allowed, tier, max_buffers)
+  edit slot = @slots[at]
+  limits = @limits.get(at)
+  allowed = bytes.first_items(slot.spare_bytes(limits))
+  tier = slot.choose_ring(@config, allowed.size, @messages.known_size(at, slot.search))
+  taken = slot.store(at, edit @pool, allowed, tier, limits)
 
   spec took_buffer = slot.unread.buffers > was.unread.buffers
   @footprints = proof_only(if took_buffer { @renewed_footprints(connection) } else { @footprints })
   proof if @is_sound { counted_places_are_all(@pool, @loans, connection) }
 
-  @messages.add(connection.slot, edit slot.search, bytes[..taken])
-  if taken > 0 { @holders.push(connection.slot) }
-  if taken < bytes.size { slot.pause(connection.slot, limits, edit @waiting) }
-  slot.report_delivery(connection.slot, edit @readable)
+  @messages.add(at, edit slot.search, bytes[..taken])
+  if taken > 0 { @holders.push(at) }
+  if taken < bytes.size { slot.pause(at, limits, edit @waiting) }
+  slot.report_delivery(at, edit @readable)
   if taken == bytes.size { :complete } else { :paused(taken) }
+}
+
+// A connection may hold more than its limit, if that's been lowered.
+fn Slot.spare_bytes(self, limits: Limits) -> Size { max(limits.bytes - @held_bytes(), 0) }
+
+// A count is the size of a read that's to come, so it has the same say as a recent one.
+fn Slot.choose_ring(self, config: Config, arrival_size: Size, count: Size?) -> Tier {
+  @recent_reads.choose(config.tier_that_fits(max(arrival_size, count else 0)))
+}
+
+// Adds to the unread bytes, as far as the rings and the limit of buffers allow, and returns how
+// many.
+fn Slot.store(
+  edit self,
+  at: u32,
+  edit pool: Pool,
+  bytes: [u8],
+  tier: Tier,
+  limits: Limits,
+) -> Size {
+  max_buffers = Int(limits.buffers) - @lent_buffers
+  pool.append(proof_only(:slot(at)), edit @unread, bytes, tier, max_buffers)
 }
 
 // Offers the end of a connection's stream, which needs no buffer. If the answer is `:paused(0)`,
@@ -108,11 +97,11 @@ pub fn Receiver.end_stream(edit self, connection: Connection) -> Delivery {
   }
 
   if not @is_open(connection) { return :closed }
-  if @slots[connection.slot].flow is not :flowing { return @slots[connection.slot].refusal() }
-  @search_if_put_off(connection.slot)
-  edit slot = @slots[connection.slot]
-  slot.flow = :ended
-  slot.report_delivery(connection.slot, edit @readable)
+  at = connection.slot
+  if @slots[at].flow is not :flowing { return @slots[at].refusal() }
+  @search_if_put_off(at)
+  @slots[at].flow = :ended
+  @slots[at].report_delivery(at, edit @readable)
   :complete
 }
 

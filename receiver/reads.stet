@@ -48,52 +48,11 @@ pub fn Receiver.has_whole_message(self, connection: Connection) -> Bool {
 // if that would be no bytes. If the connection is still due, `next_readable` returns it again.
 pub fn Receiver.read(edit self, connection: Connection, at_most: Size = everything) -> Chain? {
   spec was = (old self).state_of(connection)
-  spec rest = (old self).rest_of_message(connection)
   claim @changes_only(old self, connection) and @state_of(connection).flow == was.flow
-  claim if result is some(chain) {
-    @state_of(connection).recent_reads
-      == was.recent_reads.with_read(@config.tier_that_fits(chain.size()))
-  }
-
-  claim if result is not none and @state_of(connection).may_need_reading() {
-    @readable.order.has(connection.slot)
-  }
-
-  // The chain has this connection's oldest unread bytes, as many as were asked for and are in its
-  // current message.
-  claim @keeps_unread_of(old self, connection)
+  claim @keeps_unread_of(old self, connection) and @keeps_positions_of(old self, connection)
+  claim if @is_sound { @gave_oldest_bytes(old self, connection, at_most, result) }
   claim if @is_sound {
-    unread = (old self).unread(connection)
-    wanted = min(rest else unread.size, at_most)
-    @unread(connection) == unread[wanted..]
-      and if result is some(chain) {
-        wanted > 0
-          and chain.connection == connection
-          and chain.size() == wanted
-          and chain.loan.bytes == unread[..wanted]
-          and chain.ends_message == (rest == wanted)
-      } else {
-        wanted == 0
-      }
-  }
-
-  // The next read goes on with that message, or else starts another with the same framing.
-  claim @keeps_positions_of(old self, connection)
-  claim if @is_sound {
-    before = (old self).position(connection)
-    @position(connection)
-      == if result is some(chain) and was.search.finding is not :unframed {
-        Position {
-          ..before,
-          already_read: if chain.ends_message {
-            []
-          } else {
-            before.already_read + chain.loan.bytes
-          },
-        }
-      } else {
-        before
-      }
+    @position(connection) == (old self).position_after(connection, result)
   }
 
   claim if result is some(chain) {
@@ -104,41 +63,46 @@ pub fn Receiver.read(edit self, connection: Connection, at_most: Size = everythi
     @loans == old @loans
   }
 
+  claim if result is some(chain) {
+    @state_of(connection).recent_reads
+      == was.recent_reads.with_read(@config.tier_that_fits(chain.size()))
+  }
+
+  claim if result is not none and @state_of(connection).may_need_reading() {
+    @readable.order.has(connection.slot)
+  }
+
   if not @is_open(connection) { return none }
-  @search_if_put_off(connection.slot)
+  at = connection.slot
+  @search_if_put_off(at)
   proof if @is_sound { finding_is_right(self, connection) }
-  edit slot = @slots[connection.slot]
-  available = @messages.readable_size(connection.slot, slot.search, slot.unread.size)
-  size = min(Int(available), at_most)
+
+  edit slot = @slots[at]
+  size = min(Int(@messages.readable_size(at, slot.search, slot.unread.size)), at_most)
   if size == 0 { return none }
-
-  slices = @pool.split_front(
-    proof_only(:slot(connection.slot)),
-    edit slot.unread,
-    u32(size),
-    proof_only(:chain(@loans.size)),
-  )
-  slot.lent_bytes += slices.size
-  slot.lent_buffers += slices.buffers
+  slices = slot.lend(at, edit @pool, u32(size), proof_only(:chain(@loans.size)))
   slot.recent_reads = slot.recent_reads.with_read(@config.tier_that_fits(slices.size))
-  following = slot.unread_slices(connection.slot, @pool)
-  ends_message = @messages.mark_read(connection.slot, edit slot.search, slices.size, following)
-  slot.update_report(connection.slot, edit @readable)
-  prove (old @readable.order).is_prefix_of(@readable.order)
-    or @readable.order == (old @readable.order).filter(other => other != connection.slot)
+  following = slot.unread_slices(at, @pool)
+  ends_message = @messages.mark_read(at, edit slot.search, slices.size, following)
+  slot.update_report(at, edit @readable)
 
-  spec pieces = @pool.pieces(:chain(@loans.size))
-  loan: ProofOnly<Loan> = proof_only(
-    Loan {
-      number: @loans.size,
-      connection,
-      slices,
-      bytes: bytes_of(pieces),
-      places: buffers_of(pieces),
-    }
-  )
+  loan: ProofOnly<Loan> = proof_only(@next_loan(connection, slices))
   @loans = proof_only(@loans + [some(loan)])
   Chain { connection, ends_message, slices, loan }
+}
+
+// Cuts off the first unread bytes for a chain. The connection holds them until that's released.
+fn Slot.lend(
+  edit self,
+  at: u32,
+  edit pool: Pool,
+  size: u32,
+  chain: ProofOnly<Holder>,
+) -> SliceList {
+  slices = pool.split_front(proof_only(:slot(at)), edit @unread, size, chain)
+  @lent_bytes += slices.size
+  @lent_buffers += slices.buffers
+  slices
 }
 
 // Lends a chain's bytes where they lie, as in "for bytes in receiver.slices(chain)".
