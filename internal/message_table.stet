@@ -108,12 +108,13 @@ pub fn MessageTable.mark_read(
 ) -> Bool {
   if unread.left == 0 { search.is_reframed = false }
   if search.finding is :unframed { return false }
-  if search.finding is :unfinished or size < @by_slot[slot].unread_size {
-    @by_slot[slot].mark_read(size)
+  edit message = @by_slot[slot]
+  if search.finding is :unfinished or size < message.unread_size {
+    message.mark_read(size)
     return false
   }
 
-  framing = @by_slot[slot].framing
+  framing = message.framing
   if search.is_reframed and framing.known_size() is none {
     @put_off(slot, edit search, framing)
   } else {
@@ -134,6 +135,7 @@ pub fn MessageTable.is_whole(self, slot: u32, search: Search, take unread: Slice
   first_message(@by_slot[slot].framing, unread).stage() is :whole
 }
 
+// This and `first_message` are inline because a call would slow every read of a short message.
 inline fn MessageTable.start(
   edit self,
   slot: u32,
@@ -151,7 +153,7 @@ fn MessageTable.put_off(edit self, slot: u32, edit search: Search, framing: Fram
 }
 
 // Starts a message at the first of some unread bytes, and looks through them as far as its end.
-fn first_message(framing: Framing, take unread: Slices) -> Message {
+inline fn first_message(framing: Framing, take unread: Slices) -> Message {
   spec was_valid = (old unread).is_valid()
   spec all = (old unread).unseen()
   claim result.framing == framing and result.already_read.is_empty()
@@ -161,7 +163,7 @@ fn first_message(framing: Framing, take unread: Slices) -> Message {
   }
 
   var message = Message.new(framing)
-  while message.stage() is :unfinished {
+  while unread.left > 0 and message.stage() is :unfinished {
     invariant if was_valid {
       unread.is_valid()
         and if message.stage() is :whole {

@@ -73,6 +73,7 @@ pub fn SlotQueue.remove(edit self, slot: u32) {
   }
 
   node = slot + 1
+  if @nodes[node].next == node { return }
   Links { previous, next } = replace(edit @nodes[node], Links { previous: node, next: node })
   @nodes[previous].next = next
   @nodes[next].previous = previous

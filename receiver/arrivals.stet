@@ -47,7 +47,7 @@ pub fn Receiver.arrive(edit self, connection: Connection, bytes: [u8]) -> Delive
   @footprints = proof_only(if took_buffer { @renewed_footprints(connection) } else { @footprints })
   proof if @is_sound { counted_places_are_all(@pool, @loans, connection) }
 
-  @messages.add(at, edit slot.search, bytes[..taken])
+  @messages.add(at, edit slot.search, allowed[..taken])
   if taken > 0 { @holders.push(at) }
   if taken < bytes.size { slot.pause(at, limits, edit @waiting) }
   slot.report_delivery(at, edit @readable)
