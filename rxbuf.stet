@@ -12,7 +12,7 @@ part proofs/rxbuf, rules, terms
 import clock
 import ./internal/framing { ends_with_stream }
 import ./internal/limits { LimitTable }
-import ./internal/message_table { MessageTable, Search }
+import ./internal/message_table { MessageTable, Position, Search }
 import ./internal/pieces { Place, buffers_of, bytes_of, lies_in, place_of }
 import ./internal/pool { Holder, Pool, SliceList }
 import ./internal/ring { Ring }

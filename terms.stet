@@ -88,10 +88,9 @@ spec data Loan {
   places: List<Place>,
 }
 
-// The loan for the chain that's being read, once the pool has its slices.
-spec fn Receiver.next_loan(self, connection: Connection, slices: SliceList) -> Loan {
-  number = @loans.size
-  pieces = @pool.pieces(:chain(number))
+// The loan for a chain that's being read, once the pool has its slices.
+spec fn new_loan(pool: Pool, number: Int, connection: Connection, slices: SliceList) -> Loan {
+  pieces = pool.pieces(:chain(number))
   Loan { number, connection, slices, bytes: bytes_of(pieces), places: buffers_of(pieces) }
 }
 
@@ -213,26 +212,15 @@ spec fn Receiver.tracks_all_messages(self) -> Bool {
   }
 }
 
-// A connection's framing, and the bytes of its current message that have been read.
-spec data Position { framing: Framing, already_read: List<u8> }
-
 spec fn Receiver.position(self, connection: Connection) -> Position {
-  if @state_of(connection).search.finding is not :unframed
-      and @messages.by_slot.get(connection.slot) is some(message) {
-    Position { framing: message.framing, already_read: message.already_read }
-  } else {
-    Position { framing: Framing.unframed(), already_read: [] }
-  }
+  @messages.position(connection.slot, @state_of(connection).search)
 }
 
-// After a read, the next goes on with the same message, or else starts another with its framing.
+// Where a connection's next read would start, after one that gave this.
 spec fn Receiver.position_after(self, connection: Connection, given: Chain?) -> Position {
   before = @position(connection)
   if given is some(chain) and @state_of(connection).search.finding is not :unframed {
-    Position {
-      ..before,
-      already_read: if chain.ends_message { [] } else { before.already_read + chain.loan.bytes },
-    }
+    before.after(chain.loan.bytes, chain.ends_message)
   } else {
     before
   }
@@ -352,12 +340,13 @@ spec fn Receiver.took_nothing_past_limits(self, before: Receiver, connection: Co
 }
 
 // The footprints, with this connection's made anew from the buffers that it counts now.
-spec fn Receiver.renewed_footprints(
-  self,
+spec fn renewed(
+  footprints: SpecMap<Connection, Footprint>,
+  pool: Pool,
+  loans: [Loan?],
   connection: Connection,
 ) -> SpecMap<Connection, Footprint> {
-  places = counted_places(@pool, @loans, connection)
-  @footprints.with_entry(connection, Footprint { places })
+  footprints.with_entry(connection, Footprint { places: counted_places(pool, loans, connection) })
 }
 
 // The buffers that count toward a connection's limit, each as often as it's counted.
@@ -422,7 +411,21 @@ spec fn Receiver.only_seems_due(self, at: u32) -> Bool {
     }
 }
 
-// Whether a connection is due, and `next_readable` won't bring it up.
+// Whether one slot's search is no longer put off, and it has lost its turn if it only seemed due.
+spec fn Receiver.has_searched(self, before: Receiver, at: u32) -> Bool {
+  queue = before.readable.order
+  @has_only_searched(before)
+    and @slots.get(at) is some(slot)
+    and slot.search.finding is not :put_off
+    and @slots == before.slots.with_item_at(at, slot)
+    and if queue.has(at) and not slot.may_have_news() {
+      before.only_seems_due(at) and @readable.order == queue.filter(other => other != at)
+    } else {
+      @readable.order == queue
+    }
+}
+
+// Whether a connection may be due, and `next_readable` won't bring it up.
 spec fn Receiver.may_be_due_out_of_line(self, connection: Connection) -> Bool {
   @state_of(connection).may_need_reading() and not @readable.order.has(connection.slot)
 }

@@ -59,6 +59,27 @@ pub spec fn MessageTable.tracks(self, slot: Int, search: Search, unread: [u8]) -
       })
 }
 
+// A connection's framing, and the bytes of its current message that have been read.
+pub spec data Position { framing: Framing, already_read: List<u8> }
+
+// The next read goes on with the same message, or else starts another with the same framing.
+pub spec fn Position.after(self, taken: [u8], ends_message: Bool) -> Position {
+  Position { ..self, already_read: if ends_message { [] } else { @already_read + taken } }
+}
+
+pub spec fn MessageTable.position(self, slot: Int, search: Search) -> Position {
+  if search.finding is not :unframed and @by_slot.get(slot) is some(message) {
+    Position { framing: message.framing, already_read: message.already_read }
+  } else {
+    Position { framing: Framing.unframed(), already_read: [] }
+  }
+}
+
+spec fn MessageTable.changes_only(self, before: MessageTable, slot: u32) -> Bool {
+  @by_slot.size == before.by_slot.size
+    and every other, message in @by_slot { other == slot or message == before.by_slot[other] }
+}
+
 // Makes room for the messages of this many slots. Until then the table takes no memory.
 pub fn MessageTable.grow_to(edit self, slot_count: Size) {
   @by_slot.grow_to(slot_count, Message.new(Framing.unframed()))
@@ -80,8 +101,20 @@ pub fn MessageTable.set_framing(
   @start(slot, edit search, framing, unread)
 }
 
-// Looks through bytes that have just arrived. The search mustn't be put off.
-pub fn MessageTable.add(edit self, slot: u32, edit search: Search, bytes: [u8]) {
+// Looks through bytes that have just arrived, after the earlier ones that are unread.
+pub fn MessageTable.add(
+  edit self,
+  slot: u32,
+  edit search: Search,
+  bytes: [u8],
+  earlier: ProofOnly<List<u8>>,
+) {
+  claim @changes_only(old self, slot)
+    and @position(slot, search) == (old self).position(slot, old search)
+  claim search == old search
+    or (old search.finding is :unfinished and search.finding is not :put_off)
+  claim if (old self).tracks(slot, old search, earlier) { @tracks(slot, search, earlier + bytes) }
+
   if search.finding is not :unfinished { return }
   @by_slot[slot].add(bytes)
   search.finding = finding_for(@by_slot[slot].stage())
@@ -98,14 +131,28 @@ pub fn MessageTable.readable_size(self, slot: u32, search: Search, unread_size: 
 }
 
 // Moves on past the bytes that a read took, and returns whether they ended the message. If so the
-// next one starts, with the same framing.
+// next one starts, with the same framing. `before` is all that was unread before the read.
 pub fn MessageTable.mark_read(
   edit self,
   slot: u32,
   edit search: Search,
   size: u32,
   take unread: Slices,
+  before: ProofOnly<List<u8>>,
 ) -> Bool {
+  spec was_tracked = (old self).tracks(slot, old search, before)
+    and 0 < size <= before.size
+    and (old unread).is_valid()
+    and (old unread).unseen() == before[size..]
+  claim @changes_only(old self, slot)
+  claim if old search.finding is :unframed { search.finding is :unframed and not result }
+  claim if was_tracked and old search.finding is :unfinished | :whole {
+    result == (old search.finding is :whole and size >= (old @by_slot)[slot].unread_size)
+      and @tracks(slot, search, before[size..])
+      and @position(slot, search)
+        == (old self).position(slot, old search).after(before[..size], result)
+  }
+
   if unread.left == 0 { search.is_reframed = false }
   if search.finding is :unframed { return false }
   edit message = @by_slot[slot]

@@ -1,13 +1,18 @@
 // Lemmas for the Receiver's claims.
 part of rxbuf
 
-// A connection's slices lie in no buffers but those that are counted.
-proof fn counted_places_are_all(pool: Pool, loans: [Loan?], connection: Connection) {
+// A new footprint is as long as the connection's count of buffers, and has all those that it keeps.
+proof fn new_footprint_fits(pool: Pool, loans: [Loan?], connection: Connection, slot: Slot) {
+  require slot.unread.describes(pool.pieces(:slot(connection.slot)))
+  require slot.lent_buffers == loans.sum(entry => lent_to(connection, entry).buffers)
   require every at, entry in loans {
-    if entry is some(loan) { loan.places == buffers_of(pool.pieces(:chain(at))) }
+    if entry is some(loan) {
+      loan.places == buffers_of(pool.pieces(:chain(at))) and loan.places.size == loan.slices.buffers
+    }
   }
 
   spec places = counted_places(pool, loans, connection)
+  claim places.size == slot.buffers_in_all()
   claim every piece in pool.pieces(:slot(connection.slot)) { places.has(place_of(piece)) }
   claim every at, entry in loans {
     if entry is some(loan) and loan.connection == connection {

@@ -14,9 +14,8 @@ pub fn Receiver.arrive(edit self, connection: Connection, bytes: [u8]) -> Delive
   }
 
   // The bytes that it reports taking go at the end of this connection's, and nowhere else.
-  claim if @is_sound {
-    @unread(connection) == (old self).unread(connection) + result.taken_of(bytes)
-  }
+  spec unread = (old self).unread(connection)
+  claim if @is_sound { @unread(connection) == unread + result.taken_of(bytes) }
 
   // The reader hears of new bytes if it's then due, and of a pause.
   claim if was.flow is :flowing and bytes.size > 0 and @state_of(connection).may_have_news() {
@@ -44,10 +43,12 @@ pub fn Receiver.arrive(edit self, connection: Connection, bytes: [u8]) -> Delive
   taken = slot.store(at, edit @pool, allowed, tier, limits)
 
   spec took_buffer = slot.unread.buffers > was.unread.buffers
-  @footprints = proof_only(if took_buffer { @renewed_footprints(connection) } else { @footprints })
-  proof if @is_sound { counted_places_are_all(@pool, @loans, connection) }
+  @footprints = proof_only(
+    if took_buffer { renewed(@footprints, @pool, @loans, connection) } else { @footprints }
+  )
+  proof if @is_sound { new_footprint_fits(@pool, @loans, connection, slot) }
 
-  @messages.add(at, edit slot.search, allowed[..taken])
+  @messages.add(at, edit slot.search, allowed[..taken], proof_only(unread))
   if taken > 0 { @holders.push(at) }
   if taken < bytes.size { slot.pause(at, limits, edit @waiting) }
   slot.report_delivery(at, edit @readable)

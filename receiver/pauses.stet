@@ -59,8 +59,8 @@ pub fn Receiver.set_limits(edit self, connection: Connection, limits: Limits) {
   is_raised = limits.bytes > previous.bytes or limits.buffers > previous.buffers
   @limits.set(connection.slot, limits)
   @worst_cases = proof_only(@worst_cases.with_entry(connection, was.worst_case_with(limits)))
-  @footprints = proof_only(@renewed_footprints(connection))
-  proof if @is_sound { counted_places_are_all(@pool, @loans, connection) }
+  @footprints = proof_only(renewed(@footprints, @pool, @loans, connection))
+  proof if @is_sound { new_footprint_fits(@pool, @loans, connection, was) }
 
   // This can't be left to the next release, since a reader that wants a whole message makes none.
   edit slot = @slots[connection.slot]

@@ -48,6 +48,7 @@ pub fn Receiver.has_whole_message(self, connection: Connection) -> Bool {
 // if that would be no bytes. If the connection is still due, `next_readable` returns it again.
 pub fn Receiver.read(edit self, connection: Connection, at_most: Size = everything) -> Chain? {
   spec was = (old self).state_of(connection)
+  spec unread = (old self).unread(connection)
   claim @changes_only(old self, connection) and @state_of(connection).flow == was.flow
   claim @keeps_unread_of(old self, connection) and @keeps_positions_of(old self, connection)
   claim if @is_sound { @gave_oldest_bytes(old self, connection, at_most, result) }
@@ -82,11 +83,11 @@ pub fn Receiver.read(edit self, connection: Connection, at_most: Size = everythi
   if size == 0 { return none }
   slices = slot.lend(at, edit @pool, u32(size), proof_only(:chain(@loans.size)))
   slot.recent_reads = slot.recent_reads.with_read(@config.tier_that_fits(slices.size))
-  following = slot.unread_slices(at, @pool)
-  ends_message = @messages.mark_read(at, edit slot.search, slices.size, following)
+  rest = slot.unread_slices(at, @pool)
+  ends_message = @messages.mark_read(at, edit slot.search, slices.size, rest, proof_only(unread))
   slot.update_report(at, edit @readable)
 
-  loan: ProofOnly<Loan> = proof_only(@next_loan(connection, slices))
+  loan: ProofOnly<Loan> = proof_only(new_loan(@pool, @loans.size, connection, slices))
   @loans = proof_only(@loans + [some(loan)])
   Chain { connection, ends_message, slices, loan }
 }

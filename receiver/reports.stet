@@ -95,20 +95,15 @@ pub fn Receiver.next_readable(edit self) -> Connection? {
 // Afterward a connection is only in the queue for `next_readable` if it really has something to
 // report. internal/message_table.stet says when a search is put off, and why.
 inline fn Receiver.search_if_put_off(edit self, at: u32) {
+  claim @has_searched(old self, at)
+
   if @slots[at].search.finding is :put_off { @search_now(at) }
 }
 
-// This is a function of its own so that it costs nothing in the calls that don't need it.
+// This is kept out of the inline function so that it doesn't slow the calls that don't need it.
 fn Receiver.search_now(edit self, at: u32) {
   require @slots[at].search.finding is :put_off
-  spec queue = old @readable.order
-  claim @has_only_searched(old self) and @slots[at].search.finding is not :put_off
-  claim @slots == (old @slots).with_item_at(at, @slots[at])
-  claim if queue.has(at) and not @slots[at].may_have_news() {
-    (old self).only_seems_due(at) and @readable.order == queue.filter(other => other != at)
-  } else {
-    @readable.order == queue
-  }
+  claim @has_searched(old self, at)
 
   edit slot = @slots[at]
   unread = slot.unread_slices(at, @pool)
