@@ -68,9 +68,6 @@ pub fn SlotQueue.push(edit self, slot: u32) {
 // Takes a slot out of the queue, if it's there.
 pub fn SlotQueue.remove(edit self, slot: u32) {
   claim @order == (old @order).filter(other => other != slot)
-  claim every other: u32 {
-    @order.has(other) == (other != slot and (old @order).has(other))
-  }
 
   node = slot + 1
   if @nodes[node].next == node { return }
@@ -83,9 +80,6 @@ pub fn SlotQueue.remove(edit self, slot: u32) {
 pub fn SlotQueue.pop(edit self) -> u32? {
   claim result == (old @order).first()
   claim @order == if result is none { old @order } else { (old @order)[1..] }
-  claim every other: u32 {
-    @order.has(other) == (result != other and (old @order).has(other))
-  }
 
   node = @nodes[0].next
   if node == 0 { return none }

@@ -1,9 +1,10 @@
-// The queue for `next_readable`, which tells the application what to read. A call that changes a
-// slot ends with `report_delivery`, `update_report` or `drop_stale_report`, which keep it right.
+// The queue for `next_readable`, which tells the application what to read. A call that changes what
+// an open connection has to report then calls `report_delivery`, `update_report` or
+// `drop_stale_report`.
 part of rxbuf
 
-// Whether there are bytes to read, and no known reason to wait for more first. It's only true of a
-// connection that isn't due while its search is put off.
+// Whether there are bytes to read, and no known reason to wait for more first. That's the same as
+// being due, unless the connection's search is put off.
 fn Slot.may_be_due(self) -> Bool {
   claim result == @may_need_reading()
 
@@ -16,14 +17,14 @@ fn Slot.may_be_worth_reporting(self) -> Bool {
   @may_be_due() or @flow is :ended or (@is_paused() and @held_bytes() > 0)
 }
 
-// For after the network has brought bytes or the end, or been paused. A reader that's waiting for
-// more has to learn of a pause, even if nothing was taken and all that it holds is in chains.
+// Call this after an arrival or the end of a stream. A reader that's waiting for more has to learn
+// of a pause, even if nothing was taken and all that it holds is in chains.
 fn Slot.report_delivery(self, at: u32, edit readable: SlotQueue) {
   if @may_be_worth_reporting() { readable.push(at) }
 }
 
-// For after a read or a new framing. The reader knows of any pause or end, or is queued to hear of
-// it, so only being due earns a new turn.
+// Call this after a read or a new framing. The reader knows of any pause or end, or is queued to
+// hear of it, so only being due earns a new turn.
 fn Slot.update_report(self, at: u32, edit readable: SlotQueue) {
   spec queue = old readable.order
   claim readable.order
@@ -35,23 +36,10 @@ fn Slot.update_report(self, at: u32, edit readable: SlotQueue) {
       queue.filter(other => other != at)
     }
 
-  claim every other: u32 {
-    readable.order.has(other)
-      == if other == at {
-        @may_need_reading() or (@may_have_news() and queue.has(at))
-      } else {
-        queue.has(other)
-      }
-  }
-
-  if @may_be_due() {
-    readable.push(at)
-  } else if not @may_be_worth_reporting() {
-    readable.remove(at)
-  }
+  if @may_be_due() { readable.push(at) } else { @drop_stale_report(at, edit readable) }
 }
 
-// For after a change that's no news to the reader, but may leave nothing to report.
+// Call this after a change that's no news to the reader, but may leave nothing to report.
 fn Slot.drop_stale_report(self, at: u32, edit readable: SlotQueue) {
   if not @may_be_worth_reporting() { readable.remove(at) }
 }
@@ -92,8 +80,8 @@ pub fn Receiver.next_readable(edit self) -> Connection? {
   }
 }
 
-// Afterward a connection is only in the queue for `next_readable` if it really has something to
-// report. internal/message_table.stet says when a search is put off, and why.
+// Makes a search that a read put off, and takes away the connection's turn if it only seemed due.
+// internal/message_table.stet says when that happens, and which calls need this.
 inline fn Receiver.search_if_put_off(edit self, at: u32) {
   claim @has_searched(old self, at)
 
