@@ -15,6 +15,7 @@ import ./internal/limits { LimitTable }
 import ./internal/message_table { MessageTable, Position, Search }
 import ./internal/pieces { Place, buffers_of, bytes_of, lies_in, place_of }
 import ./internal/pool { Holder, Pool, SliceList }
+import ./internal/positive
 import ./internal/ring { Ring }
 import ./internal/sizing { RecentReads }
 import ./internal/slice_store
@@ -31,7 +32,7 @@ pub type Slices = pool.Slices
 pub type Framing = framing.Framing
 
 // A number from 1 to 2^32 - 1.
-pub type Positive = limits.Positive
+pub type Positive = positive.Positive
 
 // How much one connection may hold, as in `Limits { bytes: 1 << 20, buffers: 64 }`. Each is a
 // `Positive`, and is counted as the config's `max_held_bytes` or `max_held_buffers` is.
@@ -44,8 +45,8 @@ pub data Config {
   medium: RingShape = RingShape { buffer_size: 16 << 10, buffer_count: 512 },
   large: RingShape = RingShape { buffer_size: 64 << 10, buffer_count: 256 },
   // A connection's unread bytes and unreleased chains count toward these two limits. An arrival
-  // that would pass either one pauses it, until it holds no more than half of each. Every
-  // connection starts with them, and `set_limits` gives it others.
+  // that would pass either one pauses it, until it holds no more than half of each, or a raise
+  // leaves it under both. Every connection starts with them, and `set_limits` gives it others.
   max_held_bytes: Positive = 256 << 10,
   // A buffer counts in full however little of it is used. It counts again for each chain that's in
   // it, and each time that the bytes go on in another ring and then come back to it.

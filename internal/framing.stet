@@ -2,16 +2,16 @@
 // released before the end has come.
 part proofs/framing
 
-const max_delimiter_size = 8
+import ./positive { Positive }
 
-type Count = u32 where it >= 1
+const max_delimiter_size = 8
 
 // The bytes are kept in place, so that a connection's framing needs no memory of its own.
 type Delimiter { padded: [u8; max_delimiter_size], size: u8 } where 1 <= size <= max_delimiter_size
 
 spec fn Delimiter.bytes(self) -> [u8] { @padded[..@size] }
 
-type Rule = unframed | count(Count) | delimiter(Delimiter)
+type Rule = unframed | count(Positive) | delimiter(Delimiter)
 
 pub type Framing { rule: Rule }
 
@@ -63,7 +63,7 @@ pub fn Framing.count(size: Int) -> Framing? {
   claim (result is not none) == (1 <= size < 1 << 32)
   claim if result is some(framing) { framing.rule is :count(count) and count == size }
 
-  Framing { rule: :count(try Count.of(size)) }
+  Framing { rule: :count(try Positive.of(size)) }
 }
 
 // Each message ends with the first whole delimiter that lies within it. Returns none unless the

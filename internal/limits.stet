@@ -1,6 +1,5 @@
 // How much the connection in each slot may hold.
-
-pub type Positive = u32 where it >= 1
+import ./positive { Positive }
 
 pub data Limits { bytes: Positive, buffers: Positive }
 

@@ -1,13 +1,12 @@
 // A ring of equal buffers. Arrivals are copied to successive parts of one open buffer, and each
 // buffer counts the slices that have been cut from it.
-
-pub type BufferSize = u32 where it >= 1
+import ./positive { Positive }
 
 // Some adjacent bytes in one of a ring's buffers.
 pub data Span { buffer: u32, offset: u32, size: u32 }
 
 pub type Ring {
-  pub readonly buffer_size: BufferSize,
+  pub readonly buffer_size: Positive,
   memory: List<u8>,
   pub readonly slice_counts: List<u32>,
   // The buffer that came back last goes out first, since it's the likeliest to be in the cache.
@@ -76,7 +75,7 @@ pub spec fn Ring.keeps_spans_of(self, before: Ring) -> Bool {
   }
 }
 
-pub fn Ring.new(buffer_size: BufferSize, buffer_count: u32) -> Ring {
+pub fn Ring.new(buffer_size: Positive, buffer_count: u32) -> Ring {
   claim result.slice_counts.size == buffer_count and result.slice_counts.all(count => count == 0)
 
   Ring {
@@ -215,4 +214,4 @@ pub fn Ring.release(edit self, buffer: u32) {
 
 // A buffer with this many slices counts as full. Otherwise a flood of one-byte arrivals could need
 // twenty times the rings' memory to record its slices.
-fn max_slices(buffer_size: BufferSize) -> u32 { max(buffer_size / 16, 16) }
+fn max_slices(buffer_size: Positive) -> u32 { max(buffer_size / 16, 16) }

@@ -10,6 +10,8 @@ pub fn tier_that_fits(size: Size, small_size: Size, medium_size: Size) -> Tier {
 // connection's reads count as small.
 pub type RecentReads { bits: u8 }
 
+const high_bit_of_each_pair: u8 = 0b1010_1010
+
 pub fn RecentReads.new() -> RecentReads { RecentReads { bits: 0 } }
 
 // Adds a read, and forgets the oldest.
@@ -27,8 +29,9 @@ pub fn RecentReads.choose(self, arrival: Tier) -> Tier {
   claim every age in 0..4 { Int(result) >= @tier_at(age) }
   claim result == arrival or any age in 0..4 { Int(result) == @tier_at(age) }
 
+  // A pair of bits is 00 for small, 01 for medium or 10 for large, so only large sets its high bit.
   seen = @bits | u8(Int(arrival))
-  if (seen & 0b1010_1010) != 0 { :large } else if seen != 0 { :medium } else { :small }
+  if (seen & high_bit_of_each_pair) != 0 { :large } else if seen != 0 { :medium } else { :small }
 }
 
 // The position in `Tier.all` of the ring for a read. The newest read has age 0.
