@@ -1,33 +1,14 @@
 import sim
 import tasks
-
-fn shape(buffer_size: Positive, buffer_count: u32) -> RingShape {
-  RingShape { buffer_size, buffer_count }
-}
-
-// The rings hold 32 bytes in all.
-const tiny = Config { small: shape(4, 2), medium: shape(8, 1), large: shape(16, 1) }
-
-fn Receiver.free_counts(self) -> List<Size> { Tier.all.map(tier => @free_buffers(tier)) }
-
-// Releases a chain, and returns the text of each of its slices.
-fn Receiver.finish(edit self, take chain: Chain) -> List<Text> {
-  texts = @slices(chain).map(bytes => bytes.utf8_lossy())
-  @release(take chain)
-  texts
-}
-
-fn Receiver.drain(edit self, connection: Connection) -> List<Text> {
-  @finish(@read(connection) else return [])
-}
+import /support/helpers { consume, filler, finish, free_counts, shape, three_buffers, tiny }
 
 test "a connection holds a buffer only from an arrival until its release" {
   var receiver = Receiver.new(tiny)
   ann = receiver.open()
-  expect receiver.arrive(ann, "") == :complete and receiver.free_counts() == [2, 1, 1]
-  expect receiver.arrive(ann, "hi") == :complete and receiver.free_counts() == [1, 1, 1]
-  expect receiver.drain(ann) == ["hi"] and receiver.free_counts() == [2, 1, 1]
-  expect receiver.drain(ann) == []
+  expect receiver.arrive(ann, "") == :complete and free_counts(receiver) == [2, 1, 1]
+  expect receiver.arrive(ann, "hi") == :complete and free_counts(receiver) == [1, 1, 1]
+  expect consume(edit receiver, ann).slices == ["hi"] and free_counts(receiver) == [2, 1, 1]
+  expect consume(edit receiver, ann).slices == []
 }
 
 fn config_with_counts(counts: [u32; 3]) -> Config {
@@ -42,9 +23,9 @@ test "a config with no buffers is refused" {
 test "one buffer of one byte is enough, in any ring" {
   var receiver = Receiver.new(config_with_counts(each([1, 0, 0], [0, 1, 0], [0, 0, 1])))
   ann = receiver.open()
-  expect receiver.arrive(ann, "ab") == :paused(1) and receiver.drain(ann) == ["a"]
+  expect receiver.arrive(ann, "ab") == :paused(1) and consume(edit receiver, ann).slices == ["a"]
   expect receiver.next_resumed() == ann
-  expect receiver.arrive(ann, "b") == :complete and receiver.drain(ann) == ["b"]
+  expect receiver.arrive(ann, "b") == :complete and consume(edit receiver, ann).slices == ["b"]
 }
 
 test "connections that share a buffer each get their own bytes" {
@@ -55,8 +36,8 @@ test "connections that share a buffer each get their own bytes" {
     expect receiver.arrive(connection, bytes) == :complete
   }
 
-  expect receiver.drain(ann) == ["a", "b"] and receiver.free_buffers(:small) == 1
-  expect receiver.drain(bo) == ["XY"] and receiver.free_buffers(:small) == 2
+  expect consume(edit receiver, ann).slices == ["a", "b"] and receiver.free_buffers(:small) == 1
+  expect consume(edit receiver, bo).slices == ["XY"] and receiver.free_buffers(:small) == 2
 }
 
 test "a closed connection can't reach the one that takes its slot" {
@@ -64,13 +45,13 @@ test "a closed connection can't reach the one that takes its slot" {
   ann = receiver.open()
   _ = receiver.arrive(ann, "old")
   receiver.close(ann)
-  expect receiver.free_counts() == [2, 1, 1]
+  expect free_counts(receiver) == [2, 1, 1]
   bo = receiver.open()
   _ = receiver.arrive(bo, "new")
-  expect bo.slot == ann.slot and receiver.drain(ann) == []
+  expect bo.slot == ann.slot and consume(edit receiver, ann).slices == []
   expect receiver.arrive(ann, "late") == :closed
   receiver.close(ann)
-  expect receiver.drain(bo) == ["new"]
+  expect consume(edit receiver, bo).slices == ["new"]
 }
 
 test "a chain outlives its connection" {
@@ -80,7 +61,7 @@ test "a chain outlives its connection" {
   chain = try receiver.read(ann)
   receiver.close(ann)
   expect receiver.free_buffers(:small) == 1
-  expect receiver.finish(take chain) == ["bye"] and receiver.free_buffers(:small) == 2
+  expect finish(edit receiver, take chain).slices == ["bye"] and receiver.free_buffers(:small) == 2
 }
 
 test "a slot is retired before its generation can wrap around" {
@@ -131,7 +112,7 @@ fn call_on_twin(call: Call, past: Past, is_mixed_up: Bool) {
     :end_stream => _ = receiver.end_stream(chain.connection)
     :set_framing => receiver.set_framing(chain.connection, Framing.unframed())
     :set_limits => receiver.set_limits(chain.connection, Limits { bytes: 9, buffers: 9 })
-    :read => _ = receiver.drain(chain.connection)
+    :read => _ = consume(edit receiver, chain.connection)
     :close => receiver.close(chain.connection)
     :is_open => _ = receiver.is_open(chain.connection)
     :is_paused => _ = receiver.is_paused(chain.connection)
@@ -169,7 +150,7 @@ fn read_with_anothers_connection() -> List<Text> {
   var first = Receiver.new(tiny), second = Receiver.new(tiny)
   ann = first.open()
   _ = second.arrive(second.open(), "secret")
-  second.drain(ann)
+  consume(edit second, ann).slices
 }
 
 test "a connection can't read from another receiver that has the same config" {
@@ -186,23 +167,23 @@ test "a vacant slot takes no bytes, even for a connection of another receiver wi
   expect second.arrive(stranger, "stray") == :closed
   second.close(stranger)
   ann = second.open()
-  expect second.drain(ann) == [] and second.open().slot != ann.slot
+  expect consume(edit second, ann).slices == [] and second.open().slot != ann.slot
 }
 
 // Sends one byte, reads it, and says which ring it went to.
 fn Receiver.ring_for_one_byte(edit self, connection: Connection) -> Tier? {
-  before = @free_counts()
+  before = free_counts(self)
   _ = @arrive(connection, "x")
   used = Tier.all.find_where(tier => @free_buffers(tier) < before[Int(tier)])
-  _ = @drain(connection)
+  _ = consume(edit self, connection)
   Tier.all[try used]
 }
 
 test "an arrival goes to the smallest ring that it fits" {
   var receiver = Receiver.new(tiny)
   (size, free) = each((4, [1, 1, 1]), (5, [2, 0, 1]), (8, [2, 0, 1]), (9, [2, 1, 0]))
-  expect receiver.arrive(receiver.open(), "x".repeat(size)) == :complete
-  expect receiver.free_counts() == free
+  expect receiver.arrive(receiver.open(), filler(size)) == :complete
+  expect free_counts(receiver) == free
 }
 
 test "a large read moves its connection to the large ring for four reads" {
@@ -210,7 +191,7 @@ test "a large read moves its connection to the large ring for four reads" {
   busy = receiver.open()
   quiet = receiver.open()
   for _ in 0..3 { _ = receiver.arrive(busy, "abc") }
-  expect receiver.drain(busy) == ["abca", "bcab", "c"]
+  expect consume(edit receiver, busy).slices == ["abca", "bcab", "c"]
   expect receiver.ring_for_one_byte(quiet) == :small
   for _ in 0..4 { expect receiver.ring_for_one_byte(busy) == :large }
   expect receiver.ring_for_one_byte(busy) == :small
@@ -220,15 +201,15 @@ test "a partial read counts as the bytes that it took, and not those that were u
   var receiver = Receiver.new(tiny)
   ann = receiver.open()
   _ = receiver.arrive(ann, "nine long")
-  for _ in 0..3 { _ = receiver.finish(try receiver.read(ann, 3)) }
+  for _ in 0..3 { expect consume(edit receiver, ann, 3).size == 3 }
   expect receiver.ring_for_one_byte(ann) == :small
 }
 
 test "the ring is chosen by the bytes that the limit allows, and not those that were offered" {
   var receiver = Receiver.new(Config { ..tiny, max_held_bytes: 12 })
   ann = receiver.open()
-  expect receiver.arrive(ann, "eight...") == :complete and receiver.free_counts() == [2, 0, 1]
-  expect receiver.arrive(ann, "x".repeat(16)) == :paused(4) and receiver.free_counts() == [1, 0, 1]
+  expect receiver.arrive(ann, "eight...") == :complete and free_counts(receiver) == [2, 0, 1]
+  expect receiver.arrive(ann, filler(16)) == :paused(4) and free_counts(receiver) == [1, 0, 1]
 }
 
 test "a count guides the choice of ring for as long as it's the framing" {
@@ -245,7 +226,7 @@ test "a small count doesn't push out a large read" {
   var receiver = Receiver.new(tiny)
   ann = receiver.open()
   _ = receiver.arrive(ann, "nine long")
-  _ = receiver.drain(ann)
+  _ = consume(edit receiver, ann)
   receiver.set_framing(ann, try Framing.count(1))
   for _ in 0..4 { expect receiver.ring_for_one_byte(ann) == :large }
   expect receiver.ring_for_one_byte(ann) == :small
@@ -255,7 +236,7 @@ test "a new connection doesn't inherit its slot's reads" {
   var receiver = Receiver.new(tiny)
   busy = receiver.open()
   _ = receiver.arrive(busy, "a long message")
-  _ = receiver.drain(busy)
+  _ = consume(edit receiver, busy)
   receiver.close(busy)
   expect receiver.ring_for_one_byte(receiver.open()) == :small
 }
@@ -277,7 +258,7 @@ test "a connection that was drained or closed isn't reported" {
   ann = receiver.open()
   bo = receiver.open()
   for connection in [ann, bo] { _ = receiver.arrive(connection, "x") }
-  _ = receiver.drain(ann)
+  _ = consume(edit receiver, ann)
   receiver.close(bo)
   expect receiver.next_readable() is none
 }
@@ -296,7 +277,8 @@ test "a connection is paused at its limit of bytes, and resumed at half of it" {
   expect receiver.next_resumed() is none and receiver.arrive(ann, "g") == :paused(0)
   receiver.release(take second)
   expect receiver.next_resumed() == ann and receiver.next_resumed() is none
-  expect receiver.arrive(ann, "ghijk") == :paused(3) and receiver.drain(ann).join("") == "defghi"
+  expect receiver.arrive(ann, "ghijk") == :paused(3)
+    and consume(edit receiver, ann).slices.join("") == "defghi"
 }
 
 test "a connection is paused at its limit of buffers, and resumed at half of it" {
@@ -312,7 +294,7 @@ test "a connection is paused at its limit of buffers, and resumed at half of it"
   expect receiver.arrive(ann, "abcdefgh") == :paused(limit)
   for _ in half..limit {
     expect receiver.next_resumed() is none
-    _ = receiver.finish(try receiver.read(ann, 1))
+    expect consume(edit receiver, ann, 1).size == 1
   }
 
   expect receiver.next_resumed() == ann
@@ -323,11 +305,11 @@ test "a buffer counts toward the limit each time that a connection's bytes come 
   ann = receiver.open()
   for _ in 0..15 {
     expect receiver.arrive(ann, "a header") == :complete
-    expect receiver.arrive(ann, "x".repeat(3000)) == :complete
+    expect receiver.arrive(ann, filler(3000)) == :complete
   }
 
   expect receiver.arrive(ann, "a header") == :paused(0)
-  expect receiver.free_counts() == [4096 - 1, 512 - 3, 256]
+  expect free_counts(receiver) == [4096 - 1, 512 - 3, 256]
 }
 
 test "connections that each keep one byte in a different buffer can fill the rings" {
@@ -337,7 +319,8 @@ test "connections that each keep one byte in a different buffer can fill the rin
   for at, buffer_size in [4, 4, 8, 16] {
     expect receiver.arrive(quiet[at], "q") == :complete
     for _ in 1..buffer_size {
-      expect receiver.arrive(busy, "b") == :complete and receiver.drain(busy) == ["b"]
+      expect receiver.arrive(busy, "b") == :complete
+        and consume(edit receiver, busy).slices == ["b"]
     }
   }
 
@@ -349,11 +332,11 @@ test "connections that each keep one byte in a different buffer can fill the rin
 test "a connection is resumed when the only room is in a buffer that's partly filled" {
   var receiver = Receiver.new(tiny)
   all = List.filled_by(3, _ => receiver.open())
-  expect receiver.arrive(all[0], "x".repeat(32)) == :complete
+  expect receiver.arrive(all[0], filler(32)) == :complete
   for connection in all[1..] { expect receiver.arrive(connection, "y") == :paused(0) }
-  _ = receiver.finish(try receiver.read(all[0], 16))
+  expect consume(edit receiver, all[0], 16).size == 16
   expect receiver.next_resumed() == all[1] and receiver.arrive(all[1], "y") == :complete
-  expect receiver.free_counts() == [0, 0, 0]
+  expect free_counts(receiver) == [0, 0, 0]
   expect receiver.next_resumed() == all[2] and receiver.arrive(all[2], "z") == :complete
 }
 
@@ -363,22 +346,23 @@ test "a trickle that's never read can't pin one buffer after another" {
   other = receiver.open()
   for _ in 0..20 {
     _ = receiver.arrive(hoarder, "h")
-    expect receiver.arrive(other, "abc") == :complete and receiver.drain(other).join("") == "abc"
+    expect receiver.arrive(other, "abc") == :complete
+      and consume(edit receiver, other).slices.join("") == "abc"
   }
 
   expect receiver.is_paused(hoarder) and receiver.free_buffers(:small) == 6
-  expect receiver.drain(hoarder) == ["h", "h"] and receiver.next_resumed() == hoarder
+  expect consume(edit receiver, hoarder).slices == ["h", "h"] and receiver.next_resumed() == hoarder
 }
 
 test "when the rings are full, connections are resumed in turn as room appears" {
   var receiver = Receiver.new(tiny)
   all = List.filled_by(4, _ => receiver.open())
-  expect receiver.arrive(all[0], "x".repeat(32)) == :complete
+  expect receiver.arrive(all[0], filler(32)) == :complete
   for connection in all[1..] { expect receiver.arrive(connection, "y") == :paused(0) }
   expect receiver.next_resumed() is none
 
   receiver.close(all[1])
-  _ = receiver.drain(all[0])
+  _ = consume(edit receiver, all[0])
   expect receiver.next_resumed() == all[2]
   expect receiver.arrive(all[2], "y".repeat(32)) == :complete and receiver.next_resumed() is none
   receiver.close(all[2])
@@ -411,7 +395,7 @@ test "a pause is reported even after a read of everything, but not once it's all
   ann = receiver.open()
   bo = receiver.open()
   for connection in [ann, bo] { expect receiver.arrive(connection, "abc") == :paused(2) }
-  expect receiver.drain(ann) == ["ab"]
+  expect consume(edit receiver, ann).slices == ["ab"]
   chain = try receiver.read(bo)
   expect receiver.next_readable() == bo and receiver.next_readable() is none
   receiver.release(take chain)
@@ -434,16 +418,10 @@ test "a read can stop in the middle of a slice, and the buffer waits for both pa
   ann = receiver.open()
   _ = receiver.arrive(ann, "abc")
   expect receiver.next_readable() == ann
-  expect receiver.finish(try receiver.read(ann, 2)) == ["ab"]
+  expect consume(edit receiver, ann, 2).slices == ["ab"]
   expect receiver.next_readable() == ann and receiver.free_buffers(:small) == 1
   _ = receiver.arrive(ann, "d")
-  expect receiver.drain(ann) == ["cd"] and receiver.free_buffers(:small) == 2
-}
-
-const three_buffers = Config { small: shape(8, 3), medium: shape(8, 0), large: shape(8, 0) }
-
-fn Receiver.send(edit self, connection: Connection, size: Size) -> Delivery {
-  @arrive(connection, List.filled(size, u8('x')))
+  expect consume(edit receiver, ann).slices == ["cd"] and receiver.free_buffers(:small) == 2
 }
 
 // Calls `next_holder` until it gives none.
@@ -458,14 +436,14 @@ test "when 4,864 quiet connections pin the default rings, the first is named" {
   all = List.filled_by(100_000, _ => receiver.open())
   sizes = List.filled(4096, 2 << 10) + List.filled(512, 16 << 10) + List.filled(256, 64 << 10)
   for at, size in sizes {
-    expect receiver.send(all[at], size) == :complete
+    expect receiver.arrive(all[at], filler(size)) == :complete
     receiver.release(try receiver.read(all[at], size - 1))
   }
 
   while receiver.next_readable() is not none {}
   z = all[99_999]
   expect receiver.arrive(z, "hello") == :paused(0) and receiver.next_resumed() is none
-  expect receiver.next_holder() == all[0] and receiver.drain(all[0]) == ["x"]
+  expect receiver.next_holder() == all[0] and consume(edit receiver, all[0]).slices == ["x"]
   expect receiver.next_holder() is none and receiver.next_resumed() == z
   expect receiver.arrive(z, "hello") == :complete
 }
@@ -474,12 +452,12 @@ test "holders are named once somebody waits, oldest first, and are left as they 
   var receiver = Receiver.new(three_buffers)
   [a, b, c, d] = List.filled_by(4, _ => receiver.open()) else panic("there are four")
   for (connection, size) in [(a, 4), (b, 4), (c, 8), (a, 8)] {
-    expect receiver.send(connection, size) == :complete
+    expect receiver.arrive(connection, filler(size)) == :complete
   }
 
   chain = try receiver.read(b)
-  expect receiver.free_counts() == [0, 0, 0] and receiver.next_holder() is none
-  expect receiver.send(d, 1) == :paused(0) and receiver.all_holders() == [a, b, c]
+  expect free_counts(receiver) == [0, 0, 0] and receiver.next_holder() is none
+  expect receiver.arrive(d, filler(1)) == :paused(0) and receiver.all_holders() == [a, b, c]
   expect receiver.unread_size(a) == 12 and not receiver.is_paused(a)
   receiver.release(take chain)
 }
@@ -487,24 +465,24 @@ test "holders are named once somebody waits, oldest first, and are left as they 
 test "a holder that was named joins the back of the line when it takes in more" {
   var receiver = Receiver.new(three_buffers)
   [a, b, c, d, e] = List.filled_by(5, _ => receiver.open()) else panic("there are five")
-  for connection in [a, b, c] { expect receiver.send(connection, 8) == :complete }
-  expect receiver.send(d, 1) == :paused(0) and receiver.next_holder() == a
-  _ = receiver.drain(b)
+  for connection in [a, b, c] { expect receiver.arrive(connection, filler(8)) == :complete }
+  expect receiver.arrive(d, filler(1)) == :paused(0) and receiver.next_holder() == a
+  _ = consume(edit receiver, b)
   expect receiver.next_holder() is none and receiver.next_resumed() == d
-  expect receiver.send(d, 1) == :complete and receiver.send(a, 7) == :complete
-  expect receiver.send(e, 1) == :paused(0) and receiver.all_holders() == [c, d, a]
+  expect receiver.arrive(d, filler(1)) == :complete and receiver.arrive(a, filler(7)) == :complete
+  expect receiver.arrive(e, filler(1)) == :paused(0) and receiver.all_holders() == [c, d, a]
 }
 
 test "a connection leaves the line of holders when it holds nothing or is closed" {
   var receiver = Receiver.new(three_buffers)
   [a, b, c] = List.filled_by(3, _ => receiver.open()) else panic("there are three")
-  for connection in [a, b] { expect receiver.send(connection, 8) == :complete }
-  _ = receiver.drain(a)
-  for connection in [c, a] { expect receiver.send(connection, 8) == :complete }
+  for connection in [a, b] { expect receiver.arrive(connection, filler(8)) == :complete }
+  _ = consume(edit receiver, a)
+  for connection in [c, a] { expect receiver.arrive(connection, filler(8)) == :complete }
   chain = try receiver.read(c)
   receiver.close(c)
   f = receiver.open()
-  expect f.slot == c.slot and receiver.send(f, 1) == :paused(0)
+  expect f.slot == c.slot and receiver.arrive(f, filler(1)) == :paused(0)
   expect receiver.all_holders() == [b, a]
   receiver.release(take chain)
   expect receiver.next_resumed() == f
@@ -514,18 +492,18 @@ test "one that's paused at its own limit isn't waiting for room, but can be name
   var receiver = Receiver.new(Config { ..three_buffers, max_held_bytes: 24 })
   a = receiver.open()
   b = receiver.open()
-  expect receiver.send(a, 25) == :paused(24) and receiver.next_holder() is none
-  expect receiver.send(b, 1) == :paused(0) and receiver.all_holders() == [a]
+  expect receiver.arrive(a, filler(25)) == :paused(24) and receiver.next_holder() is none
+  expect receiver.arrive(b, filler(1)) == :paused(0) and receiver.all_holders() == [a]
 }
 
 test "a connection that has ended takes no more, and its bytes can still be read" {
   var receiver = Receiver.new(three_buffers)
   a = receiver.open()
-  expect receiver.send(a, 24) == :complete and receiver.next_readable() == a
+  expect receiver.arrive(a, filler(24)) == :complete and receiver.next_readable() == a
   expect not receiver.has_ended(a) and receiver.end_stream(a) == :complete
   expect receiver.has_ended(a) and receiver.is_open(a) and not receiver.is_paused(a)
-  expect receiver.end_stream(a) == :closed and receiver.send(a, each(0, 1)) == :closed
-  expect receiver.drain(a).join("").size == 24
+  expect receiver.end_stream(a) == :closed and receiver.arrive(a, filler(each(0, 1))) == :closed
+  expect consume(edit receiver, a).slices.join("").size == 24
 
   // The end is still reported, though everything has been read and released.
   expect receiver.next_readable() == a and receiver.next_readable() is none
@@ -536,17 +514,17 @@ test "a connection that has ended takes no more, and its bytes can still be read
 test "the end can't overtake the bytes that a paused connection hasn't taken" {
   var receiver = Receiver.new(Config { ..three_buffers, max_held_bytes: each(24, 99) })
   a = receiver.open()
-  expect receiver.send(a, 25) == :paused(24) and receiver.end_stream(a) == :paused(0)
-  _ = receiver.drain(a)
+  expect receiver.arrive(a, filler(25)) == :paused(24) and receiver.end_stream(a) == :paused(0)
+  _ = consume(edit receiver, a)
   expect receiver.next_resumed() == a and not receiver.has_ended(a)
-  expect receiver.send(a, 1) == :complete and receiver.end_stream(a) == :complete
+  expect receiver.arrive(a, filler(1)) == :complete and receiver.end_stream(a) == :complete
 }
 
 test "an arrival can take the room before a waiting connection is resumed" {
   var receiver = Receiver.new(three_buffers)
   [a, b, c] = List.filled_by(3, _ => receiver.open()) else panic("there are three")
-  expect receiver.send(a, 24) == :complete and receiver.send(b, 1) == :paused(0)
+  expect receiver.arrive(a, filler(24)) == :complete and receiver.arrive(b, filler(1)) == :paused(0)
   receiver.release(try receiver.read(a, 8))
-  expect receiver.send(c, 8) == :complete and receiver.next_resumed() is none
+  expect receiver.arrive(c, filler(8)) == :complete and receiver.next_resumed() is none
   expect receiver.all_holders() == [a, c]
 }

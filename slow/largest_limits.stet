@@ -1,20 +1,17 @@
 // Fills one connection to the largest limit of bytes. That takes 4 GiB of memory, so it's kept out
 // of the gate. Build it with `stet build`, and run it.
-import rxbuf { Config, Framing, Limits, Receiver, RingShape }
+import rxbuf { Config, Limits, Receiver, RingShape }
+import /support/helpers { count, verify }
 
 const largest = 0xffff_ffff
 const packet_size = 4 << 20
 const large = RingShape { buffer_size: 64 << 10, buffer_count: 65_537 }
 
-fn verify(holds: Bool, problem: Str) {
-  if not holds { panic("{problem}") }
-}
-
 fn main() {
   var receiver = Receiver.new(Config { large })
   a = receiver.open()
   receiver.set_limits(a, Limits { bytes: largest, buffers: largest })
-  receiver.set_framing(a, Framing.count(largest) else panic("the count was refused"))
+  receiver.set_framing(a, count(largest))
   packet = List.filled(packet_size, u8('x'))
   for number in 1..=1024 {
     delivery = receiver.arrive(a, packet)

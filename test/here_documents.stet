@@ -1,7 +1,8 @@
 // Reads 4 MiB of here-documents that came in one arrival. Each has its own end tag, which is never
 // seen again, so a search for the last document's tag would go through all that's unread.
 import runtime
-import rxbuf { Connection, Framing, Limits, Receiver }
+import rxbuf { Connection, Limits, Receiver }
+import /support/helpers { delimiter, verify }
 
 const document_count = 155_344
 const time_limit = 1s
@@ -12,16 +13,10 @@ table Reading   | connections: Int | waits_for_reports: Bool {
   two_in_turn   | 2                | true
 }
 
-fn verify(holds: Bool, problem: Str) {
-  if not holds { panic("{problem}") }
-}
-
 // Other scripts run at the same time, so the clock would count their work too.
 fn cpu_time() -> Duration {
   1us * (runtime.read(:cpu_micros) else panic("CPU time isn't counted"))
 }
-
-fn delimiter(text: Str) -> Framing { Framing.delimiter(text) else panic("it was refused") }
 
 fn tag(document: Int) -> Text { (document + 1).zero_pad(6) }
 
@@ -49,7 +44,7 @@ fn run(reading: Reading, stream: Str) {
     readers.push(Reader { connection })
   }
 
-  for count in 0..2 * document_count * readers.size {
+  for reads in 0..2 * document_count * readers.size {
     connection = if reading.waits_for_reports {
       receiver.next_readable() else panic("a whole message wasn't reported")
     } else {
@@ -57,7 +52,7 @@ fn run(reading: Reading, stream: Str) {
     }
 
     readers[connection.slot].read(edit receiver)
-    if count % 1000 == 0 { verify(cpu_time() - start < time_limit, "that was too slow") }
+    if reads % 1000 == 0 { verify(cpu_time() - start < time_limit, "that was too slow") }
   }
 
   verify(receiver.next_readable() is none, "one was reported with nothing to read")

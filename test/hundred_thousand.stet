@@ -3,6 +3,7 @@
 // the end.
 import random
 import rxbuf { Chain, Config, Connection, Receiver, Tier }
+import /support/helpers { verify }
 
 const connection_count = 100_000
 const stalled_count = 20
@@ -23,10 +24,6 @@ type Run {
   rng: random.Rng,
   pauses_at_limit: Int = 0,
   pauses_with_full_rings: Int = 0,
-}
-
-fn verify(holds: Bool, problem: Str) {
-  if not holds { panic("{problem}") }
 }
 
 // Each connection's stream is the same noise, started at a different place.

@@ -1,7 +1,8 @@
 // README.md's example handles one long line from each of 100,000 connections, which stay open.
 import io
-import rxbuf { Framing, Receiver }
+import rxbuf { Receiver }
 import /examples/lines { Copies, serve }
+import /support/helpers { delimiter }
 
 const connection_count = 100_000
 const max_resident_mib = 64
@@ -29,7 +30,7 @@ fn resident_mib() -> Int {
 fn main() {
   var receiver = Receiver.new(), copies = Copies()
   var counter = LineCounter { expected: "x".repeat(7998) }
-  lines = Framing.delimiter("\r\n") else panic("it was refused")
+  lines = delimiter("\r\n")
   line = counter.expected + "\r\n"
   connections = List.filled_by(connection_count, _ => receiver.open())
   for connection in connections {

@@ -3,6 +3,7 @@
 // than enough to pin every buffer. The server only copies those bytes out when it's told to.
 import random
 import rxbuf { Chain, Connection, Receiver }
+import /support/helpers { verify }
 
 const connection_count = 100_000
 const busy_count = 50_000
@@ -21,10 +22,6 @@ type Server {
   peers: List<Peer>,
   noise: List<u8>,
   holders_named: Int = 0,
-}
-
-fn verify(holds: Bool, problem: Str) {
-  if not holds { panic("{problem}") }
 }
 
 // Each connection's stream is the same noise, started at a different place.

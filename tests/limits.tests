@@ -1,52 +1,21 @@
 // Examples of one connection's own limits, as the package's users see them.
 import random
-import rxbuf { Chain, Config, Connection, Framing, Limits, Receiver, RingShape }
+import rxbuf { Chain, Config, Connection, Limits, Receiver }
 import sim
 import tasks
+import /support/helpers { consume, count, delimiter, filler, one_ring, open_limited, three_buffers }
 
-const no_ring = RingShape { buffer_size: 8, buffer_count: 0 }
-
-const eight_buffers = Config {
-  small: RingShape { buffer_size: 8, buffer_count: 8 },
-  medium: no_ring,
-  large: no_ring,
-  max_held_bytes: 16,
-  max_held_buffers: 2,
-}
-
-fn filler(size: Size) -> Text { "x".repeat(size) }
-
-fn Receiver.open_with(edit self, limits: Limits) -> Connection {
-  connection = @open()
-  @set_limits(connection, limits)
-  connection
-}
-
-// Reads this many bytes, and releases them.
-fn Receiver.skip(edit self, connection: Connection, size: Size) {
-  chain = @read(connection, size) else panic("there was nothing to read")
-  expect chain.size() == size
-  @release(take chain)
-}
-
-// Reads a chain that has to end a message, and releases it.
-fn Receiver.next_message(edit self, connection: Connection) -> List<u8> {
-  chain = @read(connection) else panic("there was nothing to read")
-  expect chain.ends_message
-  bytes = @copy_bytes(chain)
-  @release(take chain)
-  bytes
-}
+const eight_buffers = Config { ..one_ring(8, 8), max_held_bytes: 16, max_held_buffers: 2 }
 
 test "a connection is paused at its own limit of bytes, and resumed at half of it" {
   var receiver = Receiver.new()
-  a = receiver.open_with(Limits { bytes: 10, buffers: 32 })
+  a = open_limited(edit receiver, Limits { bytes: 10, buffers: 32 })
   b = receiver.open()
   expect receiver.arrive(a, filler(12)) == :paused(10)
   expect receiver.arrive(b, filler(12)) == :complete
-  receiver.skip(a, 4)
+  expect consume(edit receiver, a, 4).size == 4
   expect receiver.next_resumed() is none
-  receiver.skip(a, 1)
+  expect consume(edit receiver, a, 1).size == 1
   expect receiver.next_resumed() == a and receiver.arrive(a, filler(2)) == :complete
 }
 
@@ -63,17 +32,17 @@ test "raising one connection's limits lets it take in more, and nobody else" {
 
 test "a connection is paused at its own limit of buffers, and resumed at half of it" {
   var receiver = Receiver.new(eight_buffers)
-  a = receiver.open_with(Limits { bytes: 100, buffers: 4 })
+  a = open_limited(edit receiver, Limits { bytes: 100, buffers: 4 })
   expect receiver.arrive(a, filler(40)) == :paused(32)
-  receiver.skip(a, 8)
+  expect consume(edit receiver, a, 8).size == 8
   expect receiver.next_resumed() is none
-  receiver.skip(a, 8)
+  expect consume(edit receiver, a, 8).size == 8
   expect receiver.next_resumed() == a and receiver.arrive(a, filler(8)) == :complete
 }
 
 test "a closed connection's limits never reach the one that takes its slot" {
   var receiver = Receiver.new(eight_buffers)
-  a = receiver.open_with(Limits { bytes: 4, buffers: 1 })
+  a = open_limited(edit receiver, Limits { bytes: 4, buffers: 1 })
   receiver.close(a)
   b = receiver.open()
   receiver.set_limits(a, Limits { bytes: 1, buffers: 1 })
@@ -82,20 +51,20 @@ test "a closed connection's limits never reach the one that takes its slot" {
 
 test "setting limits in the middle of a delimiter doesn't disturb the message" {
   var receiver = Receiver.new(eight_buffers)
-  a = receiver.open_with(Limits { bytes: 40, buffers: 5 })
-  receiver.set_framing(a, try Framing.delimiter("\r\n"))
+  a = open_limited(edit receiver, Limits { bytes: 40, buffers: 5 })
+  receiver.set_framing(a, delimiter("\r\n"))
   expect receiver.arrive(a, "ab\r") == :complete
   receiver.set_limits(a, Limits { bytes: 6, buffers: 2 })
   expect receiver.next_readable() is none
   expect receiver.arrive(a, "\ncdef") == :paused(3)
-  expect receiver.next_readable() == a and receiver.next_message(a) == "ab\r\n".bytes
+  expect receiver.next_readable() == a and consume(edit receiver, a).part() == :ending("ab\r\n")
 }
 
 test "a connection with the largest limits can fill the rings, and is then in the way" {
   var receiver = Receiver.new(eight_buffers)
-  a = receiver.open_with(Limits { bytes: 0xffff_ffff, buffers: 0xffff_ffff })
+  a = open_limited(edit receiver, Limits { bytes: 0xffff_ffff, buffers: 0xffff_ffff })
   expect receiver.arrive(a, filler(70)) == :paused(64) and receiver.next_holder() == a
-  receiver.skip(a, 8)
+  expect consume(edit receiver, a, 8).size == 8
   expect receiver.next_resumed() == a and receiver.arrive(a, filler(6)) == :complete
 }
 
@@ -103,10 +72,10 @@ test "twenty uploads at once each come whole, with no pause" {
   size = 200_000
   var receiver = Receiver.new(), noise = random.new(1)
   uploads = List.filled_by(20, _ => {
-    (receiver.open_with(Limits { bytes: 256 << 10, buffers: 64 }), noise.bytes(size))
+    (open_limited(edit receiver, Limits { bytes: 256 << 10, buffers: 64 }), noise.bytes(size))
   })
 
-  for (connection, _) in uploads { receiver.set_framing(connection, try Framing.count(size)) }
+  for (connection, _) in uploads { receiver.set_framing(connection, count(size)) }
   for at in 0..size by 1460 {
     for (connection, body) in uploads {
       expect receiver.arrive(connection, body[at..].first_items(1460)) == :complete
@@ -114,7 +83,10 @@ test "twenty uploads at once each come whole, with no pause" {
   }
 
   expect receiver.free_buffers(:large) == 194
-  for (connection, body) in uploads { expect receiver.next_message(connection) == body }
+  for (connection, body) in uploads {
+    upload = consume(edit receiver, connection)
+    expect upload.ends_message and upload.bytes == body
+  }
 }
 
 fn limits_from(sizes: [u32; 2]) -> Limits { Limits { bytes: sizes[0], buffers: sizes[1] } }
@@ -128,18 +100,18 @@ test "a limit of 0 is refused, as it is in a config" {
 test "a connection keeps what it holds when a limit is lowered below that, and takes no more" {
   var receiver = Receiver.new(eight_buffers)
   a = receiver.open()
-  receiver.set_framing(a, try Framing.count(13))
+  receiver.set_framing(a, count(13))
   expect receiver.arrive(a, "abcdefghijkl") == :complete
   receiver.set_limits(a, Limits { bytes: 4, buffers: 2 })
   expect receiver.unread_size(a) == 12 and not receiver.is_paused(a)
   expect receiver.arrive(a, "") == :complete and receiver.next_readable() is none
 
   expect receiver.arrive(a, "m") == :paused(0) and receiver.next_readable() == a
-  receiver.skip(a, 9)
+  expect consume(edit receiver, a, 9).size == 9
   expect receiver.next_resumed() is none
-  receiver.skip(a, 1)
+  expect consume(edit receiver, a, 1).size == 1
   expect receiver.next_resumed() == a and receiver.arrive(a, "m") == :complete
-  expect receiver.next_message(a) == "klm".bytes
+  expect consume(edit receiver, a).part() == :ending("klm")
 }
 
 test "a connection that's over a lowered limit of buffers fills its last, and takes no other" {
@@ -152,11 +124,11 @@ test "a connection that's over a lowered limit of buffers fills its last, and ta
 
 test "a connection that's waiting for room keeps its turn when its limits are lowered" {
   var receiver = Receiver.new(eight_buffers)
-  a = receiver.open_with(Limits { bytes: 100, buffers: 100 })
+  a = open_limited(edit receiver, Limits { bytes: 100, buffers: 100 })
   b = receiver.open()
   expect receiver.arrive(a, filler(70)) == :paused(64) and receiver.arrive(b, "b") == :paused(0)
   receiver.set_limits(a, Limits { bytes: 1, buffers: 1 })
-  receiver.skip(a, 8)
+  expect consume(edit receiver, a, 8).size == 8
   expect receiver.next_resumed() == a and receiver.arrive(a, filler(6)) == :paused(0)
   expect receiver.next_resumed() == b and receiver.arrive(b, "b") == :complete
 }
@@ -164,12 +136,12 @@ test "a connection that's waiting for room keeps its turn when its limits are lo
 test "a reader that answers a pause by raising the limits gets its whole message" {
   var receiver = Receiver.new(eight_buffers)
   a = receiver.open()
-  receiver.set_framing(a, try Framing.count(30))
+  receiver.set_framing(a, count(30))
   expect receiver.arrive(a, filler(30)) == :paused(16) and receiver.next_readable() == a
   receiver.set_limits(a, Limits { bytes: 32, buffers: 4 })
   expect receiver.is_paused(a) and receiver.next_readable() is none
   expect receiver.next_resumed() == a and receiver.arrive(a, filler(14)) == :complete
-  expect receiver.next_readable() == a and receiver.next_message(a).size == 30
+  expect receiver.next_readable() == a and consume(edit receiver, a).part() == :ending(filler(30))
 }
 
 test "a raise that leaves a paused connection under both limits puts it at the back of the queue" {
@@ -180,7 +152,7 @@ test "a raise that leaves a paused connection under both limits puts it at the b
     expect receiver.arrive(connection, filler(30)) == :paused(16)
   }
 
-  receiver.skip(b, 8)
+  expect consume(edit receiver, b, 8).size == 8
   receiver.set_limits(a, each(Limits { bytes: 31, buffers: 4 }, Limits { bytes: 32, buffers: 3 }))
   expect receiver.next_resumed() == b and receiver.next_resumed() == a
 }
@@ -191,18 +163,18 @@ test "a paused connection that a raise leaves at either limit still has to get d
   expect receiver.arrive(a, filler(30)) == :paused(16)
   receiver.set_limits(a, each(Limits { bytes: 16, buffers: 4 }, Limits { bytes: 32, buffers: 2 }))
   expect receiver.next_resumed() is none and receiver.arrive(a, "x") == :paused(0)
-  receiver.skip(a, 7)
+  expect consume(edit receiver, a, 7).size == 7
   expect receiver.next_resumed() is none
-  receiver.skip(a, 1)
+  expect consume(edit receiver, a, 1).size == 1
   expect receiver.next_resumed() == a
 }
 
 // Opens a connection whose upload is paused before its header is seen, and reads that header.
 fn Receiver.start_fast_upload(edit self, body: [u8]) -> Connection {
-  connection = @open_with(Limits { bytes: 8000, buffers: 32 })
-  @set_framing(connection, Framing.delimiter("\n") else panic("it was refused"))
+  connection = open_limited(edit self, Limits { bytes: 8000, buffers: 32 })
+  @set_framing(connection, delimiter("\n"))
   expect @arrive(connection, concat(["PUT 10000\n", body])) == :paused(8000)
-  expect @next_message(connection) == "PUT 10000\n".bytes
+  expect consume(edit self, connection).part() == :ending("PUT 10000\n")
   connection
 }
 
@@ -210,10 +182,11 @@ test "a paused upload that's given room for its body is resumed, and comes whole
   var receiver = Receiver.new(), noise = random.new(1)
   body = noise.bytes(10_000)
   a = receiver.start_fast_upload(body)
-  receiver.set_framing(a, try Framing.count(10_000))
+  receiver.set_framing(a, count(10_000))
   receiver.set_limits(a, Limits { bytes: 10_000, buffers: 32 })
   expect receiver.next_resumed() == a and receiver.arrive(a, body[7990..]) == :complete
-  expect receiver.next_message(a) == body
+  upload = consume(edit receiver, a)
+  expect upload.ends_message and upload.bytes == body
 }
 
 test "setting limits only resumes a connection if one is raised, and it's then under both" {
@@ -228,15 +201,9 @@ test "setting limits only resumes a connection if one is raised, and it's then u
   expect receiver.next_resumed() == a and receiver.arrive(a, filler(2010)) == :paused(1)
 }
 
-const three_buffers = Config {
-  small: RingShape { buffer_size: 8, buffer_count: 3 },
-  medium: no_ring,
-  large: no_ring,
-}
-
 test "partial reads count their buffer again, but only an arrival pauses the connection" {
   var receiver = Receiver.new(three_buffers), chains = List<Chain>()
-  a = receiver.open_with(Limits { bytes: 100, buffers: 2 })
+  a = open_limited(edit receiver, Limits { bytes: 100, buffers: 2 })
   expect receiver.arrive(a, "abcdef") == :complete
   for _ in 0..4 {
     chains.push(receiver.read(a, 1) else panic("a byte is unread"))
@@ -254,7 +221,7 @@ test "partial reads count their buffer again, but only an arrival pauses the con
 
 test "raising one limit resumes a connection that's under both, even if the other is lowered" {
   var receiver = Receiver.new(three_buffers)
-  a = receiver.open_with(Limits { bytes: 16, buffers: 8 })
+  a = open_limited(edit receiver, Limits { bytes: 16, buffers: 8 })
   expect receiver.arrive(a, filler(20)) == :paused(16)
   receiver.set_limits(a, Limits { bytes: 17, buffers: 3 })
   expect receiver.next_resumed() == a and receiver.arrive(a, filler(4)) == :paused(1)
@@ -262,10 +229,10 @@ test "raising one limit resumes a connection that's under both, even if the othe
 
 test "a connection that a raise leaves waiting for room can be in its own way" {
   var receiver = Receiver.new(three_buffers)
-  a = receiver.open_with(Limits { bytes: 24, buffers: 32 })
+  a = open_limited(edit receiver, Limits { bytes: 24, buffers: 32 })
   expect receiver.arrive(a, filler(25)) == :paused(24) and receiver.next_holder() is none
   receiver.set_limits(a, Limits { bytes: 32, buffers: 32 })
   expect receiver.next_resumed() is none and receiver.next_holder() == a
-  receiver.skip(a, 8)
+  expect consume(edit receiver, a, 8).size == 8
   expect receiver.next_resumed() == a and receiver.arrive(a, filler(1)) == :complete
 }

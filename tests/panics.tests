@@ -1,13 +1,12 @@
 // A handler that's run as README.md shows can panic without losing a buffer.
 import random
-import rxbuf { Receiver, Tier }
+import rxbuf { Receiver }
 import sim
 import tasks
 import /examples/handlers { run_handler }
+import /support/helpers { free_counts }
 import ./model { Setup }
 import ./plain_framing { Rule }
-
-fn Receiver.free_counts(self) -> List<Int> { Tier.all.map(tier => Int(@free_buffers(tier))) }
 
 test "a thousand handlers that panic leave every buffer free" {
   sim.allow_panics(1000)
@@ -20,7 +19,7 @@ test "a thousand handlers that panic leave every buffer free" {
     expect not receiver.is_open(client)
   }
 
-  expect receiver.free_counts() == [4096, 512, 256]
+  expect free_counts(receiver) == [4096, 512, 256]
   expect receiver.arrive(receiver.open(), "hello") == :complete
 }
 
@@ -36,7 +35,7 @@ test "whichever handlers panic, only their connections are closed, and no buffer
 ) {
   sim.allow_panics(clients.size)
   var receiver = Receiver.new(setup.config()), noise = random.new(1)
-  all_free = receiver.free_counts()
+  all_free = free_counts(receiver)
   for client in clients {
     connection = receiver.open()
     receiver.set_framing(connection, client.rule.framing())
@@ -54,7 +53,7 @@ test "whichever handlers panic, only their connections are closed, and no buffer
         })
       }
 
-      expect receiver.free_counts() == all_free
+      expect free_counts(receiver) == all_free
       if receiver.is_paused(connection) { expect receiver.next_resumed() == connection }
     }
 
