@@ -3,11 +3,14 @@
 // bytes arrive, are paused or are read in parts, and whatever limits it sets.
 import random
 import rxbuf { Config, Connection, Limits, Receiver }
+import /support/network { Network }
 import ./model { Setup }
 import ./plain_framing { Rule }
 
+const max_length = 40
+
 type Who = Int where 0 <= it < 3
-type Length = Int where 1 <= it <= 40
+type Length = Int where 1 <= it <= max_length
 
 type Step =
   | send(Who, Length)
@@ -19,16 +22,12 @@ type Step =
 // The framings that a reader goes through, one for each message, before it starts again.
 type Protocol = List<Rule> where 1 <= it.size <= 3
 
-// The bytes from `taken` on are still in the network, and so is the end if it was sent.
-type Sender { sent: List<u8> = [], taken: Int = 0, is_finished: Bool = false }
-
 // What a reader has learned. `rest` is the start of a message that hasn't ended.
 data Heard { messages: List<List<u8>> = [], rest: List<u8> = [] }
 
 type Peer {
   connection: Connection,
   protocol: Protocol,
-  sender: Sender = Sender {},
   heard: Heard = Heard {},
   has_heard_end: Bool = false,
 }
@@ -36,47 +35,37 @@ type Peer {
 fn Peer.rule_for(self, message: Int) -> Rule { @protocol[message % @protocol.size] }
 
 // Cuts up all that was sent, in one go.
-fn Peer.expected(self) -> Heard {
+fn Peer.expected(self, sent: [u8]) -> Heard {
   var messages = List<List<u8>>(), at = 0
-  while @rule_for(messages.size).message_size(@sender.sent[at..]) is some(size) {
-    messages.push(@sender.sent[at..at + size].list())
+  while @rule_for(messages.size).message_size(sent[at..]) is some(size) {
+    messages.push(sent[at..at + size].list())
     at += size
   }
 
-  Heard { messages, rest: @sender.sent[at..].list() }
+  Heard { messages, rest: sent[at..].list() }
 }
 
-type Server { receiver: Receiver, peers: List<Peer>, noise: random.Rng }
+type Server { receiver: Receiver, network: Network, peers: List<Peer>, noise: random.Rng }
 
-fn Server.new(config: Config, protocols: [Protocol], seed: u32) -> Server {
-  var receiver = Receiver.new(config)
-  peers = protocols.map(protocol => Peer { connection: receiver.open(), protocol })
-  for peer in peers {
+// The streams are of 0s and 1s, as delimiters are, and are long enough for this many steps.
+fn Server.new(config: Config, protocols: [Protocol], seed: u32, step_count: Size) -> Server {
+  var receiver = Receiver.new(config), noise = random.new(seed), peers = List<Peer>()
+  pattern = List.filled_by(max_length * step_count + 1, _ => u8(noise.below(2)))
+  network = Network.new(edit receiver, protocols.size, pattern)
+  for who, protocol in protocols {
+    peer = Peer { connection: network.connection(who), protocol }
     receiver.set_framing(peer.connection, peer.rule_for(0).framing())
+    peers.push(peer)
   }
 
-  Server { receiver: take receiver, peers, noise: random.new(seed) }
+  Server { receiver: take receiver, network, peers, noise }
 }
 
 fn Server.send(edit self, who: Who, length: Length) {
-  edit sender = @peers[who].sender
-  if sender.is_finished { return }
-  for _ in 0..length { sender.sent.push(u8(@noise.below(2))) }
-  @offer(who)
+  if not @network.senders[who].is_finished { @network.send(edit @receiver, who, length) }
 }
 
-fn Server.end_stream(edit self, who: Who) {
-  @peers[who].sender.is_finished = true
-  @offer(who)
-}
-
-fn Server.offer(edit self, who: Int) {
-  connection = @peers[who].connection
-  edit sender = @peers[who].sender
-  delivery = @receiver.arrive(connection, sender.sent[sender.taken..])
-  sender.taken = if delivery is :paused(size) { sender.taken + size } else { sender.sent.size }
-  if sender.is_finished { _ = @receiver.end_stream(connection) }
-}
+fn Server.end_stream(edit self, who: Who) { @network.finish(edit @receiver, who) }
 
 fn Server.read(edit self, who: Int, at_most: Size = 1 << 32) {
   edit peer = @peers[who]
@@ -93,27 +82,27 @@ fn Server.read(edit self, who: Int, at_most: Size = 1 << 32) {
 }
 
 fn Server.serve(edit self) {
-  loop {
-    if @receiver.next_resumed() is some(connection) {
-      @offer(connection.slot)
-    } else if @receiver.next_readable() is some(connection) {
-      @read(connection.slot, 1 + @noise.below(40))
-      if @receiver.has_ended(connection) and @receiver.unread_size(connection) == 0 {
-        @peers[connection.slot].has_heard_end = true
+  while @network.next_prompt(edit @receiver) is some(prompt) {
+    match prompt {
+      :readable(connection) => {
+        @read(connection.slot, 1 + @noise.below(max_length))
+        if @receiver.has_ended(connection) and @receiver.unread_size(connection) == 0 {
+          @peers[connection.slot].has_heard_end = true
+        }
       }
-    } else if @receiver.next_holder() is some(connection) {
-      while @receiver.unread_size(connection) > 0 { @read(connection.slot) }
-    } else {
-      break
+      :in_the_way(connection) => {
+        while @receiver.unread_size(connection) > 0 { @read(connection.slot) }
+      }
     }
   }
 }
 
 fn Server.check(self) {
-  for peer in @peers {
-    expected = peer.expected()
+  for who, peer in @peers {
+    sender = @network.senders[who]
+    expected = peer.expected(@network.stream(who, 0, sender.sent))
     expect peer.heard.messages == expected.messages
-    expect peer.has_heard_end == peer.sender.is_finished
+    expect peer.has_heard_end == sender.is_finished
     expect not @receiver.is_paused(peer.connection)
     if peer.has_heard_end { expect peer.heard.rest == expected.rest }
   }
@@ -125,7 +114,7 @@ test "a reader that waits to be told gets every whole message, and learns of the
   steps: List<Step>,
   seed: u32,
 ) {
-  var server = Server.new(setup.config(), protocols, seed)
+  var server = Server.new(setup.config(), protocols, seed, steps.size)
   for step in steps {
     match step {
       :send(who, length) => server.send(who, length)

@@ -1,17 +1,16 @@
 // A network that only offers a resumed connection its bytes at its next poll, and does as README.md
 // says, gets them all taken without much needless resuming.
-import rxbuf { Config, Connection, Framing, Receiver }
+import rxbuf { Config, Connection, Receiver }
+import /support/helpers { delimiter, filler }
+import /support/network { Network }
 import ./model { Setup }
-
-const letters = List.filled(4000, u8('x'))
 
 type Advice = serve_after_each_offer | resume_one_for_each_poll
 
 type Server {
   advice: Advice,
   receiver: Receiver,
-  connections: List<Connection>,
-  kept: List<Int>,                 // How many letters the network has for each slot.
+  network: Network,
   resumed: List<Connection> = [],  // Those that are waiting for the next poll.
   resumes: Int = 0,
   useful_offers: Int = 0,
@@ -20,34 +19,34 @@ type Server {
 
 fn Server.new(advice: Advice, config: Config, count: Size) -> Server {
   var receiver = Receiver.new(config)
-  lines = Framing.delimiter("\r\n") else panic("it was refused")
-  connections = List.filled_by(count, _ => receiver.open())
-  for connection in connections { receiver.set_framing(connection, lines) }
-  Server { advice, receiver: take receiver, connections, kept: List.filled(count, 0) }
+  network = Network.new(edit receiver, count, filler(4000))
+  for sender in network.senders { receiver.set_framing(sender.connection, delimiter("\r\n")) }
+  Server { advice, receiver: take receiver, network }
 }
 
+// Bytes that are sent behind a backlog wait with it for a poll.
 fn Server.send(edit self, slot: Int, size: Int) {
-  has_backlog = @kept[slot] > 0
-  @kept[slot] += size
-  if not has_backlog { @offer(@connections[slot]) }
+  has_backlog = @network.senders[slot].backlog() > 0
+  @network.write(slot, size)
+  if not has_backlog { @offer_and_count(slot) }
 }
 
-fn Server.offer(edit self, connection: Connection) {
-  bytes = letters[..@kept[connection.slot]]
-  taken = if @receiver.arrive(connection, bytes) is :paused(size) { size } else { bytes.size }
-  @kept[connection.slot] -= taken
-  if taken > 0 { @useful_offers += 1 }
+fn Server.offer_and_count(edit self, slot: Int) {
+  before = @network.senders[slot].taken
+  _ = @network.offer(edit @receiver, slot)
+  if @network.senders[slot].taken > before { @useful_offers += 1 }
 }
 
 fn Server.poll(edit self) {
   for connection in replace(edit @resumed, []) {
-    @offer(connection)
+    @offer_and_count(connection.slot)
     if @advice is :serve_after_each_offer { @serve() }
   }
 
   @serve()
 }
 
+// Unlike `Network.next_prompt`, this leaves a resumed connection's offer for the next poll.
 fn Server.serve(edit self) {
   loop {
     may_resume = @advice is :serve_after_each_offer or @resumed.is_empty()
@@ -73,7 +72,7 @@ test "100,000 connections get all their bytes taken, with under a million resume
     expect server.resumes < 1_000_000
   }
 
-  unread = server.connections.sum(connection => server.receiver.unread_size(connection))
+  unread = server.network.senders.sum(sender => server.receiver.unread_size(sender.connection))
   expect server.bytes_copied + unread == 400_000_000
 }
 
@@ -92,6 +91,6 @@ test "there are at most two resumes for each offer that takes bytes" (setup: Set
   }
 
   while not server.resumed.is_empty() { server.poll() }
-  expect server.kept.all(size => size == 0)
+  expect server.network.senders.all(sender => sender.backlog() == 0)
   expect server.resumes <= 2 * server.useful_offers
 }

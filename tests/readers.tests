@@ -2,7 +2,9 @@
 // every message in the end. It doesn't matter how it holds a part of one, how the parts arrive, or
 // how many other messages are never finished.
 import random
-import rxbuf { Chain, Config, Connection, Receiver, RingShape }
+import rxbuf { Chain, Config, Connection, Receiver }
+import /support/helpers { shape }
+import /support/network { Network }
 import ./model { Setup }
 
 type Who = Int where 0 <= it < 3
@@ -10,57 +12,41 @@ type Length = Int where 1 <= it <= 60
 type Habit = leaves_bytes_unread | keeps_chains
 type Step = send(Who, Length) | serve
 
-// The bytes of the message from `taken` to `sent` are still in the network.
-type Peer {
-  connection: Connection,
-  habit: Habit,
-  message: List<u8>,
-  sent: Int = 0,
-  taken: Int = 0,
-  copied: List<u8> = [],
-}
+type Peer { connection: Connection, habit: Habit, message: List<u8>, copied: List<u8> = [] }
 
-type Server { receiver: Receiver, peers: List<Peer> }
+type Server { receiver: Receiver, network: Network, peers: List<Peer> }
 
 // Opens a connection for each plan, which gives its reader's habit and the length of its message.
 fn Server.new(config: Config, plans: [(Habit, Length)]) -> Server {
-  var receiver = Receiver.new(config), noise = random.new(1)
-  peers = plans.map(((habit, length)) => Peer {
-    connection: receiver.open(),
-    habit,
-    message: noise.bytes(length),
-  })
+  var receiver = Receiver.new(config), noise = random.new(1), peers = List<Peer>()
+  network = Network.new(edit receiver, plans.size, noise.bytes(10_000))
+  for who, (habit, length) in plans {
+    message = network.stream(who, 0, length).list()
+    peers.push(Peer { connection: network.connection(who), habit, message })
+  }
 
-  Server { receiver: take receiver, peers }
+  Server { receiver: take receiver, network, peers }
 }
 
+// Sends more of a peer's message, as far as its end.
 fn Server.send(edit self, who: Int, length: Int) {
-  edit peer = @peers[who]
-  peer.sent = min(peer.sent + length, peer.message.size)
-  @offer(who)
-}
-
-fn Server.offer(edit self, who: Int) {
-  edit peer = @peers[who]
-  delivery = @receiver.arrive(peer.connection, peer.message[peer.taken..peer.sent])
-  peer.taken = if delivery is :paused(size) { peer.taken + size } else { peer.sent }
+  unsent = @peers[who].message.size - @network.senders[who].sent
+  @network.send(edit @receiver, who, min(length, unsent))
 }
 
 fn Server.serve(edit self, edit kept: List<Chain>) {
-  loop {
-    if @receiver.next_resumed() is some(connection) {
-      @offer(connection.slot)
-    } else if @receiver.next_readable() is some(connection) {
-      peer = @peers[connection.slot]
-      if peer.taken == peer.message.size or @receiver.is_paused(connection) {
-        @copy_out(connection, edit kept)
-      } else if peer.habit is :keeps_chains {
-        @read(connection, edit kept)
+  while @network.next_prompt(edit @receiver) is some(prompt) {
+    match prompt {
+      :readable(connection) => {
+        peer = @peers[connection.slot]
+        is_whole = @network.senders[connection.slot].taken == peer.message.size
+        if is_whole or @receiver.is_paused(connection) {
+          @copy_out(connection, edit kept)
+        } else if peer.habit is :keeps_chains {
+          @read(connection, edit kept)
+        }
       }
-    } else if @receiver.next_holder() is some(connection) {
-      @copy_out(connection, edit kept)
-    } else {
-      break
+      :in_the_way(connection) => @copy_out(connection, edit kept)
     }
   }
 }
@@ -98,7 +84,7 @@ test "a reader that waits to be told gets every message" (
 }
 
 test "three connections that go quiet with a buffer each don't keep a fourth from being heard" {
-  ring = RingShape { buffer_size: 8, buffer_count: 1 }
+  ring = shape(8, 1)
   plans: List<(Habit, Length)> = List.filled(4, (each(Habit.all), 9))
   var server = Server.new(Config { small: ring, medium: ring, large: ring }, plans)
   var kept = List<Chain>()
@@ -125,9 +111,9 @@ test "however many connections go quiet, none is left waiting" (
     match step {
       :send(pick, length) => server.send(pick % crowd.size, length)
       :close(pick) => {
-        connection = server.peers[pick % crowd.size].connection
-        server.receiver.close(connection)
-        server.copy_out(connection, edit kept)
+        who = pick % crowd.size
+        server.network.close(edit server.receiver, who)
+        server.copy_out(server.peers[who].connection, edit kept)
       }
       :serve => {
         server.serve(edit kept)
@@ -139,7 +125,8 @@ test "however many connections go quiet, none is left waiting" (
   for who in 0..crowd.size {
     server.copy_out(server.peers[who].connection, edit kept)
     peer = server.peers[who]
-    if server.receiver.is_open(peer.connection) { expect peer.copied == peer.message[..peer.sent] }
+    sent = peer.message[..server.network.senders[who].sent]
+    if server.receiver.is_open(peer.connection) { expect peer.copied == sent }
   }
 
   kept.drop_empty()

@@ -3,14 +3,16 @@
 // does.
 import random
 import runtime
-import rxbuf { Config, Connection, Framing, Receiver, RingShape }
+import rxbuf { Config, Connection, Framing, Receiver }
+import /support/helpers { count, delimiter, shape }
+import /support/network { Network }
 
 const stream_size = 30_000
 
 // The slowest reader takes about 100.
 const max_steps_per_byte = 300
 
-const ring = RingShape { buffer_size: 1000, buffer_count: 11 }
+const ring = shape(1000, 11)
 
 data Message { framing: Framing, bytes: List<u8> }
 
@@ -43,37 +45,21 @@ fn draw_messages(seed: u32, habits: Habits) -> List<Message> {
   messages
 }
 
-// The bytes of the stream from `taken` on are still in the network.
-type Session {
-  receiver: Receiver,
-  connection: Connection,
-  habits: Habits,
-  stream: List<u8>,
-  taken: Int = 0,
-}
+type Session { receiver: Receiver, network: Network, connection: Connection, habits: Habits }
 
-fn Session.new(habits: Habits, take stream: List<u8>) -> Session {
+fn Session.new(habits: Habits, stream: [u8]) -> Session {
   max_held_bytes: u32 = if habits.is_paused_often { stream_size / 3 } else { 2 * stream_size }
   var receiver = Receiver.new(Config { small: ring, medium: ring, large: ring, max_held_bytes })
-  connection = receiver.open()
-  Session { receiver: take receiver, connection, habits, stream }
-}
-
-fn Session.offer(edit self) {
-  while @taken < @stream.size and not @receiver.is_paused(@connection) {
-    bytes =
-      @stream[@taken..].first_items(if @habits.arrives_in_packets { 50 } else { @stream.size })
-    @taken += if @receiver.arrive(@connection, bytes) is :paused(size) { size } else { bytes.size }
-  }
-
-  if @habits.ends { _ = @receiver.end_stream(@connection) }
+  packet_size = if habits.arrives_in_packets { 50 } else { stream.size }
+  network = Network.new(edit receiver, 1, stream, packet_size)
+  Session { receiver: take receiver, connection: network.connection(0), network, habits }
 }
 
 // Reads to the end of a message, and returns its size.
 fn Session.read_message(edit self) -> Int {
   var size = 0, is_whole = false
   while not is_whole {
-    if @receiver.next_resumed() is not none { @offer() }
+    if @receiver.next_resumed() is not none { _ = @network.offer(edit @receiver, 0) }
     if @habits.waits_for_reports { expect @receiver.next_readable() == @connection }
     if @habits.asks_first { expect @receiver.has_whole_message(@connection) }
     chain = @receiver.read(@connection, if @habits.reads_in_parts { 5 } else { stream_size })
@@ -90,9 +76,11 @@ fn steps_so_far() -> Int { runtime.read(:test_steps) else panic("steps aren't co
 
 test "reading messages takes work in proportion to their bytes" (seed: u32, habits: Habits) {
   messages = draw_messages(seed, habits)
-  var session = Session.new(habits, messages.flat_map(message => message.bytes))
+  stream = messages.flat_map(message => message.bytes)
+  var session = Session.new(habits, stream)
   start = steps_so_far()
-  session.offer()
+  session.network.send(edit session.receiver, 0, stream.size)
+  if habits.ends { session.network.finish(edit session.receiver, 0) }
   for at, message in messages {
     if at % habits.messages_per_framing == 0 {
       session.receiver.set_framing(session.connection, message.framing)
@@ -101,15 +89,15 @@ test "reading messages takes work in proportion to their bytes" (seed: u32, habi
     expect session.read_message() == message.bytes.size
   }
 
-  expect (steps_so_far() - start) / session.stream.size <= max_steps_per_byte
+  expect (steps_so_far() - start) / stream.size <= max_steps_per_byte
 }
 
 test "asking again and again for a whole message is cheap, on a connection that keeps its framing" {
   var receiver = Receiver.new(Config { small: ring, medium: ring, large: ring })
   a = receiver.open()
-  receiver.set_framing(a, try Framing.count(1))
+  receiver.set_framing(a, count(1))
   expect receiver.arrive(a, each("", "this is read with another framing\r\n")) == :complete
-  lines = try Framing.delimiter("\r\n")
+  lines = delimiter("\r\n")
   is_read_unframed = each(false, true)
   receiver.set_framing(a, if is_read_unframed { Framing.unframed() } else { lines })
   if take receiver.read(a) is some(chain) { receiver.release(take chain) }
