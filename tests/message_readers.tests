@@ -4,8 +4,8 @@
 import random
 import rxbuf { Config, Connection, Limits, Receiver }
 import /support/network { Network }
-import ./model { Setup }
 import ./plain_framing { Rule }
+import ./setup { Setup }
 
 const max_length = 40
 

@@ -6,6 +6,7 @@ import random
 import rxbuf { Chain, Config, Connection, Limits, Receiver, RingShape, Tier }
 import ./exact { ExactModel }
 import ./plain_framing { Letter, Rule }
+import ./setup { Setup }
 
 type Who = Int where 0 <= it < 4
 type Length = Int where 0 <= it <= 50
@@ -22,29 +23,6 @@ type Step =
   | next_readable
   | next_resumed
   | next_holder
-
-type Shape { buffer_size: Int, buffer_count: Int }
-  where 1 <= buffer_size <= 12 and 0 <= buffer_count <= 4
-
-pub type Setup { shapes: [Shape; 3], max_bytes: Int, max_buffers: Int }
-  where 1 <= max_bytes <= 120
-    and 1 <= max_buffers <= 12
-    and shapes.any(shape => shape.buffer_count > 0)
-
-pub fn Setup.config(self) -> Config {
-  rings = @shapes.sorted_by(shape => shape.buffer_size).map(shape => RingShape {
-    buffer_size: u32(shape.buffer_size),
-    buffer_count: u32(shape.buffer_count),
-  })
-
-  Config {
-    small: rings[0],
-    medium: rings[1],
-    large: rings[2],
-    max_held_bytes: u32(@max_bytes),
-    max_held_buffers: u32(@max_buffers),
-  }
-}
 
 // `peer` is the connection's number in the exact model.
 type Plain {

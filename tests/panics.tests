@@ -5,8 +5,8 @@ import sim
 import tasks
 import /examples/handlers { run_handler }
 import /support/helpers { free_counts }
-import ./model { Setup }
 import ./plain_framing { Rule }
+import ./setup { Setup }
 
 test "a thousand handlers that panic leave every buffer free" {
   sim.allow_panics(1000)

@@ -3,7 +3,7 @@
 import rxbuf { Config, Connection, Receiver }
 import /support/helpers { delimiter, filler }
 import /support/network { Network }
-import ./model { Setup }
+import ./setup { Setup }
 
 type Advice = serve_after_each_offer | resume_one_for_each_poll
 

@@ -5,7 +5,7 @@ import random
 import rxbuf { Chain, Config, Connection, Receiver }
 import /support/helpers { shape }
 import /support/network { Network }
-import ./model { Setup }
+import ./setup { Setup }
 
 type Who = Int where 0 <= it < 3
 type Length = Int where 1 <= it <= 60
