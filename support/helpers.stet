@@ -26,6 +26,8 @@ pub fn filler(size: Size) -> Text { "x".repeat(size) }
 pub fn count(size: Int) -> Framing { Framing.count(size) else panic("the count was refused") }
 
 pub fn delimiter(text: Str) -> Framing {
+  require 1 <= text.size <= 8
+
   Framing.delimiter(text) else panic("the delimiter was refused")
 }
 

@@ -1,5 +1,6 @@
-// The rules in README.md and NOTES.md, in a form that shares no code with the package. It notes
-// where each held byte lies, and works out every total and count from that.
+// The rules about buffers, limits, pauses and holders in README.md and NOTES.md, in a form that
+// shares no code with the package. It notes where each held byte lies, and works out every total
+// and count from that.
 import rxbuf { Config, Delivery, Limits, RingShape, Tier }
 
 // Each time that a buffer leaves its ring, it gets a new number.

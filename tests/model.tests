@@ -1,28 +1,18 @@
-// Runs a Receiver beside the plain design, in which each connection has a list of its own, and
-// compares them after every step. Those checks are about harm, and don't depend on how buffers are
-// chosen. An exact model runs beside both, and has to predict every answer. This uses only what the
+// Runs a Receiver beside two models, and compares them after every step. This uses only what the
 // package's users can.
+// - In the plain design here, each connection has a list of its own. That predicts its bytes, its
+//   messages, its end and its reports, and checks for harm in ways that don't depend on how buffers
+//   are chosen. It lets a report come early in the one case that README.md allows.
+// - The model in exact.tests knows where each byte lies. It predicts how much an arrival takes, the
+//   slices, the free buffers, and who is resumed or in the way. It knows nothing of reports or
+//   ends.
 import random
-import rxbuf { Chain, Config, Connection, Limits, Receiver, RingShape, Tier }
+import rxbuf { Chain, Config, Connection, Limits, Receiver, Tier }
+import /support/helpers { shape }
 import ./exact { ExactModel }
-import ./plain_framing { Letter, Rule }
+import ./plain_framing { Rule }
 import ./setup { Setup }
-
-type Who = Int where 0 <= it < 4
-type Length = Int where 0 <= it <= 50
-
-type Step =
-  | arrive(Who, Length)
-  | end_stream(Who)
-  | set_framing(Who, Rule)
-  | set_limits(Who, Limits)
-  | limit_the_closed(Limits)
-  | read(Who, Length?)
-  | release(u8)
-  | reconnect(Who)
-  | next_readable
-  | next_resumed
-  | next_holder
+import ./steps { Length, Step, Who, draw_steps }
 
 // `peer` is the connection's number in the exact model.
 type Plain {
@@ -324,83 +314,31 @@ fn run(config: Config, steps: [Step], alphabet_size: Int = 256) {
   while world.resume_one() {}
 }
 
-fn busy_steps(seed: u32) -> List<Step> {
-  var rng = random.new(seed)
-  List.filled_by(330, _ => {
-    who = rng.below(4)
-    match rng.below(22) {
-      0..=5 => Step.arrive(who, rng.below(4))
-      6 => :arrive(who, rng.below(51))
-      7..=8 => :read(who, none)
-      9..=10 => :read(who, rng.below(8))
-      11..=14 => :release(u8(rng.below(256)))
-      15 => :reconnect(who)
-      16 => :next_readable
-      17..=18 => :next_holder
-      else => :next_resumed
-    }
-  })
-}
-
-// A busy run with more steps among its own. Ends are rare, since no bytes can follow one.
-fn eventful_steps(seed: u32) -> List<Step> {
-  var rng = random.new(~seed), steps = List<Step>()
-  for step in busy_steps(seed) {
-    steps.push(step)
-    who = rng.below(4)
-    match rng.below(40) {
-      0 => steps.push(:end_stream(who))
-      1 => steps.push(:set_framing(who, :unframed))
-      2..=3 => steps.push(:set_framing(who, :count(1 + rng.below(1 + rng.below(20)))))
-      4..=7 => {
-        spelling = List.filled_by(1 + rng.below(1 + rng.below(8)), _ => Letter(rng.below(2)))
-        steps.push(:set_framing(who, :delimiter(spelling)))
-      }
-      8..=15 => steps.push(:next_readable)
-      else => {}
-    }
-  }
-
-  steps
-}
-
-// Puts changes of limits among some steps.
-fn with_limits(steps: [Step], seed: u32) -> List<Step> {
-  var rng = random.new(seed +% 1), mixed = List<Step>()
-  for step in steps {
-    mixed.push(step)
-    bytes = u32(1 + rng.below(1 + rng.below(120)))
-    limits = Limits { bytes, buffers: u32(1 + rng.below(12)) }
-    match rng.below(20) {
-      0 => mixed.push(:limit_the_closed(limits))
-      1..=3 => mixed.push(:set_limits(rng.below(4), limits))
-      else => {}
-    }
-  }
-
-  mixed
-}
+// A run of this many rounds has about 100 arrivals, and 15 of even the rarest kind of traffic.
+const long_run = 330
 
 test "a receiver agrees with a list for each connection" (setup: Setup, steps: List<Step>) {
   run(setup.config(), steps)
 }
 
 test "it still does after a long, busy run" (setup: Setup, seed: u32) {
-  run(setup.config(), busy_steps(seed))
+  run(setup.config(), draw_steps(seed, :traffic, long_run))
 }
 
 test "it still does when framings are set and streams end along the way" (setup: Setup, seed: u32) {
-  run(setup.config(), eventful_steps(seed), each(2, 256))
+  run(setup.config(), draw_steps(seed, :messages, long_run), each(2, 256))
 }
 
 test "it still does when limits are raised and lowered along the way" (setup: Setup, seed: u32) {
-  run(setup.config(), with_limits(eventful_steps(seed), seed), each(2, 256))
+  run(setup.config(), draw_steps(seed, :everything, long_run), each(2, 256))
 }
 
 // A Setup's buffers are too small to reach the limit on slices.
 test "it still does when buffers fill up with slices before bytes" (seed: u32) {
-  shape = RingShape { buffer_size: 300, buffer_count: 1 }
-  steps = busy_steps(seed)
-  hoarding = steps[..132].filter(step => step is not :release(_))
-  run(Config { small: shape, medium: shape, large: shape }, hoarding + steps[132..220])
+  ring = shape(300, 1)   // 18 slices fill a buffer of this size.
+  hoarding_rounds = 132  // These have about 40 arrivals, most of them tiny, and no release.
+  ordinary_rounds = 88   // These have about 16 releases, so full buffers start to come back.
+  hoarding = draw_steps(seed, :traffic, hoarding_rounds).filter(step => step is not :release(_))
+  ordinary = draw_steps(~seed, :traffic, ordinary_rounds)
+  run(Config { small: ring, medium: ring, large: ring }, hoarding + ordinary)
 }
