@@ -1,7 +1,32 @@
 # rxbuf
-Receive buffers on demand. A hundred thousand mostly idle connections share three rings of small, medium and large buffers, and a buffer is chosen only when bytes arrive. An idle connection costs 56 bytes, with 20 more if you ever set a framing and up to 8 more if you ever set limits. The default rings take 32 MiB in all.
+rxbuf is a Stet package for servers that have many connections, most of them silent. Giving each connection its own receive buffer wastes gigabytes. Here they all share three rings of small, medium and large buffers, and a buffer is chosen only when bytes arrive. The default rings take 32 MiB, and an idle connection costs 56 to 84 bytes.
 
-The package does no input or output. Whatever plays the network calls `arrive` and `end_stream`, and the application reads its messages as chains of slices, and releases them. Add it with `stet add DIR local/rxbuf`, and put `may use Random` below its entry in your package.stet. Each receiver draws a random id, so that giving it another's connection or chain panics.
+The package does no input or output. The part of your program that plays the network hands it each connection's bytes. The application reads them back as *chains*, which are lists of slices of those buffers, and releases each chain when it's done. A connection that holds too much is paused, and later resumed.
+
+It's proved that each connection gets only its own bytes, complete and in order, and that a buffer comes back exactly when its last slice is released. Speed and memory are only tested or measured. The last section has the whole account.
+
+## Getting started
+Run these commands in the folder that contains this package's folder, which they suppose is named rxbuf. They create an empty project, add the package, and run the first example.
+
+```sh
+stet new hello tool empty
+cd hello
+stet add ../rxbuf local/rxbuf
+echo '  may use Random' >> package.stet
+sed 's|^import rxbuf|import local/rxbuf|' ../rxbuf/examples/lines.stet > src/main.stet
+stet run
+```
+
+The last command prints this:
+
+```text
+hello
+the last line was cut short
+```
+
+The line `may use Random` has to go below the package's entry in package.stet. Each receiver draws a random id, so that giving it another's connection or chain panics.
+
+Here is the example. Its `main` plays a network that brings one whole line and the start of another, and then ends the stream. Its `serve` is the loop that every application needs.
 
 ```stet
 import local/rxbuf { Connection, Framing, Receiver }
@@ -72,7 +97,8 @@ fn main() {
   serve(edit receiver, edit copies)
 }
 ```
-demo/main.stet is the same loop with a reader that goes from a line to a body that it doesn't copy, and a network that keeps and offers what wasn't taken. Build it with `stet build demo/main.stet -o tmp/demo`, and run `tmp/demo`.
+
+demo/main.stet is the same loop with a reader that goes from a line to a body that it doesn't copy, and a network that keeps and offers what wasn't taken. To try it, run `stet build demo/main.stet -o tmp/demo` in this package's folder, and then `tmp/demo`.
 
 ## Calls
 | Call | What it does |
@@ -93,9 +119,30 @@ demo/main.stet is the same loop with a reader that goes from a line to a body th
 | `unread_size`, `has_whole_message`, `has_ended`, `is_paused`, `is_open`, `free_buffers` | Report on a connection or a ring. |
 | `prefetch(connection)` | Warms the cache for an arrival that's coming. |
 
-No call looks through all the connections or the buffers. The time that one takes depends on its own bytes and slices, apart from when a table grows, or when it looks for the end of a message, as "What can be slow" explains.
+## The config
+`Receiver.new` takes a `Config`, which gives the shape of each ring and how much a connection may hold. You can leave out any field, as in `Config { max_held_bytes: 1 << 20 }`.
+
+| `Config` field | Default | Meaning |
+|-|-|-|
+| `small`, `medium`, `large` | 4096 × 2 KiB, 512 × 16 KiB, 256 × 64 KiB | Each is a `RingShape { buffer_size, buffer_count }`. The sizes can't go down, and at least one ring has to have a buffer. |
+| `max_held_bytes` | 256 KiB | This limits the bytes that each connection holds, unread or in chains that haven't been released. |
+| `max_held_buffers` | 32 | This limits the buffers that those bytes lie in. One counts again for each chain that's in it, and each time that the bytes go on in another ring and then come back to it. |
+
+## Pausing
+A connection is paused when an arrival can't be taken whole, and takes nothing more until `next_resumed` returns it. Nothing is dropped. The bytes that weren't taken stay with the network, as they would behind a closed TCP window, and it offers them again then.
+
+If the rings were full, it joins the *queue for room* at once, and only waits for its turn. If it had reached one of its limits, it first has to get down to half of both, unless you raise them.
+
+**Don't wait for more bytes on a paused connection.** If you leave part of a message unread, or keep its chain, the rest may never fit. `next_readable` reports a connection that's paused while it holds any bytes, even if they're all in your chains and `read` gives none. So check `is_paused`, and then copy out and release what you have.
+
+## Resuming
+**Offer a resumed connection its bytes at once, before you call `next_resumed` again.** Resuming sets no room aside. So until an arrival uses the room up, `next_resumed` goes on through everyone who's waiting, though there may be only one free buffer. Nearly all of them are then paused again, and that repeats for each buffer that's freed.
+
+If your network can't offer the bytes at once, see "A network that polls".
 
 ## Messages
+A connection's *framing* says where its messages end.
+
 | Framing | A message is |
 |-|-|
 | `Framing.unframed()` | Nothing, since there are none. A connection starts like this. |
@@ -110,72 +157,17 @@ A read never goes past the end of the current message, and `chain.ends_message` 
 
 A connection is **due** when it has a whole message, or has unread bytes and is paused, ended or unframed. `next_readable` reports it, and does so again after each read that leaves it due. So one read for each report is enough. If you set its framing between a read and its next report, it may be reported ahead of others that became due after that read.
 
-### What can be slow
-Reading messages takes time in proportion to their bytes, even if each has its own delimiter. 4 MiB of here-documents, with 155,344 different end tags, take about 35 ms.
-
-But a search for a message's end is wasted if you then set a framing, and one for a delimiter that isn't there goes through all of that connection's unread bytes. So **set the next framing straight after the read that ends a message, and only once.** These can each take such a search, so the time goes with the square of what's unread if you do one for every message:
-- **Setting the framing late.** The old delimiter is looked for if, before that, you read that connection again, ask `has_whole_message`, offer it bytes or its end, or let `next_readable` come to its turn. One `next_readable` may search several connections.
-- **Setting a framing, and then another or the same one,** before you've read its message to the end.
-
-`has_whole_message` can't keep what it finds, so **asking it again and again can be slow** in one case: you've replaced the framing since the connection last had nothing unread, and your last read ended at a delimiter, and you haven't set a framing after it. Calling `next_readable` until it gives none makes it quick again.
-
 ## The end of a stream
 `end_stream` needs no buffer. If the connection is paused it answers `:paused(0)`, and the network offers the end again after the bytes that it kept. Once the end is taken, that call and `arrive` answer `:closed`.
 
 An ended connection is reported even if nothing is unread. It stays open until you close it, and its bytes can still be read. **After each report and its read, check whether it `has_ended` with nothing unread,** since there's no further report after its last bytes. The end doesn't finish a message, so the last one was cut short if its last chain didn't end it.
-
-## Choosing a buffer
-An arrival goes to the smallest ring whose buffers would hold it and each of the connection's last four reads, and its count too if that's its framing. If the limit on bytes lets in only part of it, that part's size is what counts. It's copied to the next part of that ring's open buffer, which other connections share, and carries on in another buffer if it has to. If that ring is full, another one is used.
-
-## Pausing
-A connection is paused when an arrival can't be taken whole, and takes nothing more until `next_resumed` returns it. If it had reached one of its limits, it first has to get down to half of both, unless you raise them. If the rings were full, it only waits for its turn.
-
-**Don't wait for more bytes on a paused connection.** If you leave part of a message unread, or keep its chain, the rest may never fit. `next_readable` reports a connection that's paused while it holds any bytes, even if they're all in your chains and `read` gives none. So check `is_paused`, and then copy out and release what you have.
-
-| `Config` field | Default | |
-|-|-|-|
-| `small`, `medium`, `large` | 4096 × 2 KiB, 512 × 16 KiB, 256 × 64 KiB | Each is a `RingShape { buffer_size, buffer_count }`. The sizes can't go down, and at least one ring has to have a buffer. |
-| `max_held_bytes` | 256 KiB | For each connection, in unread bytes and unreleased chains. |
-| `max_held_buffers` | 32 | The same, in buffers. One counts again for each chain that's in it, and each time that the bytes go on in another ring and then come back to it. |
-
-## Resuming
-**Offer a resumed connection its bytes at once, before you call `next_resumed` again.** Resuming sets no room aside. So until an arrival uses the room up, `next_resumed` goes on through everyone who's waiting, though there may be only one free buffer. Nearly all of them are then paused again, and that repeats for each buffer that's freed.
-
-If your network can only offer the bytes at its next poll, do one of these:
-- **Run the application's loop after each connection's offer,** and not just once for the whole poll. That makes room for the next offer, whenever one has found none.
-- **If a poll can't be interrupted, resume one connection for each poll.** Once `next_resumed` has returned one, don't call it again until that one has been offered its bytes, or closed. Go on with the rest of the loop. This takes a poll for each resume, so poll again without waiting.
-
-Here's what it takes when 100,000 connections each send the first 4,000 bytes of a line.
-
-| The bytes are offered | Resumes |
-|-|-|
-| At once | 192,154 |
-| At the next poll, with the loop run after each offer | 192,157, in 5 polls |
-| At the next poll, with one resume for each | 192,154, in as many polls |
-| At the next poll, with neither | 1.4 billion |
-
-## One connection's limits
-A connection starts with the config's two limits. You can give it higher or lower ones, which last until you set others or close it.
-
-```stet
-receiver.set_limits(uploader, Limits { bytes: 256 << 10, buffers: 64 })
-```
-
-Each is from 1 to 2^32 - 1, and a 0 panics, as it does in the config. They're used from its next arrival or release on. On a closed connection the call does nothing.
-- **Lowering them takes nothing away,** and doesn't pause it. The next byte that doesn't fit does.
-- **Raising them lets a paused one go on.** If it's paused at a limit, and you raise either, and it then holds less than both, it joins the back of the queue for room at once. So call `next_resumed` afterward. Otherwise it still has to get down to half of both.
 
 ## Connections that are in the way
 One byte keeps a whole buffer, so quiet connections that are each within their limits can fill the rings. `next_holder` tells you who they are. It gives none unless some connection is waiting for room and no ring has any. One that's paused at its own limit isn't waiting for room until it's down to half of both, or a raise leaves it under both.
 
 **Copy out and release all that such a connection holds:** first the chains that you've kept, and then its unread bytes, which takes a read for each message. Or close it, as you should if your copy grows too large, since the receiver's limits don't cover that. **A closed connection's chains are still yours to release.** They keep their buffers until you do, and `next_holder` never names it.
 
-Then call `next_resumed` before any other arrival can take the room. One connection may not free a buffer, so go on until neither call gives anything. Ask `next_readable` before `next_holder`, as the example does, since bytes that you've copied out aren't reported as readable.
-
-`next_holder` takes the first from a line of holders, and changes nothing else.
-- A connection joins the back when it takes in at least one byte, unless it's in the line already. So **one that was returned isn't returned again until it takes in more,** even if you left it alone.
-- It also leaves when it's closed, or holds nothing, either unread or in chains.
-- Reading, releasing a part, pausing and resuming don't move it. A paused one can be returned too.
+Then call `next_resumed` before any other arrival can take the room. One connection may not free a buffer, so go on until neither call gives anything. Ask `next_readable` before `next_holder`, as the example does, since bytes that you've copied out aren't reported as readable. "The line of holders" says who is named first.
 
 ## Handlers that may panic
 **A panic loses any chain that its task holds, and that chain's buffers, for good.** So does a limit that stops the task. Closing the connection doesn't bring them back, and no other call does. Once enough are lost, every arrival is paused, and nobody is resumed or named as in the way.
@@ -204,6 +196,58 @@ pub fn run_handler(
 ```
 If tasks share the receiver through a port, do the read, the copy and the release in one of its methods, and return the copy.
 
+## One connection's limits
+A connection starts with the config's two limits. You can give it higher or lower ones, which last until you set others or close it.
+
+```stet
+receiver.set_limits(uploader, Limits { bytes: 256 << 10, buffers: 64 })
+```
+
+Each is from 1 to 2^32 - 1, and a 0 panics, as it does in the config. They're used from its next arrival or release on. On a closed connection the call does nothing.
+- **Lowering them takes nothing away,** and doesn't pause it. The next byte that doesn't fit does.
+- **Raising them lets a paused one go on.** If it's paused at a limit, and you raise either, and it then holds less than both, it joins the back of the queue for room at once. So call `next_resumed` afterward. Otherwise it still has to get down to half of both.
+
+**When many uploads take turns, a body needs a limit of about one buffer for each packet,** since their packets lie side by side in the same buffers. With 50 bodies of 200,000 bytes at once, in packets of 1,460, a limit of 64 buffers has 91% of the bytes read before their body is whole, and 256 has none.
+
+## What can be slow
+No call looks through all the connections or the buffers. The time that one takes depends on its own bytes and slices, apart from when a table grows, or when it looks for the end of a message.
+
+Reading messages takes time in proportion to their bytes, even if each has its own delimiter. For example, 4 MiB of here-documents, with 155,344 different end tags, take about 35 ms.
+
+But a search for a message's end is wasted if you then set a framing, and one for a delimiter that isn't there goes through all of that connection's unread bytes. So **set the next framing straight after the read that ends a message, and only once.** These can each take such a search, so the time goes with the square of what's unread if you do one for every message:
+- **Setting the framing late.** The old delimiter is looked for if, before that, you read that connection again, ask `has_whole_message`, offer it bytes or its end, or let `next_readable` come to its turn. One `next_readable` may search several connections.
+- **Setting a framing, and then another or the same one,** before you've read its message to the end.
+
+`has_whole_message` can't keep what it finds, so **asking it again and again can be slow** in one case: you've replaced the framing since the connection last had nothing unread, and your last read ended at a delimiter, and you haven't set a framing after it. Calling `next_readable` until it gives none makes it quick again.
+
+## A network that polls
+If your network can only offer a resumed connection its bytes at its next poll, do one of these:
+- **Run the application's loop after each connection's offer,** and not just once for the whole poll. That makes room for the next offer, whenever one has found none.
+- **If a poll can't be interrupted, resume one connection for each poll.** Once `next_resumed` has returned one, don't call it again until that one has been offered its bytes, or closed. Go on with the rest of the loop. This takes a poll for each resume, so poll again without waiting.
+
+Here's what it takes when 100,000 connections each send the first 4,000 bytes of a line.
+
+| The bytes are offered | Resumes |
+|-|-|
+| At once | 192,154 |
+| At the next poll, with the loop run after each offer | 192,157, in 5 polls |
+| At the next poll, with one resume for each | 192,154, in as many polls |
+| At the next poll, with neither | 1.4 billion |
+
+## The line of holders
+`next_holder` takes the first from a line of holders, and changes nothing else.
+- A connection joins the back when it takes in at least one byte, unless it's in the line already. So **one that was returned isn't returned again until it takes in more,** even if you left it alone.
+- It also leaves when it's closed, or holds nothing, either unread or in chains.
+- Reading, releasing a part, pausing and resuming don't move it. A paused one can be returned too.
+
+## Choosing a buffer
+An arrival goes to the smallest ring whose buffers would hold it and each of the connection's last four reads, and its count too if that's its framing. If the limit on bytes lets in only part of it, that part's size is what counts. It's copied to the next part of that ring's open buffer, which other connections share, and carries on in another buffer if it has to. If that ring is full, another one is used.
+
+## Memory
+The default rings take 32 MiB in all. An idle connection costs 56 bytes, with 20 more if you ever set a framing and up to 8 more if you ever set limits. So the rings and 100,000 idle connections come to 37 MiB.
+
+Each slice also has a small record, and **those records are kept for reuse.** After 100,000 connections fill the default rings with one-byte arrivals, the process keeps about 80 MiB, even when all has been read and released.
+
 ## Speed
 bench/main.stet times 100,000 connections, in batches of 256 arrivals, from `arrive` to `release`, with no framing. These are from one core of a Xeon with a 300 MiB cache.
 
@@ -216,7 +260,7 @@ bench/main.stet times 100,000 connections, in batches of 256 arrivals, from `arr
 ## What's proved, and what's tested
 **The compiler refuses** code that drops a chain, releases it twice, or uses its slices after releasing it. test/misuse.sh checks that it still does. **It can't stop a panic from losing a chain,** which is then never released.
 
-**Proved,** for any config and any order of calls. The claims are in rxbuf.stet, rules.stet and internal/.
+**These rules are proved,** for any config and any order of calls. The claims are in rxbuf.stet, rules.stet, receiver/ and internal/. `stet prove --thorough` proves them.
 
 Bytes and buffers:
 - **Each connection gets only its own bytes, complete and in order.** An arrival adds the bytes that it reports taking to the end of that connection's unread ones, and a read takes from the front. Nothing else changes them, apart from closing it.
@@ -246,14 +290,27 @@ Messages and the end:
 - They suppose that a chain is only given to the receiver that it came from. Every call that's given a chain or a connection checks that, apart from `prefetch`. The check misses only if two receivers drew the same id, which is one chance in 2^63.
 - Your code has to call `next_resumed` and `next_holder`, and offer the bytes that weren't taken. That a whole loop of those calls ends with nobody waiting, and with every message read, is only tested.
 
-**Only tested,** by tests/model.tests, whose models predict every answer:
-- Which ring an arrival goes to. Only one step of that choice is proved: picking the largest of the rings that suit the arrival and the last four reads.
-- Where one slice ends and the next begins.
-- When a buffer counts as full for having too many slices. So "every ring is full" above doesn't mean that every byte is used.
-- That a connection which has been reported is only reported again for the reasons above, and gets no earlier a turn than they give it.
+**These are only tested.** `stet test --thorough --scripts` runs the tests and the scripts.
+- Which ring an arrival goes to is tested. Only one step of that choice is proved: picking the largest of the rings that suit the arrival and the last four reads.
+- So is where one slice ends and the next begins.
+- So is when a buffer counts as full for having too many slices. "Every ring is full" above therefore doesn't mean that every byte is used.
+- So is the rule that a connection which has been reported is only reported again for the reasons above, and gets no earlier a turn than they give it.
 
-Other tests check that slots and slice records are reused, and that a reader that follows the advice above gets every message, however many connections go quiet. They count the work of reading messages with drawn framings, and the resumes of a network that polls. They also run this page's two examples, which are in examples/, and check that an idle connection keeps no copy and that a handler's panic loses no buffer.
+tests/model.tests checks those four on generated steps, with two models. An exact one predicts how much each arrival takes, the slices, the free buffers, and who is resumed or in the way. It knows nothing of reports or ends. A plain one predicts those, along with each connection's bytes and messages. It accepts a report out of turn if the connection's framing was set between a read and that report.
 
-One script checks every byte of 2 GB over 100,000 connections, and another of a million arrivals while 10,000 connections go quiet. A third times messages of 4 MB that arrive or are read a byte at a time, and one of 4 GB. A fourth times the here-documents, and a fifth checks that the first example keeps under 64 MiB after 100,000 long lines. slow/largest_limits.stet, which is run by hand, has one connection hold 2^32 - 1 bytes.
+Other tests check that slots and slice records are reused, and that a reader that follows the advice above gets every message, however many connections go quiet. They count the work of reading messages with drawn framings, the resumes of a network that polls, and the bytes of 50 uploads that are read early. They also run this page's two examples, which are in examples/, and check that an idle connection keeps no copy and that a handler's panic loses no buffer.
 
-**Checked at run time:** indexes and arithmetic, the config, and which receiver a connection or a chain is from.
+| Script | What it does |
+|-|-|
+| test/getting_started.sh | It runs the commands in "Getting started", and checks what they print. |
+| test/misuse.sh | It checks that the compiler refuses each misuse of a chain. |
+| test/hundred_thousand.stet | It checks every byte of 2 GB over 100,000 connections. |
+| test/quiet_connections.stet | It checks every byte of a million arrivals while 10,000 connections go quiet. |
+| test/long_messages.stet | It times messages of 4 MB that arrive or are read a byte at a time, and one of 4 GB. |
+| test/here_documents.stet | It times 4 MiB of here-documents that each have their own end tag. |
+| test/idle_memory.stet | It checks that the first example keeps under 64 MiB after 100,000 long lines. |
+| slow/largest_limits.stet | It has one connection hold 2^32 - 1 bytes. That takes 4 GiB, so it's only run by hand. |
+
+The figures under "Memory" and "Speed" were measured by hand, and no test checks them. The same goes for the exact counts of resumes, of which the tests only check bounds.
+
+**Some things are checked at run time.** They are indexes and arithmetic, the config, and which receiver a connection or a chain is from.

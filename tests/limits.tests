@@ -4,6 +4,7 @@ import rxbuf { Chain, Config, Connection, Limits, Receiver }
 import sim
 import tasks
 import /support/helpers { consume, count, delimiter, filler, one_ring, open_limited, three_buffers }
+import /support/network { Network }
 
 const eight_buffers = Config { ..one_ring(8, 8), max_held_bytes: 16, max_held_buffers: 2 }
 
@@ -87,6 +88,31 @@ test "twenty uploads at once each come whole, with no pause" {
     upload = consume(edit receiver, connection)
     expect upload.ends_message and upload.bytes == body
   }
+}
+
+test "fifty uploads that take turns need about a buffer for each packet to come whole" {
+  buffers: u32 = each(64, 256)
+  size = 200_000
+  var receiver = Receiver.new(), read_early = 0
+  var network = Network.new(edit receiver, 50, filler(size), 1460)
+  for sender in network.senders {
+    receiver.set_limits(sender.connection, Limits { bytes: 256 << 10, buffers })
+    receiver.set_framing(sender.connection, count(size))
+  }
+
+  for at in 0..size by 1460 {
+    for slot in 0..50 {
+      network.send(edit receiver, slot, min(size - at, 1460))
+      while network.next_prompt(edit receiver) is some(:readable(connection)) {
+        chain = receiver.read(connection) else panic("it was reported with nothing to read")
+        if not chain.ends_message { read_early += chain.size() }
+        receiver.release(take chain)
+      }
+    }
+  }
+
+  expect network.senders.all(sender => sender.taken == size)
+  if buffers == 64 { expect 100 * read_early / (50 * size) == 91 } else { expect read_early == 0 }
 }
 
 fn limits_from(sizes: [u32; 2]) -> Limits { Limits { bytes: sizes[0], buffers: sizes[1] } }
