@@ -158,15 +158,6 @@ spec fn Receiver.keeps_unread_of(self, before: Receiver, changed: Connection?) -
   }
 }
 
-// The bytes of an arrival that its answer says were taken.
-spec fn Delivery.taken_of(self, bytes: [u8]) -> [u8] {
-  match self {
-    :complete => bytes
-    :paused(taken) => if taken <= bytes.size { bytes[..taken] } else { [] }
-    :closed => []
-  }
-}
-
 // Whether a read gave a connection's oldest unread bytes, as many as were asked for and were in its
 // current message, and left the rest.
 spec fn Receiver.gave_oldest_bytes(

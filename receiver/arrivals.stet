@@ -15,7 +15,14 @@ pub fn Receiver.arrive(edit self, connection: Connection, bytes: [u8]) -> Delive
 
   // The bytes that it reports taking go at the end of this connection's, and nowhere else.
   spec unread = (old self).unread(connection)
-  claim if @is_sound { @unread(connection) == unread + result.taken_of(bytes) }
+  claim if @is_sound {
+    @unread(connection)
+      == unread + match result {
+        :complete => bytes
+        :paused(taken) => bytes[..taken]
+        :closed => []
+      }
+  }
 
   // The reader hears of new bytes if it's then due, and of a pause.
   claim if was.flow is :flowing and bytes.size > 0 and @state_of(connection).may_have_news() {
