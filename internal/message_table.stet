@@ -8,15 +8,16 @@
 // never come again, so looking for it would go through all the unread bytes after every message.
 //
 // So once a reader has replaced its framing, a read that ends at a delimiter puts the next search
-// off. Other readers still search at once, since `has_whole_message` can't keep what it finds.
+// off. That lasts until the connection has nothing unread. Other readers still search at once,
+// since `has_whole_message` can't keep what it finds.
 //
 // While its search is put off, a connection may or may not have a whole message. It takes its turn
-// in the queue for `next_readable` as if it had one. Then one of these happens:
-// - A framing is set, and the old search is never made. That's the saving.
-// - It's read, or its turn comes, which needs the answer. `Receiver.search_if_put_off` makes the
-//   search, and takes its turn away if it only seemed due.
-// - It's offered bytes or its end. That call is made first here too, or else a connection that
-//   they make due would keep a turn from when it wasn't.
+// in the queue for `next_readable` as if it had one. If a framing is set next, the old search is
+// never made, which is the saving. Otherwise receiver/reports.stet has it made, and takes the turn
+// away if the connection only seemed due:
+// - before a read, and when its turn comes, since those need the answer
+// - before an arrival or the end, or else a connection that they make due would keep a turn from
+//   when it wasn't
 import ./framing { Framing, Message, Stage, ends_with_stream }
 import ./pool { Slices }
 
