@@ -117,8 +117,9 @@ pub fn MessageTable.add(
   claim if (old self).tracks(slot, old search, earlier) { @tracks(slot, search, earlier + bytes) }
 
   if search.finding is not :unfinished { return }
-  @by_slot[slot].add(bytes)
-  search.finding = finding_for(@by_slot[slot].stage())
+  edit message = @by_slot[slot]
+  message.add(bytes)
+  search.finding = finding_for(message.stage())
 }
 
 // The size of each of a connection's messages, if that's known before it comes.
@@ -191,8 +192,9 @@ inline fn MessageTable.start(
   framing: Framing,
   take unread: Slices,
 ) {
-  @by_slot[slot] = first_message(framing, unread)
-  search.finding = finding_for(@by_slot[slot].stage())
+  message = first_message(framing, unread)
+  @by_slot[slot] = message
+  search.finding = finding_for(message.stage())
 }
 
 fn MessageTable.put_off(edit self, slot: u32, edit search: Search, framing: Framing) {

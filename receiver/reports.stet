@@ -14,7 +14,8 @@ fn Slot.may_be_due(self) -> Bool {
 fn Slot.may_be_worth_reporting(self) -> Bool {
   claim result == @may_have_news()
 
-  @may_be_due() or @flow is :ended or (@is_paused() and @held_bytes() > 0)
+  if @is_paused() { return @held_bytes() > 0 }
+  @flow is :ended or (@unread.size > 0 and @search.finding is not :unfinished)
 }
 
 // Call this after an arrival or the end of a stream. A reader that's waiting for more has to learn
